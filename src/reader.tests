@@ -1,0 +1,44 @@
+test "elements, attributes, text and comments are read as they're written" {
+  link = Element {
+    name: "a",
+    attributes: Map.of_pairs([("href", "/?a&b")]),
+    children: [:text(" x < y ")],
+  }
+
+  expect parse_html("<A HREF='/?a&amp;b'> x &lt; y </a><!--note-->")
+    == [:element(link), :comment("note")]
+  expect parse_html("") == []
+}
+
+test "void and self-closing elements need no end tag" {
+  expect parse_html("<br>a") == [:element(Element { name: "br" }), :text("a")]
+  expect parse_html("<icon/>a") == parse_html("<icon></icon>a")
+}
+
+test "as in a browser, the first of two attributes wins" {
+  expect parse_html("<input type=a type=b>") == parse_html("<input type=a>")
+}
+
+test "line breaks are read as HTML defines them, but the one after <pre> is kept" {
+  expect parse_html("<pre>\na\r\nb&#13;</pre>")
+    == [:element(Element { name: "pre", children: [:text("\na\nb\r")] })]
+}
+
+test "bad nesting is refused" {
+  expect parse_html("<p>a") fails :unclosed("p")
+  expect parse_html("<b><i>\na</b></i>") fails :unexpected_end("b", 2)
+  expect parse_html("</p>") fails :unexpected_end("p", 1)
+}
+
+test "no source makes it panic" (pieces: List<u8>) {
+  fragments = [
+    "<", "</", ">", "/>", "p", "br", "<p>", "</p>", "<!--", "é", "&", "=", "\r\n", "<script>",
+  ]
+  source = pieces.map(piece => fragments[piece % fragments.size]).join("")
+  _ = parse_html(source) catch _ { return }
+}
+
+test "a tag that's cut off is refused, and not dropped" {
+  expect parse_html(each("a<b class=", "<p></p><b", "<b class='>")) fails :unfinished_tag
+  expect parse_html("a <") == [:text("a <")]
+}
