@@ -3,12 +3,19 @@
 
 pub module
 
+import ./src/profile as profiles
 import ./src/reader
 import ./src/tree
 
 pub type Node = tree.Node
 pub type Element = tree.Element
 pub type ParseError = reader.ParseError
+
+pub type Rules = profiles.Rules
+pub type SetAttribute = profiles.SetAttribute
+pub type DefaultAttribute = profiles.DefaultAttribute
+pub type Profile = profiles.Profile
+pub type ProfileError = profiles.ProfileError
 
 // Reads HTML in which every element is closed, apart from void ones such as <br>.
 pub fn parse_html(source: Str) -> List<Node> fails ParseError { reader.parse_html(source) }

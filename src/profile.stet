@@ -1,0 +1,154 @@
+// The caller's rules, and what they make of an element's name and attributes.
+
+import ./tree { Element }
+import ./whitespace
+
+// An element that isn't a block, an inline block or formatting is inline: spaces collapse across
+// its tags, but it has to be in the same place in both documents.
+pub data Rules {
+  // Whitespace beside these elements' tags is ignored, inside and outside.
+  blocks: List<Text> = [],
+  // These are blocks on the inside, but words to their neighbors, as a button is.
+  inline_blocks: List<Text> = [],
+  // These only style what they hold, so they may be split, joined and nested in any order.
+  formatting: List<Text> = [],
+  // Formatting that doesn't show on a space between words, as long as it has no attributes.
+  unseen_on_spaces: List<Text> = [],
+  // All whitespace in these is compared exactly, however deep it is.
+  preserving: List<Text> = [],
+  // The child elements of these may trade places.
+  unordered: List<Text> = [],
+  sets: List<SetAttribute> = [],
+  defaults: List<DefaultAttribute> = [],
+}
+
+// An attribute whose value is a set of words. With no `element`, it's a set on all of them.
+pub data SetAttribute { element: Text? = none, name: Text }
+
+// The value that an attribute has when it's left out. A default for one element overrides a
+// default that has no `element`.
+pub data DefaultAttribute { element: Text? = none, name: Text, value: Text }
+
+// Under any of these, one of the caller's rules would have to be ignored.
+pub type ProfileError =
+  | conflicting_layouts(element: Text)
+  | unordered_formatting(element: Text)
+  | not_formatting(element: Text)
+  | conflicting_defaults(element: Text?, attribute: Text)
+
+pub ProfileError is Shown {
+  fn text(self) -> Text {
+    match self {
+      :conflicting_layouts(element) =>
+        "<{element}> is in more than one of blocks, inline_blocks and formatting"
+      :unordered_formatting(element) => "<{element}> is formatting, so it can't be unordered"
+      :not_formatting(element) => "<{element}> is in unseen_on_spaces, but not in formatting"
+      :conflicting_defaults(none, attribute) => "{attribute} has two different defaults"
+      :conflicting_defaults(some(element), attribute) =>
+        "{attribute} has two different defaults on <{element}>"
+    }
+  }
+}
+
+pub type Layout = block | inline_block | inline | formatting
+
+// An element's name and the attributes that count, which are sorted by name. Sets are sorted too,
+// and defaults are left out, so two tags mean the same exactly when they're equal.
+pub data Tag { name: Text, attributes: List<(Text, Text)> = [] }
+
+pub Tag is Ordered
+
+// Rules that have been checked for contradictions.
+pub type Profile {
+  layouts: Map<Text, Layout> = Map(),
+  unseen_on_spaces: Set<Text>,
+  preserving: Set<Text>,
+  unordered: Set<Text>,
+  sets: Map<Text, List<SetAttribute>>,
+  defaults: Map<Text, List<DefaultAttribute>>,
+}
+
+pub fn Profile.new(rules: Rules) -> Profile fails ProfileError {
+  var profile = Profile {
+    unseen_on_spaces: Set.of(rules.unseen_on_spaces),
+    preserving: Set.of(rules.preserving),
+    unordered: Set.of(rules.unordered),
+    sets: rules.sets.group_by(rule => rule.name),
+    defaults: rules.defaults.group_by(rule => rule.name),
+  }
+
+  profile.assign(rules.blocks, :block)
+  profile.assign(rules.inline_blocks, :inline_block)
+  profile.assign(rules.formatting, :formatting)
+  for name in rules.unordered {
+    if profile.layout(name) == :formatting { fail :unordered_formatting(name) }
+  }
+
+  for name in rules.unseen_on_spaces {
+    if profile.layout(name) != :formatting { fail :not_formatting(name) }
+  }
+
+  for rule in rules.defaults {
+    if profile.is_contradicted(rule) { fail :conflicting_defaults(rule.element, rule.name) }
+  }
+
+  profile
+}
+
+internal fn Profile.layout(self, element: Str) -> Layout { @layouts.get(element) else :inline }
+internal fn Profile.is_preserving(self, element: Str) -> Bool { @preserving.has(element) }
+internal fn Profile.is_unordered(self, element: Str) -> Bool { @unordered.has(element) }
+
+// An attribute such as a class could give a space a background.
+internal fn Profile.shows_on_spaces(self, tag: Tag) -> Bool {
+  not (@unseen_on_spaces.has(tag.name) and tag.attributes.is_empty())
+}
+
+internal fn Profile.tag(self, element: Element) -> Tag {
+  var attributes = List<(Text, Text)>()
+  for name, written in element.attributes {
+    is_set = @is_set(element.name, name)
+    value = normalized(written, is_set)
+    is_default =
+      @default_value(element.name, name) is some(usual) and normalized(usual, is_set) == value
+    if not is_default { attributes.push((name, value)) }
+  }
+
+  attributes.sort()
+  Tag { name: element.name, attributes }
+}
+
+fn Profile.assign(edit self, elements: [Text], layout: Layout) fails ProfileError {
+  for name in elements {
+    if @layouts.get_or_insert(name, layout) != layout { fail :conflicting_layouts(name) }
+  }
+}
+
+fn Profile.is_contradicted(self, rule: DefaultAttribute) -> Bool {
+  is_set = @is_set(rule.element, rule.name)
+  value = normalized(rule.value, is_set)
+  @defaults[rule.name].any(
+    other => other.element == rule.element and normalized(other.value, is_set) != value
+  )
+}
+
+// With no element, says whether the attribute is a set on all of them.
+fn Profile.is_set(self, element: Str?, attribute: Str) -> Bool {
+  rules = @sets.get(attribute) else return false
+  rules.any(rule => rule.element is none or rule.element == element)
+}
+
+fn Profile.default_value(self, element: Str, attribute: Str) -> Str? {
+  rules = try @defaults.get(attribute)
+  specific = rules.find_where(rule => rule.element == element)
+  general = rules.find_where(rule => rule.element is none)
+  rules[try (specific else general)].value
+}
+
+fn normalized(value: Str, is_set: Bool) -> Text {
+  if not is_set { return value }
+
+  var members = whitespace.words(value).sorted()
+  members.dedup()
+  members.join(" ")
+}
