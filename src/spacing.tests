@@ -1,0 +1,21 @@
+fn kept_spaces(roles: [Role]) -> List<Int> {
+  var kept = List<Int>()
+  for at, stays in survivors(roles) {
+    if stays and roles[at] == :space { kept.push(at) }
+  }
+
+  kept
+}
+
+test "only the first space between two words stays" {
+  expect kept_spaces([:word, :inline_tag, :space, :inline_tag, :space, :word]) == [2]
+}
+
+test "spaces go at the edges of a document or a block" {
+  expect kept_spaces([:space, :word, :space, :block_tag, :space, :word, :space]) == []
+}
+
+test "an inline block keeps the spaces outside it" {
+  expect kept_spaces([:word, :space, :inline_block_start, :space, :word]) == [1]
+  expect kept_spaces([:word, :space, :inline_block_end, :space, :word]) == [3]
+}
