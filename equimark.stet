@@ -3,6 +3,7 @@
 
 pub module
 
+import ./src/canonical
 import ./src/profile as profiles
 import ./src/reader
 import ./src/tree
@@ -19,3 +20,8 @@ pub type ProfileError = profiles.ProfileError
 
 // Reads HTML in which every element is closed, apart from void ones such as <br>.
 pub fn parse_html(source: Str) -> List<Node> fails ParseError { reader.parse_html(source) }
+
+// Says whether two documents mean the same.
+pub fn equivalent(left: [Node], right: [Node], profile: Profile) -> Bool {
+  canonical.meaning(left, profile) == canonical.meaning(right, profile)
+}

@@ -1,0 +1,75 @@
+import ./helpers { same }
+
+test "attributes may move, repeat a member of a set, or state a default" {
+  expect same("<input id=q class='a b' type=text>", "<input class='b a b' id=q>")
+  expect not same("<input type=password>", "<input>")
+}
+
+test "formatting may be nested in any order, split, repeated or empty" {
+  expect same(
+    "<b><i>ab</i></b>",
+    each("<i><b>ab</b></i>", "<b><i>a</i></b><i><b>b</b></i>", "<b><i><b>a<u></u>b</b></i></b>"),
+  )
+  expect not same("<b>ab</b>", each("ab", "<i>ab</i>", "<b>a</b>b", "<b id=x>ab</b>"))
+}
+
+test "the nesting of two different tags with one name matters" {
+  expect not same("<a href=1><a href=2>x</a></a>", "<a href=2><a href=1>x</a></a>")
+}
+
+test "other elements keep their place, and the formatting around them" {
+  expect not same("<sup><sub>x</sub></sup>", "<sub><sup>x</sup></sub>")
+  expect not same("<p>a</p><p>b</p>", "<p>ab</p>")
+  expect not same("<a href=1><img></a>", each("<img>", "<a href=2><img></a>"))
+  expect same("<b><a href=1><img></a></b>", "<a href=1><b><img></b></a>")
+}
+
+test "an icon is never lost" {
+  inside = each("", " ", "<b></b>", "<b> </b>")
+  expect not same("<i class=save>{inside}</i>", each("", "<i class=trash>{inside}</i>"))
+}
+
+test "comments are ignored, even in the middle of a word" {
+  expect same("a<!--x-->b <!--y--> c", "ab c")
+}
+
+test "spaces collapse across tags, and go at the edges of blocks" {
+  expect same(
+    " <div>\n <p> <b> a </b> \t<sup> b </sup> </p> </div>",
+    "<div><p><b>a</b> <sup>b</sup></p></div>",
+  )
+  expect same("a <button> b </button> c", "a <button>b</button> c")
+}
+
+test "a space between two words is never discarded" {
+  name = each("b", "u", "code", "sup")
+  expect not same("x<{name}> </{name}>y", each("xy", "x<{name}></{name}>y"))
+  expect not same("a <img> b", each("a <img>b", "a<img> b"))
+  expect not same("<button>a </button> b", "<button>a </button>b")
+}
+
+test "a space has the formatting that shows on it" {
+  expect same("x<b> </b>y", "x y")
+  expect same("<b>x</b> <b>y</b>", "<b>x y</b>")
+  expect same("<a href=1>x</a><a href=1> </a><a href=1> y</a>", "<a href=1>x y</a>")
+  expect not same(each("x<u> </u>y", "x<b class=lit> </b>y"), "x y")
+}
+
+test "a no-break space isn't whitespace" {
+  expect not same("a&nbsp;b", "a b")
+  expect not same("<p>&nbsp;</p>", "<p></p>")
+}
+
+test "preserved whitespace is compared character for character" {
+  spaces = ["", " ", "  ", "\t", "\n", " \n", "\n "]
+  shape = each("<pre>_</pre>", "<pre>_a</pre>", "<pre><p><b>a_</b></p></pre>", "a <code>_</code> b")
+  for left in spaces {
+    for right in spaces {
+      expect same(shape.replace("_", left), shape.replace("_", right)) == (left == right)
+    }
+  }
+}
+
+test "formatting is still flattened where whitespace is preserved" {
+  expect same("<pre><b><i>a \n</i></b></pre>", "<pre><i><b>a </b><b>\n</b></i></pre>")
+}

@@ -1,0 +1,18 @@
+import equimark { DefaultAttribute, Profile, Rules, SetAttribute, equivalent, parse_html }
+
+pub fn sample_profile() -> Profile {
+  Profile.new(Rules {
+    blocks: ["div", "p", "h1", "pre", "ul", "ol", "li"],
+    inline_blocks: ["button"],
+    formatting: ["a", "b", "i", "u", "code"],
+    unseen_on_spaces: ["b", "i"],
+    preserving: ["pre", "code"],
+    unordered: ["ul", "tags"],
+    sets: [SetAttribute { name: "class" }],
+    defaults: [DefaultAttribute { element: "input", name: "type", value: "text" }],
+  })
+}
+
+pub fn same(left: Str, right: Str) -> Bool {
+  equivalent(parse_html(left), parse_html(right), sample_profile())
+}
