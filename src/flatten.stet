@@ -4,15 +4,9 @@ import ./outline { Entry, Origin }
 import ./profile { Layout, Profile, Tag }
 import ./spacing { Role }
 import ./style as styles { Style }
+import ./token { Content, Symbol, Token }
 import ./tree { Element }
 import ./whitespace
-
-pub type Content = word(Text) | space | preserved_space(Text) | start(Tag) | end
-
-// The part of a token that's compared.
-pub data Symbol { content: Content, style: Style }
-
-pub data Token { symbol: Symbol, role: Role, origin: Origin }
 
 // The most that a node holds. An element that isn't flattened counts as a word.
 type Filling = nothing | spaces | words
@@ -23,6 +17,7 @@ type Scope {
   style: Style = styles.plain(),
   space_style: Style = styles.plain(),
   is_preserving: Bool = false,
+  is_unordered: Bool = false,
   space_role: Role = :space,
   end_role: Role? = none,  // A flattened element has no end tag.
 }
@@ -33,7 +28,10 @@ pub fn flatten(entries: [Entry], profile: Profile) -> List<Token> {
   var kept = List<Token>()
   for at, token in take tokens {
     if not stays[at] { continue }
-    if edit kept.last() is some(previous) and previous.symbol.absorb(token.symbol) { continue }
+    if edit kept.last() is some(previous) and absorb(edit previous.symbol, token.symbol) {
+      continue
+    }
+
     kept.push(token)
   }
 
@@ -42,10 +40,10 @@ pub fn flatten(entries: [Entry], profile: Profile) -> List<Token> {
 
 // Joins the next symbol to this one if they're parts of the same word or gap, as in
 // <b>a</b><b>b</b>.
-fn Symbol.absorb(edit self, next: Symbol) -> Bool {
-  if @style != next.style { return false }
+fn absorb(edit symbol: Symbol, next: Symbol) -> Bool {
+  if symbol.style != next.style { return false }
 
-  match edit @content {
+  match edit symbol.content {
     :word(text) if next.content is :word(more) => text.add(more)
     :preserved_space(text) if next.content is :preserved_space(more) => text.add(more)
     :space if next.content is :space => {}
@@ -119,18 +117,27 @@ fn Scope.open(
       @space_role
     }
 
-    return Scope { entry, style, space_style, is_preserving, space_role }
+    return Scope {
+      entry,
+      style,
+      space_style,
+      is_preserving,
+      is_unordered: @is_unordered,
+      space_role,
+    }
   }
 
+  // An element that may be moved can't let its spaces depend on its neighbors.
+  (role, end_role) = tag_roles(profile.layout(element.name), filling != :words or @is_unordered)
+
   // The formatting around an element goes on its start tag, and its contents start out plain.
-  (role, end_role) = tag_roles(profile.layout(element.name), filling != :words)
   tokens.push(Token {
     symbol: Symbol { content: :start(tag), style: @style },
     role,
     origin: Origin { entry, point: :start },
   })
 
-  Scope { entry, is_preserving, end_role }
+  Scope { entry, is_preserving, is_unordered: profile.is_unordered(element.name), end_role }
 }
 
 fn close_up_to(parent: Size?, edit scopes: List<Scope>, edit tokens: List<Token>) {

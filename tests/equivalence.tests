@@ -73,3 +73,24 @@ test "preserved whitespace is compared character for character" {
 test "formatting is still flattened where whitespace is preserved" {
   expect same("<pre><b><i>a \n</i></b></pre>", "<pre><i><b>a </b><b>\n</b></i></pre>")
 }
+
+test "unordered children may trade places, at every level" {
+  expect same("<ul><li>a</li> <li>b</li></ul>", "<ul><li>b</li><li> a </li></ul>")
+  expect same("<ul><ul><x/><z/></ul><ul><y/></ul></ul>", "<ul><ul><y/></ul><ul><z/><x/></ul></ul>")
+  expect same(
+    "<tags><x> a </x> <b><x> b </x></b></tags>",
+    "<tags><b><x> b </x></b> <x> a </x></tags>",
+  )
+}
+
+test "unordered children are counted, and their own children keep their order" {
+  expect not same("<ul><x/><x/><y/></ul>", each("<ul><x/><y/></ul>", "<ul><x/><y/><y/></ul>"))
+  expect not same("<ul><li><x/><y/></li></ul>", "<ul><li><y/><x/></li></ul>")
+}
+
+test "the text among unordered children stays in place" {
+  expect same("<tags><x/> and <y/></tags>", "<tags><y/> and <x/></tags>")
+  expect not same("<tags>a<x/>b</tags>", "<tags>b<x/>a</tags>")
+  expect not same("<tags><x>a</x> <x>b</x></tags>", "<tags><x>a</x><x>b</x></tags>")
+  expect not same("<pre><ul> <li/>\n</ul></pre>", "<pre><ul>\n<li/> </ul></pre>")
+}

@@ -1,0 +1,46 @@
+// A flattened document is a list of tokens. An *item* is one word or space of it, or one element
+// with all of its tokens.
+
+import ./outline { Origin }
+import ./profile { Tag }
+import ./spacing { Role }
+import ./style { Style }
+
+pub type Content = word(Text) | space | preserved_space(Text) | start(Tag) | end
+
+// The part of a token that's compared.
+pub data Symbol { content: Content, style: Style }
+
+pub data Token { symbol: Symbol, role: Role, origin: Origin }
+
+pub data Item { tokens: [Token] }
+
+// Splits a list of tokens, whose tags have to be balanced, into its outermost items.
+pub fn items_of(tokens: [Token]) -> List<Item> {
+  var items = List<Item>(), start = 0, depth = 0
+  for at, token in tokens {
+    if token.symbol.content is :start(_) { depth += 1 }
+    if token.symbol.content is :end { depth -= 1 }
+    if depth == 0 {
+      items.push(Item { tokens: tokens[start..at + 1] })
+      start = at + 1
+    }
+  }
+
+  items
+}
+
+pub fn Item.is_element(self) -> Bool { @tokens[0].symbol.content is :start(_) }
+
+// Puts `elements` where the elements of `items` are, and leaves the text between them in place.
+pub fn with_elements(items: [Item], elements: [Item]) -> List<Item> {
+  var arranged = copy items, next = 0
+  for edit item in arranged {
+    if item.is_element() {
+      item = elements[next]
+      next += 1
+    }
+  }
+
+  arranged
+}
