@@ -29,6 +29,10 @@ test "an icon is never lost" {
   expect not same("<i class=save>{inside}</i>", each("", "<i class=trash>{inside}</i>"))
 }
 
+test "an icon's spaces collapse into one" {
+  expect same("<i class=save> <!--x--> </i>", "<i class=save> </i>")
+}
+
 test "comments are ignored, even in the middle of a word" {
   expect same("a<!--x-->b <!--y--> c", "ab c")
 }

@@ -1,0 +1,148 @@
+// A slow model that works one character at a time, and shares no code with the package.
+
+import equimark { Element, Node, Profile, Rules, equivalent }
+import ./generate { trials }
+
+// A character or a tag. `shape` is how it looks to a space: a "w" for a word, a "|" for the edge of
+// a line, a " " for a space that may collapse, and nothing for an inline tag.
+data Cell { text: Text, shape: Text, opens: Text? = none, closes: Bool = false }
+
+data Context {
+  style: List<(Text, Text)> = [],
+  is_preserving: Bool = false,
+  is_unordered: Bool = false,
+  is_icon: Bool = false,
+}
+
+// Returns the text in some nodes, with a "w" for each element that's more than formatting.
+fn contents(nodes: [Node], rules: Rules) -> Text {
+  var all = ""
+  for node in nodes {
+    if node is :text(text) { all.add(text) }
+    if node is :element(element) {
+      all.add(if only_formats(element, rules) { contents(element.children, rules) } else { "w" })
+    }
+  }
+
+  all
+}
+
+fn only_formats(element: Element, rules: Rules) -> Bool {
+  rules.formatting.has(element.name)
+    and (element.attributes.is_empty() or contents(element.children, rules) != "")
+}
+
+fn describe(style: [(Text, Text)]) -> Text {
+  var in_force = Map<Text, List<Text>>()
+  for (name, id) in style {
+    edit ids = in_force.get_or_insert(name, [])
+    if ids.last() != id { ids.push(id) }
+  }
+
+  in_force.map((name, ids) => "{name}{ids}").sorted().join("")
+}
+
+fn character_cell(character: Char, context: Context, rules: Rules) -> Cell {
+  if context.is_preserving or character is not ' ' | '\n' | '\t' {
+    return Cell { text: "{character}{describe(context.style)};", shape: "w" }
+  }
+
+  seen = context.style.filter(((name, id)) => id != "" or not rules.unseen_on_spaces.has(name))
+  Cell { text: "_{describe(seen)};", shape: if context.is_icon { "w" } else { " " } }
+}
+
+fn element_cells(element: Element, context: Context, rules: Rules) -> List<Cell> {
+  name = element.name
+  id = element.attributes.get("id") else ""
+  is_preserving = context.is_preserving or rules.preserving.has(name)
+  is_blank = contents(element.children, rules).is_blank()
+  if only_formats(element, rules) {
+    var inner = Context {
+      ..context,
+      is_preserving,
+      is_icon: context.is_icon or (is_blank and id != ""),
+    }
+
+    inner.style.push((name, id))
+    return cells(element.children, inner, rules)
+  }
+
+  var shapes = ("", "")
+  if is_blank or context.is_unordered { shapes = ("w", "w") }
+  if rules.inline_blocks.has(name) { shapes = ("w|", "|w") }
+  if rules.blocks.has(name) { shapes = ("|", "|") }
+  var all: List<Cell> = [
+    Cell { text: "<{name}{id} {describe(context.style)}>", shape: shapes.0, opens: name },
+  ]
+  all.append(
+    cells(
+      element.children,
+      Context { is_preserving, is_unordered: rules.unordered.has(name) },
+      rules,
+    )
+  )
+  all.push(Cell { text: "</>", shape: shapes.1, closes: true })
+  all
+}
+
+fn cells(nodes: [Node], context: Context, rules: Rules) -> List<Cell> {
+  var all = List<Cell>()
+  for node in nodes {
+    if node is :element(element) { all.append(element_cells(element, context, rules)) }
+    if node is :text(text) {
+      for character in text.chars { all.push(character_cell(character, context, rules)) }
+    }
+  }
+
+  all
+}
+
+fn is_collapsed(all: [Cell], at: Size) -> Bool {
+  if all[at].shape != " " { return false }
+
+  before = all[..at].map(cell => cell.shape).join("")
+  after = all[at..].map(cell => cell.shape).join("")
+  not (before.ends_with("w") and after.trim_start().starts_with("w"))
+}
+
+// Writes out the cells up to the end of their parent.
+fn write(edit rest: Deque<Cell>, is_unordered: Bool, rules: Rules) -> Text {
+  var frame = "", children = List<Text>()
+  while rest.pop_front() is some(cell) and not cell.closes {
+    if cell.opens is some(name) {
+      frame.add("*")
+      children.push(cell.text + write(edit rest, rules.unordered.has(name), rules))
+    } else {
+      frame.add(cell.text)
+    }
+  }
+
+  if is_unordered { children.sort() }
+  "{frame}({children.join(",")})"
+}
+
+fn model(document: [Node], rules: Rules) -> Text {
+  all = cells(document, Context {}, rules)
+  var kept = Deque<Cell>()
+  for at, cell in all {
+    // Even an icon's spaces collapse into one.
+    repeats_space = cell.text.starts_with("_") and kept.last()?.text == cell.text
+    if not repeats_space and not is_collapsed(all, at) { kept.push_back(cell) }
+  }
+
+  write(edit kept, false, rules)
+}
+
+test "the verdict agrees with the model, under any profile" (seed: u32) {
+  for trial in trials(seed) {
+    expected = model(trial.left, trial.rules) == model(trial.right, trial.rules)
+    expect equivalent(trial.left, trial.right, Profile.new(trial.rules)) == expected
+  }
+}
+
+test "the trials have plenty of both verdicts" {
+  edited =
+    [1, 2, 3, 4, 5].flat_map(seed => trials(u32(seed))).filter(trial => trial.left != trial.right)
+  alike = edited.count(trial => equivalent(trial.left, trial.right, Profile.new(trial.rules)))
+  expect alike >= 20 and edited.size - alike >= 20
+}
