@@ -3,11 +3,11 @@
 import ./flatten { flatten }
 import ./outline { Entry }
 import ./profile { Profile, Tag }
-import ./token { Item, Symbol, Token, items_of, with_elements }
+import ./token { Item, Symbol, Token, items_of, symbols, with_elements }
 import ./tree { Node }
 
 pub fn meaning(document: [Node], profile: Profile) -> List<Symbol> {
-  canonical_tokens(outline.entries(document), profile).map(token => token.symbol)
+  symbols(canonical_tokens(outline.entries(document), profile))
 }
 
 // Flattens a document, and sorts the children of its unordered elements, innermost first.

@@ -15,6 +15,8 @@ pub data Token { symbol: Symbol, role: Role, origin: Origin }
 
 pub data Item { tokens: [Token] }
 
+pub fn symbols(tokens: [Token]) -> List<Symbol> { tokens.map(token => token.symbol) }
+
 // Splits a list of tokens, whose tags have to be balanced, into its outermost items.
 pub fn items_of(tokens: [Token]) -> List<Item> {
   var items = List<Item>(), start = 0, depth = 0
@@ -30,7 +32,14 @@ pub fn items_of(tokens: [Token]) -> List<Item> {
   items
 }
 
-pub fn Item.is_element(self) -> Bool { @tokens[0].symbol.content is :start(_) }
+// The word or the space itself, or an element's start tag.
+pub fn Item.head(self) -> read Symbol { @tokens[0].symbol }
+
+pub fn Item.is_element(self) -> Bool { @head().content is :start(_) }
+pub fn Item.is_space(self) -> Bool { @head().content is :space | :preserved_space(_) }
+
+// The tokens between an element's tags.
+pub fn Item.contents(self) -> [Token] { @tokens[1..@tokens.size - 1] }
 
 // Puts `elements` where the elements of `items` are, and leaves the text between them in place.
 pub fn with_elements(items: [Item], elements: [Item]) -> List<Item> {
