@@ -4,8 +4,12 @@
 pub module
 
 import ./src/canonical
+import ./src/difference
+import ./src/location
+import ./src/outline
 import ./src/profile as profiles
 import ./src/reader
+import ./src/report
 import ./src/tree
 
 pub type Node = tree.Node
@@ -18,10 +22,24 @@ pub type DefaultAttribute = profiles.DefaultAttribute
 pub type Profile = profiles.Profile
 pub type ProfileError = profiles.ProfileError
 
+pub type Difference = difference.Difference
+pub type Change = difference.Change
+pub type Run = difference.Run
+pub type Tag = profiles.Tag
+pub type Location = location.Location
+pub type Point = outline.Point
+
 // Reads HTML in which every element is closed, apart from void ones such as <br>.
 pub fn parse_html(source: Str) -> List<Node> fails ParseError { reader.parse_html(source) }
 
 // Says whether two documents mean the same.
 pub fn equivalent(left: [Node], right: [Node], profile: Profile) -> Bool {
   canonical.meaning(left, profile) == canonical.meaning(right, profile)
+}
+
+// Returns each real difference, in the order of the left document.
+pub fn compare(left: [Node], right: [Node], profile: Profile) -> List<Difference> {
+  claim result.is_empty() == equivalent(left, right, profile)
+
+  report.compare(left, right, profile)
 }

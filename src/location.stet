@@ -1,7 +1,7 @@
 // Places in the trees that the caller passed in.
 
 import ./outline { Entry, Origin, Point }
-import ./tree { Node }
+import ./tree { Element, Node }
 
 pub data Location {
   // The child's index at each level, from 0, counting every node. It's empty for the document.
@@ -60,6 +60,11 @@ pub fn Locator.locate(self, origin: Origin) -> Location {
     point: origin.point,
     xpath: "/{steps.join("/")}",
   }
+}
+
+pub fn Locator.element(self, entry: Size) -> read Element {
+  :element(element) = @entries[entry].node else panic("the entry isn't an element")
+  element
 }
 
 fn xpath_name(node: Node) -> Str {

@@ -1,0 +1,184 @@
+// Finds the differences between two documents.
+
+import ./canonical { canonical_tokens, meaning }
+import ./difference { Change, Difference, Run }
+import ./edits
+import ./location { Location, Locator }
+import ./outline { Entry, Origin }
+import ./pairing { Pair }
+import ./profile { Profile, Tag }
+import ./token { Item, Token, items_of, symbols }
+import ./tree { Element, Node }
+
+pub fn compare(left: [Node], right: [Node], profile: Profile) -> List<Difference> {
+  claim result.is_empty() == (meaning(left, profile) == meaning(right, profile))
+
+  left_entries = outline.entries(left)
+  right_entries = outline.entries(right)
+  left_tokens = canonical_tokens(left_entries, profile)
+  right_tokens = canonical_tokens(right_entries, profile)
+  if symbols(left_tokens) == symbols(right_tokens) { return [] }
+
+  var report = Report { left: Locator.new(left_entries), right: Locator.new(right_entries) }
+  end = Origin { entry: none, point: :end }
+  var waiting: List<Task> = [
+    Task {
+      left: Children.new(left_tokens, end),
+      right: Children.new(right_tokens, end),
+      is_unordered: false,
+    },
+  ]
+  while waiting.pop() is some(task) {
+    for pair in report.add_children(task, profile) {
+      a = task.left.items[pair.left]
+      b = task.right.items[pair.right]
+      report.add_start_tags(a, b)
+      is_unordered = profile.is_unordered(tag_of(a).name) or profile.is_unordered(tag_of(b).name)
+      waiting.push(Task { left: Children.of(a), right: Children.of(b), is_unordered })
+    }
+  }
+
+  if report.differences.is_empty() { panic("documents that differ have a difference") }
+  report.differences.sorted_by(each => reading_order(each.left))
+}
+
+// The items in an element or a document, in the order that they were written.
+type Children { items: List<Item>, end: Origin }
+
+fn Children.new(tokens: [Token], end: Origin) -> Children {
+  Children { items: items_of(tokens).sorted_by(entry_of), end }
+}
+
+fn Children.of(element: Item) -> Children {
+  Children.new(element.contents(), element.tokens[element.tokens.size - 1].origin)
+}
+
+fn Children.origin(self, at: Size) -> Origin {
+  if at == @items.size { @end } else { @items[at].tokens[0].origin }
+}
+
+// Children that have yet to be compared.
+type Task { left: Children, right: Children, is_unordered: Bool }
+
+type Report { left: Locator, right: Locator, differences: List<Difference> = [] }
+
+fn Report.add(edit self, take change: Change, left: Origin, right: Origin) {
+  @differences.push(Difference { change, left: @left.locate(left), right: @right.locate(right) })
+}
+
+// Adds the differences at one level, and returns the elements that correspond but aren't the same.
+fn Report.add_children(edit self, task: Task, profile: Profile) -> List<Pair> {
+  left = task.left.items[..]
+  right = task.right.items[..]
+  script = if task.is_unordered {
+    edits.in_any_order(left, right)
+  } else {
+    edits.in_order(left, right)
+  }
+
+  var changed = List<Pair>()
+  for step in script {
+    (change, at) = match step {
+      :text(start, end) => {
+        before = runs(left[start.left..end.left], profile)
+        after = runs(right[start.right..end.right], profile)
+        (Change.text(before, after), start)
+      }
+      :removed(place) => (Change.removed(tag_of(left[place.left])), place)
+      :added(place) => (Change.added(tag_of(right[place.right])), place)
+      :paired(pair) => {
+        if not are_same(left[pair.left], right[pair.right]) { changed.push(pair) }
+        continue
+      }
+    }
+
+    @add(change, task.left.origin(at.left), task.right.origin(at.right))
+  }
+
+  changed
+}
+
+fn Report.add_start_tags(edit self, left: Item, right: Item) {
+  left_element = @left.element(entry_of(left))
+  right_element = @right.element(entry_of(right))
+  var changes = List<Change>()
+  if left_element.name != right_element.name {
+    changes.push(:renamed(left_element.name, right_element.name))
+  }
+
+  for name in changed_attributes(tag_of(left), tag_of(right)) {
+    (before, after) = (left_element.attributes.get(name), right_element.attributes.get(name))
+
+    // A renamed element may have other sets and defaults, but the renaming already says so.
+    if before != after { changes.push(:attribute(name, before, after)) }
+  }
+
+  if left.head().style != right.head().style {
+    changes.push(:formatting(left.head().style.value, right.head().style.value))
+  }
+
+  for change in take changes { @add(change, left.tokens[0].origin, right.tokens[0].origin) }
+}
+
+fn changed_attributes(left: Tag, right: Tag) -> List<Text> {
+  shared = Set.of(left.attributes).intersection(Set.of(right.attributes))
+  changed = (left.attributes + right.attributes).filter(attribute => not shared.has(attribute))
+  var names = changed.map(((name, _)) => name).sorted()
+  names.dedup()
+  names
+}
+
+fn runs(items: [Item], profile: Profile) -> List<Run> {
+  var joined = List<Run>()
+  for at, item in items {
+    text: Str = match item.head().content {
+      :word(characters) | :preserved_space(characters) => characters
+      :space => " "
+      :start(_) | :end => panic("a text edit holds no elements")
+    }
+
+    style = apparent_style(items, at, profile)
+    if edit joined.last() is some(run) and run.style == style {
+      run.text.add(text)
+    } else {
+      joined.push(Run { text, style })
+    }
+  }
+
+  joined
+}
+
+// A space between two bold words is counted as bold if it looks no different, to keep them one run.
+fn apparent_style(items: [Item], at: Size, profile: Profile) -> List<Tag> {
+  own = items[at].head().style.value
+  if items[at].head().content is not :space or at == 0 or at == items.size - 1 { return own }
+
+  around = items[at - 1].head().style.value
+  looks_the_same = around.filter(tag => profile.shows_on_spaces(tag)) == own
+  if looks_the_same and items[at + 1].head().style.value == around { around } else { own }
+}
+
+fn are_same(left: Item, right: Item) -> Bool {
+  left.tokens.size == right.tokens.size
+    and every at, token in left.tokens { token.symbol == right.tokens[at].symbol }
+}
+
+fn tag_of(element: Item) -> read Tag {
+  :start(tag) = element.head().content else panic("an element begins with its start tag")
+  tag
+}
+
+fn entry_of(item: Item) -> Size {
+  item.tokens[0].origin.entry else panic("a token comes from a node")
+}
+
+fn reading_order(location: Location) -> List<Int> {
+  var key = location.path.map(index => Int(index))
+  match location.point {
+    :start => {}
+    :byte(offset) => key.push(offset)
+    :end => key.push(Int.max_value())
+  }
+
+  key
+}
