@@ -82,6 +82,9 @@ fn Report.add_children(edit self, task: Task, profile: Profile) -> List<Pair> {
       :text(start, end) => {
         before = runs(left[start.left..end.left], profile)
         after = runs(right[start.right..end.right], profile)
+
+        // If a space is preserved on just one side, the real difference is in what encloses it.
+        if before == after { continue }
         (Change.text(before, after), start)
       }
       :removed(place) => (Change.removed(tag_of(left[place.left])), place)

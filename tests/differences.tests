@@ -63,3 +63,8 @@ test "separate changes come back in reading order" {
   expect changes("<p>a x b</p>c<p>d</p>", "<p>1 x 2</p>3<p>4</p>")
     == [`text "a" became "1"`, `text "b" became "2"`, `text "c" became "3"`, `text "d" became "4"`]
 }
+
+test "a space that's only preserved on one side is the same space" {
+  expect changes("<code><sup>a b</sup></code>", "<sup>a b</sup>")
+    == ["formatting went from <code> to plain"]
+}

@@ -1,0 +1,96 @@
+// What must never happen, checked on the original trees under random profiles.
+
+import equimark { Change, Location, Node, Profile, Rules, Run, compare, equivalent }
+import ./generate { trials }
+
+// Returns the words that a reader would see. Preserved whitespace is spelled out, as a part of
+// them.
+fn visible_text(nodes: [Node], rules: Rules, is_preserving: Bool = false) -> Text {
+  var all = ""
+  for node in nodes {
+    match node {
+      :text(text) if is_preserving =>
+        all.add(text.replace(" ", "S").replace("\n", "N").replace("\t", "T"))
+      :text(text) => all.add(text)
+      :comment(_) => {}
+      :element(element) => {
+        name = element.name
+        inside = visible_text(element.children, rules, is_preserving or rules.preserving.has(name))
+        all.add(
+          if rules.blocks.has(name) or rules.inline_blocks.has(name) {
+            " {inside} "
+          } else {
+            inside
+          }
+        )
+      }
+    }
+  }
+
+  all
+}
+
+test "equivalent documents have the same words and the same preserved whitespace" (seed: u32) {
+  for trial in trials(seed) {
+    rules = Rules { ..trial.rules, unordered: [] }
+    if equivalent(trial.left, trial.right, Profile.new(rules)) {
+      expect visible_text(trial.left, rules).words().list()
+        == visible_text(trial.right, rules).words().list()
+    }
+  }
+}
+
+fn is_in(document: [Node], location: Location) -> Bool {
+  match (location.node_in(document), location.point) {
+    (none, :end) => location.path.is_empty()
+    (some(:element(_)), :start | :end) => true
+    (some(:text(text)), :byte(offset)) => offset < text.size
+    else => false
+  }
+}
+
+fn starts_at(runs: [Run], document: [Node], location: Location) -> Bool {
+  [run, ..] = runs else return true
+  (some(:text(text)), :byte(offset)) =
+    (location.node_in(document), location.point) else return false
+  text[offset] == run.text[0] or (run.text[0] == ' ' and text[offset].is_space())
+}
+
+fn name_at(document: [Node], location: Location) -> Text? {
+  :element(element) = try location.node_in(document) else return none
+  element.name
+}
+
+fn attribute_at(document: [Node], location: Location, name: Str) -> Text? {
+  :element(element) = try location.node_in(document) else return none
+  element.attributes.get(name)
+}
+
+test "every difference can be seen at its locations" (seed: u32) {
+  for trial in trials(seed) {
+    profile = Profile.new(trial.rules)
+    differences = compare(trial.left, trial.right, profile)
+    expect differences.is_empty() == equivalent(trial.left, trial.right, profile)
+    for found in differences {
+      expect is_in(trial.left, found.left) and is_in(trial.right, found.right)
+      names = (name_at(trial.left, found.left), name_at(trial.right, found.right))
+      match found.change {
+        :text(left, right) => {
+          expect left != right
+          expect starts_at(left, trial.left, found.left)
+            and starts_at(right, trial.right, found.right)
+        }
+        :attribute(name, left, right) => {
+          expect left != right
+          expect attribute_at(trial.left, found.left, name) == left
+          expect attribute_at(trial.right, found.right, name) == right
+        }
+        :removed(tag) => expect names.0 == tag.name
+        :added(tag) => expect names.1 == tag.name
+        :renamed(left, right) => expect left != right and names.0 == left and names.1 == right
+        :formatting(left, right) =>
+          expect left != right and names.0 is not none and names.1 is not none
+      }
+    }
+  }
+}
