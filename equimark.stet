@@ -5,6 +5,7 @@ pub module
 
 import ./src/canonical
 import ./src/difference
+import ./src/html_rules as preset
 import ./src/location
 import ./src/outline
 import ./src/profile as profiles
@@ -31,6 +32,9 @@ pub type Point = outline.Point
 
 // Reads HTML in which every element is closed, apart from void ones such as <br>.
 pub fn parse_html(source: Str) -> List<Node> fails ParseError { reader.parse_html(source) }
+
+// Returns rules for HTML with its default styles, which you can add to.
+pub fn html_rules() -> Rules { preset.html_rules() }
 
 // Says whether two documents mean the same.
 pub fn equivalent(left: [Node], right: [Node], profile: Profile) -> Bool {
