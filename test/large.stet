@@ -1,0 +1,45 @@
+// Compares documents that are far wider and deeper than a template's output, and times each.
+
+import equimark { Profile, compare, html_rules, parse_html }
+
+fn rows(count: Size, row: fn(Int) -> Text) -> Text { List.filled_by(count, at => row(at)).join("") }
+
+fn nested(name: Str, depth: Size, inside: Str) -> Text {
+  "<{name}><p>x</p>".repeat(depth) + inside + "</{name}>".repeat(depth)
+}
+
+fn check(title: Str, left: Str, right: Str, expected: Int) {
+  var rules = html_rules()
+  rules.unordered.push("ul")
+  started = Clock.monotonic()
+  found = compare(parse_html(left), parse_html(right), Profile.new(rules)).size
+  Console.print(
+    "{title}: {left.size.with_commas()} bytes in {(Clock.monotonic() - started).ms()} ms"
+  )
+  if found != expected {
+    panic("{title}: expected {expected} differences, but found {found}")
+  }
+}
+
+fn main() {
+  count = 50_000
+  forward = rows(count, at => "<li class='a b'>Row <b><i>{at}</i></b></li>\n")
+  backward = rows(count, at => "<li class='b a'>Row <i><b>{count - 1 - at}</b></i></li>")
+  check("reversed list", "<ul>{forward}</ul>", "<ul>{backward}</ul>", 0)
+  check("one more in a reversed list", "<ul>{forward}</ul>", "<ul><li/>{backward}</ul>", 1)
+  check("every row changed", forward, forward.replace("Row", "Line"), count)
+  check(
+    "one row changed, deep in a page",
+    nested("div", 30, forward),
+    nested("div", 30, forward.replace(">777<", ">x<")),
+    1,
+  )
+
+  check("every word changed", rows(count, at => "a{at} "), rows(count, at => "b{at} "), 1)
+  check("one word in many pieces", "<b>a</b>".repeat(count), "<b>{"a".repeat(count)}</b>", 0)
+  check("repetitive text", "a b c ".repeat(count), "a b d ".repeat(count), count)
+
+  check("deep and equivalent", nested("div", count, "a"), nested("div", count, " a"), 0)
+  check("deep and different", nested("div", 2000, "a"), nested("div", 2000, "b"), 1)
+  check("deep and unordered", nested("ul", 1000, "a"), nested("ul", 1000, "b"), 1)
+}
