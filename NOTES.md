@@ -12,3 +12,19 @@
 4. My test doesn't break over anything that my profile says is the same, and it does break over any other change.
 5. I get at least one difference exactly when the documents aren't equivalent.
 6. Each difference points to the right place in both of the trees that I passed in.
+
+## Other rules
+- Whitespace is the space, tab, line feed, form feed and carriage return. A no-break space is part of a word.
+- Names, values and text are compared exactly, with no folding of case or Unicode forms.
+- The start and end of a document are the edges of a block.
+- Of several spaces in a row, the first one counts, in its own place and style. So `<u>a </u>b` differs from `<u>a</u> b`.
+- Comments are ignored.
+- An inline element with no words or elements in it, such as `<img>`, counts as a word. Spaces don't collapse across its tags, or across those of an unordered element's inline child.
+- If an unordered element has both blocks and inline children, an order that puts a space between two inline ones differs from an order that has no such space. Rule 3 wins over rule 4 there.
+- Formatting only trades places with other formatting, so `<b><p>a</p></b>` differs from `<p><b>a</b></p>`.
+- Formatting inside the very same formatting adds nothing. Two tags with one name and different attributes keep their order, since the inner one overrides the outer.
+- Formatting with attributes is never lost. If it's empty, as an icon is, it's compared as an element, and if it holds only whitespace, one space is kept. It always shows on spaces.
+- An element's own default overrides one for all elements. An empty attribute differs from an absent one, unless its default is empty.
+- A profile is refused if an element is in two of `blocks`, `inline_blocks` and `formatting`, is both formatting and unordered, or is unseen on spaces without being formatting, or if an attribute has two different defaults for the same elements.
+- Text is reported by whole words, and changes with only a space between them are one difference. A report isn't always the shortest possible.
+- `parse_html` lowercases names, reads CR LF as LF, keeps the line break after `<pre>`, takes `<x/>` as an empty element, and reads a doctype as a comment.
