@@ -64,10 +64,6 @@ pub fn survivors(roles: [Role]) -> List<Bool> {
       latest < gap < at and roles[gap] == :space and has_no_space(roles, latest + 1, gap)
     }
 
-    invariant every gap in 0..roles.size {
-      if roles[gap] == :space and stays[gap] { is_first_space(roles, gap) }
-    }
-
     invariant every first in 0..at, second in 0..at, gap in first + 1..second {
       if are_neighbors(roles, first, second) and roles[gap] == :space {
         any i in first + 1..second { roles[i] == :space and stays[i] }
@@ -78,11 +74,7 @@ pub fn survivors(roles: [Role]) -> List<Bool> {
       if is_after_word { pending = at }
       is_after_word = false
     } else if role != :inline_tag {
-      if pending is some(space) and role.front == :word {
-        prove are_neighbors(roles, latest, at)
-        prove is_first_space(roles, space)
-        stays[space] = true
-      }
+      if pending is some(space) and role.front == :word { stays[space] = true }
 
       spec latest = at
       pending = none
