@@ -1,10 +1,17 @@
 // Random documents, and small edits that may or may not change what they mean.
 
-import equimark { Element, Node, Rules }
+import equimark { DefaultAttribute, Element, Node, Rules, SetAttribute }
 import random { Rng }
 
 const names: List<Text> = ["p", "q", "r", "s"]
 const texts: List<Text> = ["", " ", " ", "\n\t", "a", "é", "a ", " a", " a  é "]
+
+// Every kind of whitespace, and then characters that are easily taken for it, or for each other.
+const characters = " \t\n\r\u{c}\u{b}\u{85}\u{a0}\u{2003}aAà".char_list()
+
+const attribute_names: List<Text> = ["id", "class", "rel"]
+
+const values: List<Text> = ["", " ", "x", "X", "xy", "x y", "y x", "\tx\r\ny\u{c}x ", "x\u{a0}y"]
 
 pub data Trial { rules: Rules, left: List<Node>, right: List<Node> }
 
@@ -19,6 +26,8 @@ pub fn trials(seed: u32) -> List<Trial> {
 
   made
 }
+
+fn one_of<T: Copy>(choices: [T], edit rng: Rng) -> T { choices[rng.below(choices.size)] }
 
 fn random_rules(edit rng: Rng) -> Rules {
   var rules = Rules {}
@@ -40,7 +49,36 @@ fn random_rules(edit rng: Rng) -> Rules {
     }
   }
 
+  for name in attribute_names {
+    add_attribute_rules(edit rules, none, name, edit rng)
+    for element in names { add_attribute_rules(edit rules, element, name, edit rng) }
+  }
+
+  rng.shuffle(edit rules.sets)
+  rng.shuffle(edit rules.defaults)
   rules
+}
+
+fn add_attribute_rules(edit rules: Rules, element: Str?, name: Str, edit rng: Rng) {
+  if rng.below(4) == 0 { rules.sets.push(SetAttribute { element, name }) }
+  if rng.below(3) == 0 {
+    rules.defaults.push(DefaultAttribute { element, name, value: one_of(values, edit rng) })
+  }
+}
+
+fn random_text(edit rng: Rng) -> Text {
+  var text = one_of(texts, edit rng)
+  while rng.below(3) == 0 { text = mistyped(text, edit rng) }
+  text
+}
+
+// Adds, removes or replaces a character.
+fn mistyped(text: Str, edit rng: Rng) -> Text {
+  var typed = text.char_list()
+  at = rng.below(typed.size + 1)
+  if at < typed.size and rng.below(2) == 0 { _ = typed.remove(at) }
+  if rng.below(3) > 0 { typed.insert(at, one_of(characters, edit rng)) }
+  typed.map(character => "{character}").join("")
 }
 
 fn random_nodes(edit rng: Rng, depth: Int) -> List<Node> {
@@ -52,7 +90,7 @@ fn random_nodes(edit rng: Rng, depth: Int) -> List<Node> {
     } else if rng.below(10) == 0 {
       nodes.push(:comment("a"))
     } else {
-      nodes.push(:text(texts[rng.below(texts.size)]))
+      nodes.push(:text(random_text(edit rng)))
     }
   }
 
@@ -60,9 +98,17 @@ fn random_nodes(edit rng: Rng, depth: Int) -> List<Node> {
 }
 
 fn random_element(edit rng: Rng, take children: List<Node>) -> Node {
-  var element = Element { name: names[rng.below(names.size)], children }
-  if rng.below(4) == 0 { element.attributes["id"] = "{rng.below(2)}" }
+  var element = Element { name: one_of(names, edit rng), children }
+  if rng.below(3) == 0 {
+    for _ in 0..=rng.below(3) { set_attribute(edit element, edit rng) }
+  }
+
   :element(element)
+}
+
+fn set_attribute(edit element: Element, edit rng: Rng) {
+  name = one_of(attribute_names, edit rng)
+  element.attributes[name] = one_of(values, edit rng)
 }
 
 fn mutate(edit nodes: List<Node>, edit rng: Rng) {
@@ -73,13 +119,25 @@ fn mutate(edit nodes: List<Node>, edit rng: Rng) {
     return mutate(edit element.children, edit rng)
   }
 
-  match rng.below(6) {
-    0 => nodes.insert(at, :text(texts[rng.below(texts.size)]))
+  match rng.below(8) {
+    0 => nodes.insert(at, :text(random_text(edit rng)))
     1 => _ = nodes.remove(at)
     2 => nodes.swap(at, rng.below(nodes.size))
     3 => nodes[at] = random_element(edit rng, [nodes[at]])
     4 if nodes[at] is :element(element) => nodes[at] = random_element(edit rng, element.children)
+    5 | 6 => retype(edit nodes[at], edit rng)
     else => nodes[at] = inside_out(nodes[at])
+  }
+}
+
+fn retype(edit node: Node, edit rng: Rng) {
+  match edit node {
+    :text(text) | :comment(text) => text = mistyped(text, edit rng)
+    :element(element) => if rng.choice(element.attributes.keys()) is some(name) {
+      element.attributes[name] = one_of(values, edit rng)
+    } else {
+      set_attribute(edit element, edit rng)
+    }
   }
 }
 

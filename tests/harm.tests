@@ -2,6 +2,11 @@
 
 import equimark { Change, Location, Node, Profile, Rules, Run, compare, equivalent }
 import ./generate { trials }
+import ./helpers { is_whitespace, words_in }
+
+fn spelled_out(character: Char) -> Text {
+  if is_whitespace(character) { "[{Int(character)}]" } else { "{character}" }
+}
 
 // Returns the words that a reader would see. Preserved whitespace is spelled out, as a part of
 // them.
@@ -9,8 +14,7 @@ fn visible_text(nodes: [Node], rules: Rules, is_preserving: Bool = false) -> Tex
   var all = ""
   for node in nodes {
     match node {
-      :text(text) if is_preserving =>
-        all.add(text.replace(" ", "S").replace("\n", "N").replace("\t", "T"))
+      :text(text) if is_preserving => all.add(text.chars.map(spelled_out).join(""))
       :text(text) => all.add(text)
       :comment(_) => {}
       :element(element) => {
@@ -34,8 +38,7 @@ test "equivalent documents have the same words and the same preserved whitespace
   for trial in trials(seed) {
     rules = Rules { ..trial.rules, unordered: [] }
     if equivalent(trial.left, trial.right, Profile.new(rules)) {
-      expect visible_text(trial.left, rules).words().list()
-        == visible_text(trial.right, rules).words().list()
+      expect words_in(visible_text(trial.left, rules)) == words_in(visible_text(trial.right, rules))
     }
   }
 }

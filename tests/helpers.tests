@@ -16,3 +16,10 @@ pub fn sample_profile() -> Profile {
 pub fn same(left: Str, right: Str) -> Bool {
   equivalent(parse_html(left), parse_html(right), sample_profile())
 }
+
+pub fn is_whitespace(character: Char) -> Bool { character is ' ' | '\t' | '\n' | '\u{c}' | '\r' }
+
+pub fn words_in(text: Str) -> List<Text> {
+  spaced = text.chars.map(each => if is_whitespace(each) { " " } else { "{each}" }).join("")
+  spaced.split(' ').filter(word => word != "").map(word => copy word)
+}

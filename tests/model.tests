@@ -1,17 +1,51 @@
 // A slow model that works one character at a time, and shares no code with the package.
 
-import equimark { Element, Node, Profile, Rules, equivalent }
+import equimark { Element, Node, Profile, Rules, Tag, equivalent }
 import ./generate { trials }
+import ./helpers { is_whitespace, words_in }
 
 // A character or a tag. `shape` is how it looks to a space: a "w" for a word, a "|" for the edge of
 // a line, a " " for a space that may collapse, and nothing for an inline tag.
 data Cell { text: Text, shape: Text, opens: Text? = none, closes: Bool = false }
 
 data Context {
-  style: List<(Text, Text)> = [],
+  style: List<Tag> = [],
   is_preserving: Bool = false,
   is_unordered: Bool = false,
   is_icon: Bool = false,
+}
+
+fn is_set(element: Str, name: Str, rules: Rules) -> Bool {
+  rules.sets.any(rule => rule.name == name and (rule.element else element) == element)
+}
+
+fn default_of(element: Str, name: Str, rules: Rules) -> Text? {
+  var found: Text? = none
+  for rule in rules.defaults {
+    applies = rule.element == element or (rule.element is none and found is none)
+    if rule.name == name and applies { found = rule.value }
+  }
+
+  found
+}
+
+fn value_of(element: Str, name: Str, written: Str, rules: Rules) -> Text {
+  if not is_set(element, name, rules) { return written }
+
+  Set.of(words_in(written)).keys().sorted().join(" ")
+}
+
+fn tag_of(element: Element, rules: Rules) -> Tag {
+  var tag = Tag { name: element.name }
+  for name in element.attributes.keys().sorted() {
+    value = value_of(element.name, name, element.attributes[name], rules)
+    usual = default_of(element.name, name, rules)
+    if usual.map(written => value_of(element.name, name, written, rules)) != value {
+      tag.attributes.push((name, value))
+    }
+  }
+
+  tag
 }
 
 // Returns the text in some nodes, with a "w" for each element that's more than formatting.
@@ -29,41 +63,45 @@ fn contents(nodes: [Node], rules: Rules) -> Text {
 
 fn only_formats(element: Element, rules: Rules) -> Bool {
   rules.formatting.has(element.name)
-    and (element.attributes.is_empty() or contents(element.children, rules) != "")
+    and (tag_of(element, rules).attributes.is_empty() or contents(element.children, rules) != "")
 }
 
-fn describe(style: [(Text, Text)]) -> Text {
-  var in_force = Map<Text, List<Text>>()
-  for (name, id) in style {
-    edit ids = in_force.get_or_insert(name, [])
-    if ids.last() != id { ids.push(id) }
+fn describe(style: [Tag]) -> Text {
+  var in_force = Map<Text, List<Tag>>()
+  for tag in style {
+    edit tags = in_force.get_or_insert(tag.name, [])
+    if tags.last() != tag { tags.push(tag) }
   }
 
-  in_force.map((name, ids) => "{name}{ids}").sorted().join("")
+  in_force.map((_, tags) => "{tags}").sorted().join("")
+}
+
+fn shows_on_spaces(tag: Tag, rules: Rules) -> Bool {
+  not tag.attributes.is_empty() or not rules.unseen_on_spaces.has(tag.name)
 }
 
 fn character_cell(character: Char, context: Context, rules: Rules) -> Cell {
-  if context.is_preserving or character is not ' ' | '\n' | '\t' {
+  if context.is_preserving or not is_whitespace(character) {
     return Cell { text: "{character}{describe(context.style)};", shape: "w" }
   }
 
-  seen = context.style.filter(((name, id)) => id != "" or not rules.unseen_on_spaces.has(name))
+  seen = context.style.filter(tag => shows_on_spaces(tag, rules))
   Cell { text: "_{describe(seen)};", shape: if context.is_icon { "w" } else { " " } }
 }
 
 fn element_cells(element: Element, context: Context, rules: Rules) -> List<Cell> {
   name = element.name
-  id = element.attributes.get("id") else ""
+  tag = tag_of(element, rules)
   is_preserving = context.is_preserving or rules.preserving.has(name)
-  is_blank = contents(element.children, rules).is_blank()
+  is_blank = contents(element.children, rules).chars.all(is_whitespace)
   if only_formats(element, rules) {
     var inner = Context {
       ..context,
       is_preserving,
-      is_icon: context.is_icon or (is_blank and id != ""),
+      is_icon: context.is_icon or (is_blank and not tag.attributes.is_empty()),
     }
 
-    inner.style.push((name, id))
+    inner.style.push(tag)
     return cells(element.children, inner, rules)
   }
 
@@ -72,7 +110,7 @@ fn element_cells(element: Element, context: Context, rules: Rules) -> List<Cell>
   if rules.inline_blocks.has(name) { shapes = ("w|", "|w") }
   if rules.blocks.has(name) { shapes = ("|", "|") }
   var all: List<Cell> = [
-    Cell { text: "<{name}{id} {describe(context.style)}>", shape: shapes.0, opens: name },
+    Cell { text: "<{tag} {describe(context.style)}>", shape: shapes.0, opens: name },
   ]
   all.append(
     cells(
