@@ -4,6 +4,7 @@
 - **Does a space have a style?** An underlined space shows, and a bold one doesn't. So a space keeps its formatting, unless the profile lists that element in `unseen_on_spaces`.
 - **Is text one of an unordered element's children?** Here it isn't. The child elements may trade places, and the text between them stays where it is. Otherwise a sentence could be scrambled, or lose a space, and still pass.
 - **Does a space beside a block separate two words?** Here the block's edge separates them, and is itself compared, so the space is dropped.
+- **May a block always trade places with an inline sibling?** Here it may not, if that brings a space to separate two words, even just outside the unordered element. So in an unordered inline `<t>`, `<t><p/><x>a</x></t> b` differs from `<t><x>a</x><p/></t> b`. If they matched, `a b` would match `ab` by rule 1, so rule 3 wins over rule 4 there.
 
 ## Rules that must always hold
 1. It doesn't matter which document I pass first, and two documents that match a third match each other.
@@ -20,7 +21,6 @@
 - Of several spaces in a row, the first one counts, in its own place and style. So `<u>a </u>b` differs from `<u>a</u> b`.
 - Comments are ignored.
 - An inline element with no words or elements in it, such as `<img>`, counts as a word. Spaces don't collapse across its tags, or across those of an unordered element's inline child.
-- If an unordered element has both blocks and inline children, an order that puts a space between two inline ones differs from an order that has no such space. Rule 3 wins over rule 4 there.
 - Formatting only trades places with other formatting, so `<b><p>a</p></b>` differs from `<p><b>a</b></p>`.
 - Formatting inside the very same formatting adds nothing. Two tags with one name and different attributes keep their order, since the inner one overrides the outer.
 - Formatting with attributes is never lost. If it's empty, as an icon is, it's compared as an element, and if it holds only whitespace, one space is kept. It always shows on spaces.

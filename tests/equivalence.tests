@@ -98,3 +98,12 @@ test "the text among unordered children stays in place" {
   expect not same("<tags><x>a</x> <x>b</x></tags>", "<tags><x>a</x><x>b</x></tags>")
   expect not same("<pre><ul> <li/>\n</ul></pre>", "<pre><ul>\n<li/> </ul></pre>")
 }
+
+// If the first two matched, all four would, and the words "a b" would match "ab".
+test "a block can't trade places so that a space comes to separate two words" {
+  shape = each("<tags>_</tags>|b", "<tags>_|b</tags>", "<tags>_|<x>b</x></tags>")
+  (word_last, block_last) = (shape.replace("_", "<p/><x>a</x>"), shape.replace("_", "<x>a</x><p/>"))
+  expect not same(word_last.replace("|", " "), block_last.replace("|", " "))
+  expect same(block_last.replace("|", " "), block_last.replace("|", ""))
+  expect same(block_last.replace("|", ""), word_last.replace("|", ""))
+}

@@ -27,7 +27,7 @@ pub fn trials(seed: u32) -> List<Trial> {
   made
 }
 
-fn one_of<T: Copy>(choices: [T], edit rng: Rng) -> T { choices[rng.below(choices.size)] }
+pub fn one_of<T: Copy>(choices: [T], edit rng: Rng) -> T { choices[rng.below(choices.size)] }
 
 fn random_rules(edit rng: Rng) -> Rules {
   var rules = Rules {}
@@ -85,8 +85,7 @@ fn random_nodes(edit rng: Rng, depth: Int) -> List<Node> {
   var nodes = List<Node>()
   for _ in 0..rng.below(4) {
     if depth > 0 and rng.below(5) < 3 {
-      children = random_nodes(edit rng, depth - 1)
-      nodes.push(random_element(edit rng, children))
+      nodes.append(random_elements(edit rng, depth))
     } else if rng.below(10) == 0 {
       nodes.push(:comment("a"))
     } else {
@@ -95,6 +94,18 @@ fn random_nodes(edit rng: Rng, depth: Int) -> List<Node> {
   }
 
   nodes
+}
+
+// Tags that are directly nested can be renested, and siblings that nearly match are hard to sort.
+fn random_elements(edit rng: Rng, depth: Int) -> List<Node> {
+  var children = random_nodes(edit rng, depth - 1)
+  if rng.below(5) == 0 { children = [random_element(edit rng, children)] }
+  element = random_element(edit rng, children)
+  if depth > 2 or rng.below(3) > 0 { return [element] }
+
+  var siblings: List<Node> = [element]
+  mutate(edit siblings, edit rng)
+  siblings + [element]
 }
 
 fn random_element(edit rng: Rng, take children: List<Node>) -> Node {
@@ -141,7 +152,7 @@ fn retype(edit node: Node, edit rng: Rng) {
   }
 }
 
-fn inside_out(node: Node) -> Node {
+pub fn inside_out(node: Node) -> Node {
   :element(outer) = node else return node
   [:element(inner)] = outer.children else return node
   :element(Element { ..inner, children: [:element(Element { ..outer, children: inner.children })] })

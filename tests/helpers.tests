@@ -1,4 +1,4 @@
-import equimark { DefaultAttribute, Profile, Rules, SetAttribute, equivalent, parse_html }
+import equimark { DefaultAttribute, Node, Profile, Rules, SetAttribute, equivalent, parse_html }
 
 pub fn sample_profile() -> Profile {
   Profile.new(Rules {
@@ -22,4 +22,24 @@ pub fn is_whitespace(character: Char) -> Bool { character is ' ' | '\t' | '\n' |
 pub fn words_in(text: Str) -> List<Text> {
   spaced = text.chars.map(each => if is_whitespace(each) { " " } else { "{each}" }).join("")
   spaced.split(' ').filter(word => word != "").map(word => copy word)
+}
+
+pub fn as_html(nodes: [Node]) -> Text {
+  var source = ""
+  for node in nodes {
+    match node {
+      :text(text) => source.add(escaped(text))
+      :comment(text) => source.add("<!--{text}-->")
+      :element(element) => {
+        attributes = element.attributes.map((name, value) => " {name}='{escaped(value)}'").join("")
+        source.add("<{element.name}{attributes}>{as_html(element.children)}</{element.name}>")
+      }
+    }
+  }
+
+  source
+}
+
+fn escaped(text: Str) -> Text {
+  text.replace("&", "&amp;").replace("<", "&lt;").replace("'", "&#39;").replace("\r", "&#13;")
 }

@@ -15,11 +15,11 @@ data Context {
   is_icon: Bool = false,
 }
 
-fn is_set(element: Str, name: Str, rules: Rules) -> Bool {
+pub fn is_set(element: Str, name: Str, rules: Rules) -> Bool {
   rules.sets.any(rule => rule.name == name and (rule.element else element) == element)
 }
 
-fn default_of(element: Str, name: Str, rules: Rules) -> Text? {
+pub fn default_of(element: Str, name: Str, rules: Rules) -> Text? {
   var found: Text? = none
   for rule in rules.defaults {
     applies = rule.element == element or (rule.element is none and found is none)
