@@ -15,12 +15,12 @@ const values: List<Text> = ["", " ", "x", "X", "xy", "x y", "y x", "\tx\r\ny\u{c
 
 pub data Trial { rules: Rules, left: List<Node>, right: List<Node> }
 
-pub fn trials(seed: u32) -> List<Trial> {
+pub fn trials(seed: u32, most_edits: Int = 2) -> List<Trial> {
   var rng = random.new(seed), made = List<Trial>()
   for _ in 0..40 {
     left = random_nodes(edit rng, 3)
     var right = copy left
-    for _ in 0..=rng.below(2) { mutate(edit right, edit rng) }
+    for _ in 0..=rng.below(most_edits) { mutate(edit right, edit rng) }
     made.push(Trial { rules: random_rules(edit rng), left, right })
   }
 

@@ -1,19 +1,33 @@
 // A slow model that works one character at a time, and shares no code with the package.
 
-import equimark { Element, Node, Profile, Rules, Tag, equivalent }
+import equimark { Element, Node, Point, Profile, Rules, Tag, equivalent }
+import unicode
 import ./generate { trials }
 import ./helpers { is_whitespace, words_in }
 
+pub data Place { path: List<Size>, point: Point }
+
 // A character or a tag. `shape` is how it looks to a space: a "w" for a word, a "|" for the edge of
 // a line, a " " for a space that may collapse, and nothing for an inline tag.
-data Cell { text: Text, shape: Text, opens: Text? = none, closes: Bool = false }
+pub data Cell {
+  text: Text,
+  shape: Text,
+  place: Place,
+  character: Char? = none,
+  opens: Tag? = none,
+  closes: Bool = false,
+  style: Text = "",
+}
 
 data Context {
+  path: List<Size> = [],
   style: List<Tag> = [],
   is_preserving: Bool = false,
   is_unordered: Bool = false,
   is_icon: Bool = false,
 }
+
+fn Context.place(self, point: Point) -> Place { Place { path: @path, point } }
 
 pub fn is_set(element: Str, name: Str, rules: Rules) -> Bool {
   rules.sets.any(rule => rule.name == name and (rule.element else element) == element)
@@ -66,7 +80,7 @@ fn only_formats(element: Element, rules: Rules) -> Bool {
     and (tag_of(element, rules).attributes.is_empty() or contents(element.children, rules) != "")
 }
 
-fn describe(style: [Tag]) -> Text {
+pub fn describe(style: [Tag]) -> Text {
   var in_force = Map<Text, List<Tag>>()
   for tag in style {
     edit tags = in_force.get_or_insert(tag.name, [])
@@ -76,17 +90,20 @@ fn describe(style: [Tag]) -> Text {
   in_force.map((_, tags) => "{tags}").sorted().join("")
 }
 
-fn shows_on_spaces(tag: Tag, rules: Rules) -> Bool {
+pub fn shows_on_spaces(tag: Tag, rules: Rules) -> Bool {
   not tag.attributes.is_empty() or not rules.unseen_on_spaces.has(tag.name)
 }
 
-fn character_cell(character: Char, context: Context, rules: Rules) -> Cell {
+fn character_cell(character: Char, offset: Size, context: Context, rules: Rules) -> Cell {
+  place = context.place(:byte(offset))
   if context.is_preserving or not is_whitespace(character) {
-    return Cell { text: "{character}{describe(context.style)};", shape: "w" }
+    style = describe(context.style)
+    return Cell { text: "{character}{style};", shape: "w", place, character, style }
   }
 
-  seen = context.style.filter(tag => shows_on_spaces(tag, rules))
-  Cell { text: "_{describe(seen)};", shape: if context.is_icon { "w" } else { " " } }
+  style = describe(context.style.filter(tag => shows_on_spaces(tag, rules)))
+  shape = if context.is_icon { "w" } else { " " }
+  Cell { text: "_{style};", shape, place, character: ' ', style }
 }
 
 fn element_cells(element: Element, context: Context, rules: Rules) -> List<Cell> {
@@ -109,26 +126,36 @@ fn element_cells(element: Element, context: Context, rules: Rules) -> List<Cell>
   if is_blank or context.is_unordered { shapes = ("w", "w") }
   if rules.inline_blocks.has(name) { shapes = ("w|", "|w") }
   if rules.blocks.has(name) { shapes = ("|", "|") }
+  style = describe(context.style)
   var all: List<Cell> = [
-    Cell { text: "<{tag} {describe(context.style)}>", shape: shapes.0, opens: name },
+    Cell {
+      text: "<{tag} {style}>",
+      shape: shapes.0,
+      place: context.place(:start),
+      opens: tag,
+      style,
+    },
   ]
   all.append(
     cells(
       element.children,
-      Context { is_preserving, is_unordered: rules.unordered.has(name) },
+      Context { path: context.path, is_preserving, is_unordered: rules.unordered.has(name) },
       rules,
     )
   )
-  all.push(Cell { text: "</>", shape: shapes.1, closes: true })
+  all.push(Cell { text: "</>", shape: shapes.1, place: context.place(:end), closes: true })
   all
 }
 
-fn cells(nodes: [Node], context: Context, rules: Rules) -> List<Cell> {
+fn cells(nodes: [Node], outer: Context, rules: Rules) -> List<Cell> {
   var all = List<Cell>()
-  for node in nodes {
+  for index, node in nodes {
+    context = Context { ..outer, path: outer.path + [index] }
     if node is :element(element) { all.append(element_cells(element, context, rules)) }
     if node is :text(text) {
-      for character in text.chars { all.push(character_cell(character, context, rules)) }
+      for (offset, character) in unicode.char_indices(text) {
+        all.push(character_cell(character, offset, context, rules))
+      }
     }
   }
 
@@ -147,9 +174,9 @@ fn is_collapsed(all: [Cell], at: Size) -> Bool {
 fn write(edit rest: Deque<Cell>, is_unordered: Bool, rules: Rules) -> Text {
   var frame = "", children = List<Text>()
   while rest.pop_front() is some(cell) and not cell.closes {
-    if cell.opens is some(name) {
+    if cell.opens is some(tag) {
       frame.add("*")
-      children.push(cell.text + write(edit rest, rules.unordered.has(name), rules))
+      children.push(cell.text + write(edit rest, rules.unordered.has(tag.name), rules))
     } else {
       frame.add(cell.text)
     }
@@ -159,7 +186,7 @@ fn write(edit rest: Deque<Cell>, is_unordered: Bool, rules: Rules) -> Text {
   "{frame}({children.join(",")})"
 }
 
-fn model(document: [Node], rules: Rules) -> Text {
+pub fn kept_cells(document: [Node], rules: Rules) -> Deque<Cell> {
   all = cells(document, Context {}, rules)
   var kept = Deque<Cell>()
   for at, cell in all {
@@ -168,6 +195,11 @@ fn model(document: [Node], rules: Rules) -> Text {
     if not repeats_space and not is_collapsed(all, at) { kept.push_back(cell) }
   }
 
+  kept
+}
+
+fn model(document: [Node], rules: Rules) -> Text {
+  var kept = kept_cells(document, rules)
   write(edit kept, false, rules)
 }
 

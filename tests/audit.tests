@@ -1,0 +1,231 @@
+// Reads two documents side by side, with their report in hand. Wherever they part, the report has
+// to have a difference at exactly those two places, which says all that it takes to bring them
+// back together. So nothing can be missing, misplaced or left over.
+
+import equimark { Change, Difference, Location, Node, Profile, Rules, Run, Tag, compare }
+import ./generate { Trial, trials }
+import ./model { Cell, Place, describe, kept_cells, shows_on_spaces }
+
+// A character, or an element with what it holds.
+type Part { cell: Cell, inside: Row? }
+type Row { parts: List<Part>, end: Place }
+
+fn read_row(edit cells: Deque<Cell>) -> Row {
+  var parts = List<Part>()
+  while cells.pop_front() is some(cell) {
+    if cell.closes { return Row { parts, end: cell.place } }
+    parts.push(Part { cell, inside: if cell.opens is none { none } else { read_row(edit cells) } })
+  }
+
+  Row { parts, end: Place { path: [], point: :end } }
+}
+
+fn Row.place(self, at: Size) -> Place { @parts.get(at)?.cell.place else @end }
+fn Row.elements(self) -> List<Part> { @parts.filter(part => part.inside is not none) }
+
+fn Row.has_element_from(self, at: Size) -> Bool {
+  @parts[at..].any(part => part.inside is not none)
+}
+
+fn Part.tag(self) -> Tag { @cell.opens else panic("expected an element") }
+
+// How a part looks from outside. One element is like any other there.
+fn Part.outside(self) -> Text { @cell.character.map(each => "{each}{@cell.style}") else "*" }
+
+fn Part.look(self, rules: Rules) -> Text {
+  row = @inside else return @outside()
+  var children = row.elements().map(child => child.look(rules))
+  if rules.unordered.has(@tag().name) { children.sort() }
+  "{@cell.text}{row.parts.map(part => part.outside())}{children}"
+}
+
+fn is_at(location: Location, place: Place) -> Bool {
+  location.path == place.path and location.point == place.point
+}
+
+fn is_within(location: Location, element: Part) -> Bool {
+  location.path.first_items(element.cell.place.path.size) == element.cell.place.path
+}
+
+type Audit { trial: read Trial, unused: List<Difference> }
+
+fn Audit.use(edit self, left: Place, right: Place, fits: fn(Change) -> Bool) -> Change? {
+  at = try @unused.find_where(
+    each => is_at(each.left, left) and is_at(each.right, right) and fits(each.change)
+  )
+  @unused.remove(at).change
+}
+
+// Returns the position after some text, which has to be there in full.
+fn Audit.after_runs(self, runs: [Run], row: Row, start: Size) -> Size {
+  var at = start
+  for run in runs {
+    on_spaces = run.style.filter(tag => shows_on_spaces(tag, @trial.rules))
+    for character in run.text.chars {
+      cell = row.parts[at].cell
+      expect cell.character == character
+      expect cell.style == describe(if cell.text.starts_with("_") { on_spaces } else { run.style })
+      at += 1
+    }
+  }
+
+  at
+}
+
+fn Audit.in_order(edit self, left: Row, right: Row) {
+  var a: Size = 0, b: Size = 0
+  while a < left.parts.size or b < right.parts.size {
+    match @use(
+      left.place(a),
+      right.place(b),
+      each => each is :text(_, _) | :removed(_) | :added(_),
+    ) {
+      some(:text(before, after)) => {
+        a = @after_runs(before, left, a)
+        b = @after_runs(after, right, b)
+      }
+      some(:removed(tag)) => {
+        expect left.parts[a].tag() == tag
+        a += 1
+      }
+      some(:added(tag)) => {
+        expect right.parts[b].tag() == tag
+        b += 1
+      }
+      else => {
+        expect left.parts[a].outside() == right.parts[b].outside()
+        @elements(left.parts[a], right.parts[b])
+        a += 1
+        b += 1
+      }
+    }
+  }
+}
+
+// Text keeps its place among unordered children, whichever of them are around it.
+fn Audit.text_among_unordered(edit self, left: Row, right: Row) {
+  var a: Size = 0, b: Size = 0
+  while a < left.parts.size or b < right.parts.size {
+    if @use(left.place(a), right.place(b), each => each is :text(_, _))
+        is some(:text(before, after)) {
+      a = @after_runs(before, left, a)
+      b = @after_runs(after, right, b)
+    } else if left.parts.get(a)?.inside is not none and not right.has_element_from(b) {
+      a += 1
+    } else if right.parts.get(b)?.inside is not none and not left.has_element_from(a) {
+      b += 1
+    } else {
+      expect left.parts[a].outside() == right.parts[b].outside()
+      a += 1
+      b += 1
+    }
+  }
+}
+
+fn Audit.in_any_order(edit self, left: Row, right: Row) {
+  @text_among_unordered(left, right)
+  var partners = List<Part>(), unchanged = List<Text>()
+  for part in right.elements() {
+    if @use(left.end, part.cell.place, each => each == :added(part.tag())) is none {
+      partners.push(part)
+    }
+  }
+
+  for part in left.elements() {
+    if @use(part.cell.place, right.end, each => each == :removed(part.tag())) is not none {
+      continue
+    }
+
+    if @unused.first_where(each => is_within(each.left, part)) is some(found) {
+      at = partners.find_where(each => is_within(found.right, each))
+        else panic("a changed child has a partner")
+      @elements(part, partners.remove(at))
+    } else {
+      unchanged.push(part.look(@trial.rules))
+    }
+  }
+
+  expect unchanged.sorted() == partners.map(part => part.look(@trial.rules)).sorted()
+}
+
+fn Audit.elements(edit self, left: Part, right: Part) {
+  (some(left_row), some(right_row)) = (left.inside, right.inside) else return
+  @start_tags(left, right)
+  if [left, right].any(part => @trial.rules.unordered.has(part.tag().name)) {
+    @in_any_order(left_row, right_row)
+  } else {
+    @in_order(left_row, right_row)
+  }
+}
+
+fn Audit.start_tags(edit self, left: Part, right: Part) {
+  (a, b) = (left.tag(), right.tag())
+  (here, there) = (left.cell.place, right.cell.place)
+  var changes = List<Change>()
+  if a.name != b.name { changes.push(:renamed(a.name, b.name)) }
+  for attribute in a.attributes + b.attributes {
+    before = written_value(@trial.left, here, attribute.0)
+    after = written_value(@trial.right, there, attribute.0)
+    if before != after and a.attributes.has(attribute) != b.attributes.has(attribute) {
+      changes.push_unique(:attribute(attribute.0, before, after))
+    }
+  }
+
+  for change in changes { expect @use(here, there, each => each == change) == change }
+
+  if left.cell.style != right.cell.style {
+    expect @use(here, there, each => each is :formatting(_, _)) is some(:formatting(before, after))
+      and (describe(before), describe(after)) == (left.cell.style, right.cell.style)
+  }
+}
+
+fn written_value(document: [Node], place: Place, name: Str) -> Text? {
+  :element(element) = document[place.path[0]] else panic("expected an element")
+  if place.path.size == 1 { return element.attributes.get(name) }
+
+  written_value(element.children, Place { ..place, path: place.path[1..] }, name)
+}
+
+test "the report accounts for all that differs, at the exact places and in order" (seed: u32) {
+  for trial in trials(seed, most_edits: 8) {
+    differences = compare(trial.left, trial.right, Profile.new(trial.rules))
+    var left = kept_cells(trial.left, trial.rules), right = kept_cells(trial.right, trial.rules)
+    places = left.map(cell => cell.place)
+    positions = differences.map(
+      found => places.find_where(place => is_at(found.left, place)) else places.size
+    )
+    expect positions.is_sorted()
+
+    var audit = Audit { trial, unused: differences }
+    audit.in_order(read_row(edit left), read_row(edit right))
+    expect audit.unused == []
+  }
+}
+
+// Returns the child indexes that some XPath steps, such as "li[2]", select.
+fn follow(steps: [Str], nodes: [Node]) -> List<Size> {
+  step = steps.first() else return []
+  (wanted, rest) = step.cut('[')
+  ordinal = rest?.strip_suffix("]")?.to_int() else panic("a step ends in a number")
+  matching = List.filled_by(nodes.size, at => Size(at)).filter(at => match nodes[at] {
+    :element(element) => wanted == element.name
+    :text(_) => wanted == "text()"
+    :comment(_) => false
+  })
+
+  at = matching[ordinal - 1]
+  children: [Node] = if nodes[at] is :element(element) { element.children } else { [] }
+  [at] + follow(steps[1..], children)
+}
+
+test "each XPath selects the node that its path leads to" (seed: u32) {
+  for trial in trials(seed, most_edits: 8) {
+    for found in compare(trial.left, trial.right, Profile.new(trial.rules)) {
+      for (location, document) in [(found.left, trial.left[..]), (found.right, trial.right[..])] {
+        steps = location.xpath.strip_prefix("/") else panic("an XPath starts at the root")
+        expect location.path
+          == if steps == "" { [] } else { follow(steps.split('/').list(), document) }
+      }
+    }
+  }
+}
