@@ -10,7 +10,7 @@ pub data Pair { left: Size, right: Size }
 
 // The reasons to pair two items, strongest first. Spaces come last, since they're all alike and
 // would pull the rest out of line.
-type Likeness = identical | name_and_contents | tag | name | contents | space
+type Likeness = identical | name_and_contents | tag | name | contents | same_space | space
 
 // Two items have a likeness if their keys for it are equal.
 data Features { head: Content?, body: List<Symbol> = [] }
@@ -78,6 +78,8 @@ fn pair_rest(left: [Item], right: [Item], start: Pair, likeness: Likeness) -> Li
   if start.left == left.size or start.right == right.size { return [] }
 
   (left_keys, left_positions) = keys_from(left, start.left, likeness)
+  if left_keys.is_empty() { return [] }
+
   (right_keys, right_positions) = keys_from(right, start.right, likeness)
   var pairs = List<Pair>()
   for change in diff.items(left_keys, right_keys) {
@@ -99,14 +101,10 @@ fn keys_from(items: [Item], start: Size, likeness: Likeness) -> (List<Features>,
   (keys, positions)
 }
 
-// Text is paired whatever its style is. Returns none if the likeness doesn't apply to the item.
+// Returns none if the likeness doesn't apply to the item.
 fn key_of(item: Item, likeness: Likeness) -> Features? {
   head = item.head().content
-  :start(tag) = head else {
-    applies = if item.is_space() { likeness == :space } else { likeness == :identical }
-    return if applies { Features { head } } else { none }
-  }
-
+  :start(tag) = head else return key_of_text(item, likeness)
   name = Content.start(Tag { name: tag.name })
   match likeness {
     :identical => Features { head: none, body: symbols(item.tokens) }
@@ -117,6 +115,15 @@ fn key_of(item: Item, likeness: Likeness) -> Features? {
       head: none,
       body: symbols(item.contents()),
     }
-    :contents | :space => none
+    :contents | :same_space | :space => none
+  }
+}
+
+// Text is paired whatever its style is, though a space prefers one that has the same.
+fn key_of_text(item: Item, likeness: Likeness) -> Features? {
+  match (item.is_space(), likeness) {
+    (false, :identical) | (true, :space) => Features { head: item.head().content }
+    (true, :same_space) => Features { head: none, body: symbols(item.tokens) }
+    else => none
   }
 }

@@ -68,3 +68,7 @@ test "a space that's only preserved on one side is the same space" {
   expect changes("<code><sup>a b</sup></code>", "<sup>a b</sup>")
     == ["formatting went from <code> to plain"]
 }
+
+test "a space that didn't change isn't reported along with one that was lost" {
+  expect changes("x<u> </u>y z", "xy z") == [`text "x" <u>" "</u> "y" became "xy"`]
+}
