@@ -10,6 +10,8 @@ import ./profile { Profile, Tag }
 import ./token { Item, Token, items_of, symbols }
 import ./tree { Element, Node }
 
+const document_end = Origin { entry: none, point: :end }
+
 pub fn compare(left: [Node], right: [Node], profile: Profile) -> List<Difference> {
   claim result.is_empty() == (meaning(left, profile) == meaning(right, profile))
 
@@ -20,26 +22,42 @@ pub fn compare(left: [Node], right: [Node], profile: Profile) -> List<Difference
   if symbols(left_tokens) == symbols(right_tokens) { return [] }
 
   var report = Report { left: Locator.new(left_entries), right: Locator.new(right_entries) }
-  end = Origin { entry: none, point: :end }
-  var waiting: List<Task> = [
-    Task {
-      left: Children.new(left_tokens, end),
-      right: Children.new(right_tokens, end),
-      is_unordered: false,
-    },
-  ]
-  while waiting.pop() is some(task) {
-    for pair in report.add_children(task, profile) {
-      a = task.left.items[pair.left]
-      b = task.right.items[pair.right]
-      report.add_start_tags(a, b)
-      is_unordered = profile.is_unordered(tag_of(a).name) or profile.is_unordered(tag_of(b).name)
-      waiting.push(Task { left: Children.of(a), right: Children.of(b), is_unordered })
-    }
+  report.search(left_tokens, right_tokens, profile)
+
+  // No input is known to need this. It keeps a slip in the search from passing a broken template.
+  if report.differences.is_empty() {
+    (change, left_origin, right_origin) = first_mismatch(left_tokens, right_tokens)
+    report.add(change, left_origin, right_origin)
   }
 
-  if report.differences.is_empty() { panic("documents that differ have a difference") }
   report.differences.sorted_by(each => reading_order(each.left))
+}
+
+// Describes the first tokens that differ, without working out which items correspond.
+fn first_mismatch(left: [Token], right: [Token]) -> (Change, Origin, Origin) {
+  claim never panics
+
+  var at: Size = 0
+  while at < left.size and at < right.size and left[at].symbol == right[at].symbol { at += 1 }
+
+  change: Change = if left.get(at)?.symbol.content is some(:start(tag)) {
+    :removed(tag)
+  } else if right.get(at)?.symbol.content is some(:start(tag)) {
+    :added(tag)
+  } else {
+    :text(text_at(left, at), text_at(right, at))
+  }
+
+  (change, left.get(at)?.origin else document_end, right.get(at)?.origin else document_end)
+}
+
+fn text_at(tokens: [Token], at: Size) -> List<Run> {
+  token = tokens.get(at) else return []
+  match token.symbol.content {
+    :word(text) | :preserved_space(text) => [Run { text, style: token.symbol.style.value }]
+    :space => [Run { text: " ", style: token.symbol.style.value }]
+    :start(_) | :end => []
+  }
 }
 
 // The items in an element or a document, in the order that they were written.
@@ -64,6 +82,25 @@ type Report { left: Locator, right: Locator, differences: List<Difference> = [] 
 
 fn Report.add(edit self, take change: Change, left: Origin, right: Origin) {
   @differences.push(Difference { change, left: @left.locate(left), right: @right.locate(right) })
+}
+
+fn Report.search(edit self, left: [Token], right: [Token], profile: Profile) {
+  var waiting: List<Task> = [
+    Task {
+      left: Children.new(left, document_end),
+      right: Children.new(right, document_end),
+      is_unordered: false,
+    },
+  ]
+  while waiting.pop() is some(task) {
+    for pair in @add_children(task, profile) {
+      a = task.left.items[pair.left]
+      b = task.right.items[pair.right]
+      @add_start_tags(a, b)
+      is_unordered = profile.is_unordered(tag_of(a).name) or profile.is_unordered(tag_of(b).name)
+      waiting.push(Task { left: Children.of(a), right: Children.of(b), is_unordered })
+    }
+  }
 }
 
 // Adds the differences at one level, and returns the elements that correspond but aren't the same.
