@@ -19,9 +19,8 @@ pub ParseError is Shown {
 pub fn parse_html(source: Str) -> List<Node> fails ParseError {
   // The outermost element stands for the document, and has a name that no end tag can have.
   var current = Element { name: "" }, ancestors = List<Element>()
-  var tokenizer = html.tokenizer(source), read_to = tokenizer.position
-  while tokenizer.next() is some(token) {
-    read_to = tokenizer.position
+  var scanner = Scanner { source, tokenizer: html.tokenizer(source) }
+  while scanner.next() is some(token) {
     match token {
       :text(text) => add_text(edit current.children, text)
       :comment(text) => current.children.push(:comment(text))
@@ -35,7 +34,7 @@ pub fn parse_html(source: Str) -> List<Node> fails ParseError {
       }
       :end(name) => {
         if name != current.name {
-          line = source.bytes[..tokenizer.position].count(byte => byte == '\n') + 1
+          line = source.bytes[..scanner.read_to].count(byte => byte == '\n') + 1
           fail :unexpected_end(name, line)
         }
 
@@ -46,9 +45,40 @@ pub fn parse_html(source: Str) -> List<Node> fails ParseError {
     }
   }
 
-  if source.bytes[read_to..].has('<') { fail :unfinished_tag }
+  if source.bytes[scanner.read_to..].has('<') { fail :unfinished_tag }
   if not ancestors.is_empty() { fail :unclosed(current.name) }
   current.children
+}
+
+// The tokenizer reads the source from `start` on, and `read_to` is where the last token ended.
+type Scanner { source: Str, tokenizer: html.Tokenizer, start: Size = 0, read_to: Size = 0 }
+
+const byte_order_mark = "\u{feff}"
+
+// Only a new tokenizer can be kept from reading all that follows <script/> as the script's text.
+fn Scanner.next(edit self) -> html.Token? {
+  // A new one would drop this character, which only means nothing at the very start.
+  if @start > 0 and @read_to == @start and @source[@start..].starts_with(byte_order_mark) {
+    @read_to += byte_order_mark.size
+    return :text(byte_order_mark)
+  }
+
+  token = try @tokenizer.next()
+  @read_to = @start + @tokenizer.position
+  if token is :start(tag)
+      and tag.is_self_closing
+      and not tag.foreign
+      and holds_only_text(tag.name) {
+    @start = @read_to
+    @tokenizer = html.tokenizer(@source[@start..])
+  }
+
+  token
+}
+
+fn holds_only_text(name: Str) -> Bool {
+  name is "iframe" | "noembed" | "noframes" | "plaintext" | "script" | "style" | "textarea"
+    | "title" | "xmp"
 }
 
 // The tokenizer may deliver one text in several pieces.

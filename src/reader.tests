@@ -15,6 +15,24 @@ test "void and self-closing elements need no end tag" {
   expect parse_html("<icon/>a") == parse_html("<icon></icon>a")
 }
 
+test "markup goes on after a self-closing element that could only have held text" {
+  name = each(
+    "iframe",
+    "noembed",
+    "noframes",
+    "plaintext",
+    "script",
+    "style",
+    "textarea",
+    "title",
+    "xmp",
+  )
+  rest = each("<p>a &amp; b</p>", "\u{feff}\u{feff}a", "")
+  expect parse_html("<{name}/>{rest}")[1..] == parse_html("<br>{rest}")[1..]
+  expect parse_html("\n<{name}/>\n</p>") fails :unexpected_end("p", 3)
+  expect parse_html("<{name}/><p") fails :unfinished_tag
+}
+
 test "as in a browser, the first of two attributes wins" {
   expect parse_html("<input type=a type=b>") == parse_html("<input type=a>")
 }
