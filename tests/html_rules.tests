@@ -1,4 +1,5 @@
-import equimark { Profile, equivalent, html_rules, parse_html }
+import equimark { Element, Node, Profile, equivalent, html_rules, parse_html }
+import ./helpers { words_in }
 
 fn same_html(left: Str, right: Str) -> Bool {
   equivalent(parse_html(left), parse_html(right), Profile.new(html_rules()))
@@ -26,4 +27,76 @@ test "what a browser would show differently doesn't match" {
   expect not same_html("a <script></script> b", "a<script></script>b")
   expect not same_html("<textarea> a</textarea>", "<textarea>a</textarea>")
   expect not same_html("<sup><sup>2</sup></sup>", "<sup>2</sup>")
+}
+
+// HTML's elements, by how they should behave.
+const blocks = words_in(
+  "html head title base body article section nav aside h1 h2 h3 h4 h5 h6 hgroup header footer "
+    + "address p hr pre blockquote ol ul menu li dl dt dd figure figcaption main search div br "
+    + "table caption colgroup col tbody thead tfoot tr td th form optgroup option fieldset legend "
+    + "details summary"
+)
+
+const controls = words_in("button select textarea")
+const typefaces = words_in("em strong i b")
+const decorations = words_in("a s code u mark")
+
+// A closed dialog takes up no room, so like a script it can sit between two words.
+const others = words_in(
+  "link meta style small cite q dfn abbr ruby rt rp data time var samp kbd sub sup bdi bdo span "
+    + "wbr ins del picture source img iframe embed object video audio track map area label input "
+    + "datalist output progress meter dialog script noscript template slot canvas svg math my-tag"
+)
+
+const elements = blocks + controls + typefaces + decorations + others
+
+// Renames each <x>, since a void element or a script can't be parsed with markup inside it.
+fn renamed(nodes: [Node], name: Str) -> List<Node> {
+  nodes.map(node => match node {
+    :element(element) =>
+      Node.element(Element { ..element, name, children: renamed(element.children, name) })
+    else => node
+  })
+}
+
+// Returns the elements that make two documents match, when they take the place of <x>.
+fn matching(left: Str, right: Str) -> Set<Text> {
+  profile = Profile.new(html_rules())
+  (a, b) = (parse_html(left), parse_html(right))
+  Set.of(elements.filter(name => equivalent(renamed(a, name), renamed(b, name), profile)))
+}
+
+test "the rules name no element that these tests leave out" {
+  rules = html_rules()
+  named = rules.blocks + rules.inline_blocks + rules.formatting + rules.preserving + rules.unordered
+  expect named.filter(name => not elements.has(name)) == []
+}
+
+test "each element treats whitespace as it should" {
+  preserving = Set.of(words_in("pre script style textarea"))
+  expect matching("a <x>b</x> c", "a<x>b</x>c") == Set.of(blocks)
+  expect matching("a<x> b </x>c", "a<x>b</x>c") == Set.of(blocks + controls).difference(preserving)
+  expect matching("<x>a \n b</x>", "<x>a b</x>") == Set.of(elements).difference(preserving)
+}
+
+test "only formatting may be split, and no children may trade places" {
+  expect matching("<x>a</x><x>b</x>", "<x>ab</x>") == Set.of(typefaces + decorations)
+  expect matching("<x>a</x> <x>b</x>", "<x>a b</x>") == Set.of(typefaces)
+  expect matching("<x><x>a</x><x>b</x></x>", "<x><x>b</x><x>a</x></x>").is_empty()
+}
+
+test "class and rel are sets on every element" {
+  name = each("class", "rel")
+  expect matching("<x {name}='a b'/>", "<x {name}='b a'/>") == Set.of(elements)
+  expect matching("<x title='a b'/>", "<x title='b a'/>").is_empty()
+}
+
+test "each default is for its own element" {
+  expect matching("<x class=' '/>", "<x/>") == Set.of(elements)
+  expect matching("<x type='submit'/>", "<x/>").keys() == ["button"]
+  expect matching("<x method='get'/>", "<x/>").keys() == ["form"]
+  expect matching("<x type='text'/>", "<x/>").keys() == ["input"]
+  expect matching("<x type='text/javascript'/>", "<x/>").keys() == ["script"]
+  expect matching(each("<x type='module'/>", "<x method='post'/>", "<x alt=''/>"), "<x/>")
+    .is_empty()
 }
