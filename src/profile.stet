@@ -69,6 +69,17 @@ pub type Profile {
 }
 
 pub fn Profile.new(rules: Rules) -> Profile fails ProfileError {
+  // An accepted profile ignores none of the rules about elements, and adds none.
+  claim if succeeds {
+    every name: Text {
+      (result.layout(name) == :block) == rules.blocks.has(name)
+        and (result.layout(name) == :inline_block) == rules.inline_blocks.has(name)
+        and (result.layout(name) == :formatting) == rules.formatting.has(name)
+        and result.is_preserving(name) == rules.preserving.has(name)
+        and result.is_unordered(name) == rules.unordered.has(name)
+    }
+  }
+
   var profile = Profile {
     unseen_on_spaces: Set.of(rules.unseen_on_spaces),
     preserving: Set.of(rules.preserving),
@@ -118,8 +129,28 @@ internal fn Profile.tag(self, element: Element) -> Tag {
   Tag { name: element.name, attributes }
 }
 
+// The elements have the layout, and had no other. Nothing else has changed.
+spec fn is_assigned(
+  before: Map<Text, Layout>,
+  after: Map<Text, Layout>,
+  elements: [Text],
+  layout: Layout,
+) -> Bool {
+  every name: Text {
+    if elements.has(name) {
+      after.get(name) == layout and (before.get(name) else layout) == layout
+    } else {
+      after.get(name) == before.get(name)
+    }
+  }
+}
+
 fn Profile.assign(edit self, elements: [Text], layout: Layout) fails ProfileError {
-  for name in elements {
+  claim if succeeds { is_assigned(old @layouts, @layouts, elements, layout) }
+
+  for at, name in elements {
+    invariant is_assigned(old @layouts, @layouts, elements[..at], layout)
+
     if @layouts.get_or_insert(name, layout) != layout { fail :conflicting_layouts(name) }
   }
 }
