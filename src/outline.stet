@@ -1,7 +1,11 @@
 // A document's nodes in reading order. The later passes loop over these instead of recursing, so a
 // deep tree can't overflow the stack.
 
+import ./profile { Layout, Profile }
+import ./reading { Mark, with_node, with_nodes, with_tag, with_text }
 import ./tree { Node }
+
+part proofs/outline
 
 // `parent` is a position in the outline, and `index` is the node's position among its siblings.
 pub data Entry { node: read Node, parent: Size?, index: Size }
@@ -12,18 +16,85 @@ pub type Point = start | byte(Size) | end
 // Where something came from. With no entry, it's a point in the document as a whole.
 pub data Origin { entry: Size?, point: Point }
 
-pub fn entries(document: [Node]) -> List<Entry> {
-  var found = List<Entry>(), waiting = List<Entry>()
-  for index, node in reverse document { waiting.push(Entry { node, parent: none, index }) }
-  while waiting.pop() is some(entry) {
-    if entry.node is :element(element) {
-      for index, node in reverse element.children {
-        waiting.push(Entry { node, parent: found.size, index })
+// What has been read of an outline, and the elements that are open there, outermost first.
+pub spec data Walk { open: List<Open>, marks: List<Mark> }
+pub spec data Open { entry: Int, layout: Layout, is_preserving: Bool }
+
+pub spec fn Walk.is_preserving(self) -> Bool { @open.last()?.is_preserving else false }
+
+pub spec fn walked(outline: [Entry], profile: Profile) -> Walk {
+  entry = outline.last() else return Walk { open: [], marks: [] }
+  at = outline.size - 1
+  visited(closed(walked(outline[..at], profile), entry.parent), entry.node, at, profile)
+}
+
+pub spec fn visited(walk: Walk, node: Node, entry: Int, profile: Profile) -> Walk {
+  match node {
+    :text(text) => Walk { ..walk, marks: with_text(walk.marks, text, walk.is_preserving()) }
+    :comment(_) => walk
+    :element(element) => {
+      layout = profile.layout(element.name)
+      is_preserving = walk.is_preserving() or profile.is_preserving(element.name)
+      Walk {
+        open: walk.open + [Open { entry, layout, is_preserving }],
+        marks: with_tag(walk.marks, layout),
       }
+    }
+  }
+}
+
+// Reads the end tags of the open elements that are inside `parent`.
+pub spec fn closed(walk: Walk, parent: Size?) -> Walk {
+  decreases walk.open.size
+
+  inner = walk.open.last() else return walk
+  if parent is some(entry) and entry == inner.entry { return walk }
+
+  closed(
+    Walk { open: walk.open[..walk.open.size - 1], marks: with_tag(walk.marks, inner.layout) },
+    parent,
+  )
+}
+
+pub fn entries(document: [Node]) -> List<Entry> {
+  // The entries read as the tree does.
+  claim every profile: Profile {
+    closed(walked(result, profile), none).marks == with_nodes([], document, profile, false)
+  }
+
+  var found = List<Entry>(), waiting = List<Entry>()
+  add_waiting(edit waiting, document, none)
+  prove every profile: Profile {
+    finished(walked(found, profile), waiting, profile) == with_nodes([], document, profile, false)
+  } by {
+    children_are_read(walked(found, profile), [], document, none, waiting, profile)
+  }
+
+  while waiting.pop() is some(entry) {
+    invariant every each in waiting { (each.parent else -1) < found.size }
+    invariant every profile: Profile {
+      finished(walked(found, profile), waiting, profile) == with_nodes([], document, profile, false)
+    }
+
+    spec rest = waiting
+    if entry.node is :element(element) { add_waiting(edit waiting, element.children, found.size) }
+    prove every profile: Profile {
+      finished(walked(found + [entry], profile), waiting, profile)
+        == with_nodes([], document, profile, false)
+    } by {
+      visit_keeps_reading(found, entry, rest, waiting, found.size, profile)
     }
 
     found.push(entry)
   }
 
   found
+}
+
+fn add_waiting(edit waiting: List<Entry>, nodes: [Node], parent: Size?) {
+  from nodes
+
+  claim are_stacked(old waiting, nodes, parent, waiting)
+
+  for index, node in reverse nodes { waiting.push(Entry { node, parent, index }) }
 }
