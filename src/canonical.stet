@@ -15,7 +15,7 @@ pub fn canonical_tokens(entries: [Entry], profile: Profile) -> List<Token> {
   var tokens = flatten(entries, profile), starts = List<Size>()
   for at in 0..tokens.size {
     if tokens[at].symbol.content is :start(_) { starts.push(at) }
-    if tokens[at].symbol.content is :end {
+    if tokens[at].symbol.content is :end(_) {
       start = starts.pop() else panic("the tags of a tree are balanced")
       if tokens[start].symbol.content is :start(tag) and profile.is_unordered(tag.name) {
         sort_elements(edit tokens[start + 1..at])
@@ -54,6 +54,6 @@ fn sort_key(symbol: Symbol) -> (Int, Str, [(Text, Text)], [Tag]) {
     :space => (1, "", [], style)
     :preserved_space(text) => (2, text, [], style)
     :start(tag) => (3, tag.name, tag.attributes, style)
-    :end => (4, "", [], style)
+    :end(_) => (4, "", [], style)
   }
 }

@@ -1,12 +1,15 @@
 // Turns a tree into a flat list of styled words, spaces and tags.
 
-import ./outline { Entry, Origin }
+import ./outline { Entry, Open, Origin, Walk, closed, visited, walked }
 import ./profile { Layout, Profile, Tag }
+import ./reading { Mark, is_whitespace, with_gap, with_tag, with_text }
 import ./spacing { Role }
 import ./style as styles { Style }
-import ./token { Content, Symbol, Token }
+import ./token { Content, Symbol, Token, marks_of, with_content }
 import ./tree { Element }
-import ./whitespace
+import ./whitespace { Piece, end_of, is_piece_of }
+
+part proofs/flatten
 
 // The most that a node holds. An element that isn't flattened counts as a word.
 type Filling = nothing | spaces | words
@@ -14,12 +17,36 @@ type Filling = nothing | spaces | words
 // What applies inside an open element.
 type Scope {
   entry: Size? = none,
+  layout: Layout = :inline,
   style: Style = styles.plain(),
   space_style: Style = styles.plain(),
   is_preserving: Bool = false,
   is_unordered: Bool = false,
   space_role: Role = :space,
   end_role: Role? = none,  // A flattened element has no end tag.
+}
+  claim @space_role is :space | :word and suits_tag(@end_role else :inline_tag, @layout)
+
+// A space is only dropped beside another space or a block's edge, so nothing else may pass for one.
+spec fn have_true_roles(tokens: [Token], profile: Profile) -> Bool {
+  every token in tokens { has_true_role(token, profile) }
+}
+
+spec fn has_true_role(token: Token, profile: Profile) -> Bool {
+  match token.symbol.content {
+    :word(_) | :preserved_space(_) => token.role == :word
+    :space => token.role is :space | :word
+    :start(tag) => suits_tag(token.role, profile.layout(tag.name))
+    :end(layout) => suits_tag(token.role, layout)
+  }
+}
+
+spec fn suits_tag(role: Role, layout: Layout) -> Bool {
+  match layout {
+    :block => role == :block_tag
+    :inline_block => role is :inline_block_start | :inline_block_end
+    :inline | :formatting => role is :inline_tag | :word
+  }
 }
 
 pub fn flatten(entries: [Entry], profile: Profile) -> List<Token> {
@@ -54,9 +81,15 @@ fn absorb(edit symbol: Symbol, next: Symbol) -> Bool {
 }
 
 fn all_tokens(entries: [Entry], profile: Profile) -> List<Token> {
+  claim marks_of(result, profile) == closed(walked(entries, profile), none).marks
+  claim have_true_roles(result, profile)
+
   fillings = fillings_of(entries, profile)
   var tokens = List<Token>(), scopes: List<Scope> = [Scope {}]
   for at, entry in entries {
+    invariant are_nested(scopes) and have_true_roles(tokens, profile)
+    invariant identical(walk_of(scopes, tokens, profile), walked(entries[..at], profile))
+
     close_up_to(entry.parent, edit scopes, edit tokens)
     scope = scopes.last() else panic("the document's scope is never closed")
     match entry.node {
@@ -71,7 +104,27 @@ fn all_tokens(entries: [Entry], profile: Profile) -> List<Token> {
 }
 
 fn Scope.add_text(self, text: Str, entry: Size, edit tokens: List<Token>) {
-  for piece in whitespace.pieces(text) {
+  claim every profile: Profile {
+    marks_of(tokens, profile) == with_text(marks_of(old tokens, profile), text, @is_preserving)
+      and (have_true_roles(tokens, profile) or not have_true_roles(old tokens, profile))
+  }
+
+  pieces = whitespace.pieces(text)
+  for at, piece in pieces {
+    invariant 0 <= end_of(pieces, at) <= text.size
+    invariant every profile: Profile {
+      marks_of(tokens, profile) == with_text(
+        marks_of(old tokens, profile),
+        text.bytes[..end_of(pieces, at)],
+        @is_preserving,
+      )
+    }
+
+    invariant every profile: Profile {
+      have_true_roles(tokens, profile) or not have_true_roles(old tokens, profile)
+    }
+
+    spec earlier = tokens
     origin = Origin { entry, point: :byte(piece.offset) }
     if piece.is_space and not @is_preserving {
       tokens.push(Token {
@@ -88,6 +141,18 @@ fn Scope.add_text(self, text: Str, entry: Size, edit tokens: List<Token>) {
 
       tokens.push(Token { symbol: Symbol { content, style: @style }, role: :word, origin })
     }
+
+    prove every profile: Profile {
+      marks_of(tokens, profile) == with_text(
+        marks_of(old tokens, profile),
+        text.bytes[..end_of(pieces, at + 1)],
+        @is_preserving,
+      )
+    } by {
+      piece_is_read(marks_of(old tokens, profile), text, piece, @is_preserving)
+      prove marks_of(tokens, profile)
+        == with_content(marks_of(earlier, profile), tokens[tokens.size - 1].symbol.content, profile)
+    }
   }
 }
 
@@ -100,7 +165,13 @@ fn Scope.open(
   profile: Profile,
   edit tokens: List<Token>,
 ) -> Scope {
+  claim result.entry == entry and result.layout == profile.layout(element.name)
+  claim result.is_preserving == (@is_preserving or profile.is_preserving(element.name))
+  claim marks_of(tokens, profile) == with_tag(marks_of(old tokens, profile), result.layout)
+  claim if have_true_roles(old tokens, profile) { have_true_roles(tokens, profile) }
+
   tag = profile.tag(element)
+  layout = profile.layout(element.name)
   is_preserving = @is_preserving or profile.is_preserving(element.name)
   if is_flattened(element, filling, profile) {
     style = styles.inside(@style, tag)
@@ -119,6 +190,7 @@ fn Scope.open(
 
     return Scope {
       entry,
+      layout,
       style,
       space_style,
       is_preserving,
@@ -128,7 +200,7 @@ fn Scope.open(
   }
 
   // An element that may be moved can't let its spaces depend on its neighbors.
-  (role, end_role) = tag_roles(profile.layout(element.name), filling != :words or @is_unordered)
+  (role, end_role) = tag_roles(layout, filling != :words or @is_unordered)
 
   // The formatting around an element goes on its start tag, and its contents start out plain.
   tokens.push(Token {
@@ -137,14 +209,40 @@ fn Scope.open(
     origin: Origin { entry, point: :start },
   })
 
-  Scope { entry, is_preserving, is_unordered: profile.is_unordered(element.name), end_role }
+  Scope { entry, layout, is_preserving, is_unordered: profile.is_unordered(element.name), end_role }
 }
 
 fn close_up_to(parent: Size?, edit scopes: List<Scope>, edit tokens: List<Token>) {
+  proved require are_nested(scopes)
+
+  claim are_nested(scopes)
+  claim every profile: Profile {
+    identical(
+      walk_of(scopes, tokens, profile),
+      closed(walk_of(old scopes, old tokens, profile), parent),
+    ) and (have_true_roles(tokens, profile) or not have_true_roles(old tokens, profile))
+  }
+
   while scopes.last() is some(scope) and scope.entry != parent {
+    invariant are_nested(scopes)
+    invariant every profile: Profile {
+      identical(
+        closed(walk_of(scopes, tokens, profile), parent),
+        closed(walk_of(old scopes, old tokens, profile), parent),
+      )
+    }
+
+    invariant every profile: Profile {
+      have_true_roles(tokens, profile) or not have_true_roles(old tokens, profile)
+    }
+
     if scope.end_role is some(role) {
       origin = Origin { entry: scope.entry, point: :end }
-      tokens.push(Token { symbol: Symbol { content: :end, style: scope.style }, role, origin })
+      tokens.push(Token {
+        symbol: Symbol { content: :end(scope.layout), style: scope.style },
+        role,
+        origin,
+      })
     }
 
     _ = scopes.pop()

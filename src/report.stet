@@ -56,7 +56,7 @@ fn text_at(tokens: [Token], at: Size) -> List<Run> {
   match token.symbol.content {
     :word(text) | :preserved_space(text) => [Run { text, style: token.symbol.style.value }]
     :space => [Run { text: " ", style: token.symbol.style.value }]
-    :start(_) | :end => []
+    :start(_) | :end(_) => []
   }
 }
 
@@ -174,7 +174,7 @@ fn runs(items: [Item], profile: Profile) -> List<Run> {
     text: Str = match item.head().content {
       :word(characters) | :preserved_space(characters) => characters
       :space => " "
-      :start(_) | :end => panic("a text edit holds no elements")
+      :start(_) | :end(_) => panic("a text edit holds no elements")
     }
 
     style = apparent_style(items, at, profile)

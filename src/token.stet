@@ -2,11 +2,13 @@
 // with all of its tokens.
 
 import ./outline { Origin }
-import ./profile { Tag }
+import ./profile { Layout, Profile, Tag }
+import ./reading { Mark, with_gap, with_tag, with_text }
 import ./spacing { Role }
 import ./style { Style }
 
-pub type Content = word(Text) | space | preserved_space(Text) | start(Tag) | end
+// An end tag has its element's layout, so that each symbol can be read without those before it.
+pub type Content = word(Text) | space | preserved_space(Text) | start(Tag) | end(Layout)
 
 // The part of a token that's compared.
 pub data Symbol { content: Content, style: Style }
@@ -17,12 +19,27 @@ pub data Item { tokens: [Token] }
 
 pub fn symbols(tokens: [Token]) -> List<Symbol> { tokens.map(token => token.symbol) }
 
+// What a reader gets from some tokens.
+pub spec fn marks_of(tokens: [Token], profile: Profile) -> [Mark] {
+  last = tokens.last() else return []
+  with_content(marks_of(tokens[..tokens.size - 1], profile), last.symbol.content, profile)
+}
+
+pub spec fn with_content(marks: [Mark], content: Content, profile: Profile) -> [Mark] {
+  match content {
+    :word(text) | :preserved_space(text) => with_text(marks, text, true)
+    :space => with_gap(marks)
+    :start(tag) => with_tag(marks, profile.layout(tag.name))
+    :end(layout) => with_tag(marks, layout)
+  }
+}
+
 // Splits a list of tokens, whose tags have to be balanced, into its outermost items.
 pub fn items_of(tokens: [Token]) -> List<Item> {
   var items = List<Item>(), start = 0, depth = 0
   for at, token in tokens {
     if token.symbol.content is :start(_) { depth += 1 }
-    if token.symbol.content is :end { depth -= 1 }
+    if token.symbol.content is :end(_) { depth -= 1 }
     if depth == 0 {
       items.push(Item { tokens: tokens[start..at + 1] })
       start = at + 1

@@ -1,5 +1,7 @@
 // Whitespace as HTML defines it. A no-break space is part of a word.
 
+import ./reading { is_whitespace }
+
 const spaces = ascii_set(" \t\n\r\u{c}")
 
 // A word, or a run of whitespace, and the byte of its text where it starts.
@@ -9,10 +11,34 @@ pub fn is_blank(text: Str) -> Bool { text.bytes.skip(0, spaces) == text.size }
 
 pub fn words(text: Str) -> List<Str> { text.split_in(spaces).filter(word => not word.is_empty()) }
 
+pub spec fn is_piece_of(piece: Piece, text: [u8]) -> Bool {
+  end = piece.offset + piece.text.size
+  piece.offset < end <= text.size
+    and piece.text.bytes == text[piece.offset..end]
+    and every byte in piece.text.bytes { is_whitespace(byte) == piece.is_space }
+}
+
+// Where the first `count` pieces end.
+pub spec fn end_of(cut: [Piece], count: Int) -> Int {
+  if 0 < count <= cut.size { cut[count - 1].offset + cut[count - 1].text.size } else { 0 }
+}
+
 // Cuts a text wherever whitespace starts or ends.
 pub fn pieces(text: Str) -> List<Piece> {
+  claim every at, piece in result {
+    is_piece_of(piece, text) and piece.offset == end_of(result, at)
+  }
+
+  claim end_of(result, result.size) == text.size
+
   var found = List<Piece>(), offset: Size = 0
   while offset < text.size {
+    invariant every at, piece in found {
+      is_piece_of(piece, text) and piece.offset == end_of(found, at)
+    }
+
+    invariant end_of(found, found.size) == offset and offset <= text.size
+
     is_space = spaces.has(text[offset])
     end = if is_space {
       text.bytes.skip(offset, spaces)
