@@ -3,7 +3,7 @@
 import ./outline { Entry, Open, Origin, Walk, closed, visited, walked }
 import ./profile { Layout, Profile, Tag }
 import ./reading { Mark, is_whitespace, with_gap, with_tag, with_text }
-import ./spacing { Role }
+import ./spacing { Role, are_neighbors }
 import ./style as styles { Style }
 import ./token { Content, Symbol, Token, marks_of, with_content }
 import ./tree { Element }
@@ -50,12 +50,38 @@ spec fn suits_tag(role: Role, layout: Layout) -> Bool {
 }
 
 pub fn flatten(entries: [Entry], profile: Profile) -> List<Token> {
+  // No word, gap or preserved whitespace is lost, added or moved.
+  claim with_gap(marks_of(result, profile))
+    == with_gap(closed(walked(entries, profile), none).marks)
+
   tokens = all_tokens(entries, profile)
-  stays = spacing.survivors(tokens.map(token => token.role))
+  roles = tokens.map(token => token.role)
+  stays = spacing.survivors(roles)
   var kept = List<Token>()
+  spec all = tokens
   for at, token in take tokens {
+    invariant keeps_up(marks_of(kept, profile), marks_of(all[..at], profile), roles, stays, at)
+
+    spec earlier = kept
+    proof token_keeps_up(
+      marks_of(kept, profile),
+      marks_of(all[..at], profile),
+      roles,
+      stays,
+      at,
+      token,
+      profile,
+    )
     if not stays[at] { continue }
     if edit kept.last() is some(previous) and absorb(edit previous.symbol, token.symbol) {
+      proof joined_reads_alike(
+        marks_of(earlier[..earlier.size - 1], profile),
+        earlier[earlier.size - 1].symbol.content,
+        token.symbol.content,
+        kept[kept.size - 1].symbol.content,
+        profile,
+      )
+      prove identical(kept[..kept.size - 1], earlier[..earlier.size - 1])
       continue
     }
 
@@ -68,6 +94,12 @@ pub fn flatten(entries: [Entry], profile: Profile) -> List<Token> {
 // Joins the next symbol to this one if they're parts of the same word or gap, as in
 // <b>a</b><b>b</b>.
 fn absorb(edit symbol: Symbol, next: Symbol) -> Bool {
+  claim if result {
+    is_joined(old symbol.content, next.content, symbol.content)
+  } else {
+    identical(symbol, old symbol)
+  }
+
   if symbol.style != next.style { return false }
 
   match edit symbol.content {

@@ -14,7 +14,7 @@ pub table Role       | front: Side | back: Side {
 }
 
 // Says whether two words have only spaces and inline tags between them.
-spec fn are_neighbors(roles: [Role], first: Int, second: Int) -> Bool {
+pub spec fn are_neighbors(roles: [Role], first: Int, second: Int) -> Bool {
   0 <= first < second < roles.size
     and roles[first].back == :word
     and roles[second].front == :word
