@@ -3,22 +3,39 @@
 import ./flatten { flatten }
 import ./outline { Entry }
 import ./profile { Profile, Tag }
-import ./token { Item, Symbol, Token, items_of, symbols, with_elements }
+import ./token { Item, Symbol, Token, items_of, symbols, tokens_in, with_elements }
 import ./tree { Node }
+
+part proofs/canonical
 
 pub fn meaning(document: [Node], profile: Profile) -> List<Symbol> {
   symbols(canonical_tokens(outline.entries(document), profile))
 }
 
+pub spec fn keeps_order(profile: Profile) -> Bool {
+  every name: Text { not profile.is_unordered(name) }
+}
+
 // Flattens a document, and sorts the children of its unordered elements, innermost first.
 pub fn canonical_tokens(entries: [Entry], profile: Profile) -> List<Token> {
+  // Sorting loses no word, space or tag, and adds none.
+  claim is_permutation(result, flatten(entries, profile))
+  claim if keeps_order(profile) { identical(result, flatten(entries, profile)) }
+
   var tokens = flatten(entries, profile), starts = List<Size>()
+  spec unsorted = tokens
   for at in 0..tokens.size {
+    invariant is_permutation(tokens, unsorted)
+    invariant if keeps_order(profile) { identical(tokens, unsorted) }
+
     if tokens[at].symbol.content is :start(_) { starts.push(at) }
     if tokens[at].symbol.content is :end(_) {
       start = starts.pop() else panic("the tags of a tree are balanced")
       if tokens[start].symbol.content is :start(tag) and profile.is_unordered(tag.name) {
+        spec earlier = tokens
         sort_elements(edit tokens[start + 1..at])
+        proof reordered_in_part(tokens, earlier, start + 1, at)
+        proof permutation_transitive(tokens, earlier, unsorted)
       }
     }
   }
@@ -27,14 +44,31 @@ pub fn canonical_tokens(entries: [Entry], profile: Profile) -> List<Token> {
 }
 
 fn sort_elements(edit contents: [Token]) {
+  claim is_permutation(contents, old contents)
+
   items = items_of(contents)
   var elements = items.filter(item => item.is_element())
   if elements.size < 2 { return }
 
   elements.sort_with(sorts_before)
   var sorted = List<Token>()
-  for item in with_elements(items, elements) { sorted.extend(item.tokens) }
-  for at, token in take sorted { contents[at] = token }
+  arranged = with_elements(items, elements)
+  for at, item in arranged {
+    invariant identical(sorted, tokens_in(arranged[..at]))
+
+    sorted.extend(item.tokens)
+  }
+
+  proof items_carry_tokens(arranged, items)
+  spec moved = sorted
+  for at, token in take sorted {
+    invariant identical(contents[..at], moved[..at])
+      and identical(contents[at..], (old contents)[at..])
+
+    contents[at] = token
+  }
+
+  proof reordered_in_part(contents, old contents, 0, moved.size)
 }
 
 // One whole element can't be the beginning of another, so two that never differ are equal.

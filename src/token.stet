@@ -15,7 +15,7 @@ pub data Symbol { content: Content, style: Style }
 
 pub data Token { symbol: Symbol, role: Role, origin: Origin }
 
-pub data Item { tokens: [Token] }
+pub data Item { tokens: [Token] } where tokens.size > 0
 
 pub fn symbols(tokens: [Token]) -> List<Symbol> { tokens.map(token => token.symbol) }
 
@@ -34,10 +34,16 @@ pub spec fn with_content(marks: [Mark], content: Content, profile: Profile) -> [
   }
 }
 
+pub spec fn tokens_in(items: [Item]) -> [Token] { items.flat_map(item => item.tokens) }
+
 // Splits a list of tokens, whose tags have to be balanced, into its outermost items.
 pub fn items_of(tokens: [Token]) -> List<Item> {
+  claim tokens_in(result).is_prefix_of(tokens)
+
   var items = List<Item>(), start = 0, depth = 0
   for at, token in tokens {
+    invariant 0 <= start <= at and identical(tokens_in(items), tokens[..start])
+
     if token.symbol.content is :start(_) { depth += 1 }
     if token.symbol.content is :end(_) { depth -= 1 }
     if depth == 0 {
@@ -60,8 +66,22 @@ pub fn Item.contents(self) -> [Token] { @tokens[1..@tokens.size - 1] }
 
 // Puts `elements` where the elements of `items` are, and leaves the text between them in place.
 pub fn with_elements(items: [Item], elements: [Item]) -> List<Item> {
+  claim result.size == items.size
+  claim every at, item in items { item.is_element() or identical(result[at], item) }
+  claim if is_permutation(elements, items.filter(item => item.is_element())) {
+    is_permutation(result, items)
+  }
+
   var arranged = copy items, next = 0
-  for edit item in arranged {
+  for at, edit item in arranged {
+    invariant arranged.size == items.size and identical(arranged[at..], items[at..])
+    invariant every i in 0..at { items[i].is_element() or identical(arranged[i], items[i]) }
+    invariant next == items[..at].count(each => each.is_element()) and next <= elements.size
+    invariant every each: Item {
+      arranged.count_of(each) + items[..at].filter(other => other.is_element()).count_of(each)
+        == items.count_of(each) + elements[..next].count_of(each)
+    }
+
     if item.is_element() {
       item = elements[next]
       next += 1
