@@ -10,6 +10,7 @@ import ./src/location
 import ./src/outline
 import ./src/profile as profiles
 import ./src/reader
+import ./src/reading { reading }
 import ./src/report
 import ./src/tree
 
@@ -38,7 +39,22 @@ pub fn html_rules() -> Rules { preset.html_rules() }
 
 // Says whether two documents mean the same.
 pub fn equivalent(left: [Node], right: [Node], profile: Profile) -> Bool {
-  canonical.meaning(left, profile) == canonical.meaning(right, profile)
+  // Equivalent documents have the same words, gaps and preserved whitespace, in the same order.
+  claim if result and canonical.keeps_order(profile) {
+    reading(left, profile) == reading(right, profile)
+  }
+
+  // Where children may trade places, they still have as many of each of those bytes.
+  claim if result {
+    every byte: u8 {
+      reading(left, profile).count_of(:byte(byte)) == reading(right, profile).count_of(:byte(byte))
+    }
+  }
+
+  left_meaning = canonical.meaning(left, profile)
+  right_meaning = canonical.meaning(right, profile)
+  proof canonical.equal_symbols_read_alike(left_meaning, right_meaning, profile)
+  left_meaning == right_meaning
 }
 
 // Returns each real difference, in the order of the left document.

@@ -1,6 +1,8 @@
-// Equivalence is reflexive, symmetric and transitive, under every profile.
+// The spec's laws of equivalence.
 
 import ./equimark { Node, Profile, equivalent }
+import ./src/canonical { keeps_order }
+import ./src/reading { Mark, preserves, reading, with_gap, with_node, with_nodes, with_text }
 
 pub proof fn is_reflexive(a: [Node], profile: Profile) { claim equivalent(a, a, profile) }
 
@@ -10,4 +12,59 @@ pub proof fn is_symmetric(a: [Node], b: [Node], profile: Profile) {
 
 pub proof fn is_transitive(a: [Node], b: [Node], c: [Node], profile: Profile) {
   claim if equivalent(a, b, profile) and equivalent(b, c, profile) { equivalent(a, c, profile) }
+}
+
+// `equivalent` claims that documents read the same. The next two laws follow from that, and don't
+// mention `reading`, so they'd fail if it shared a mistake with the code.
+
+spec fn holds_just(node: Node, name: Str, text: Str) -> Bool {
+  node is :element(element)
+    and element.name == name
+    and element.children is [:text(held)]
+    and held == text
+}
+
+pub proof fn preserved_text_is_exact(
+  a: [Node],
+  b: [Node],
+  name: Str,
+  first: Str,
+  second: Str,
+  profile: Profile,
+) {
+  require keeps_order(profile), preserves(profile, name)
+  require a.size == 1, holds_just(a[0], name, first), b.size == 1, holds_just(b[0], name, second)
+
+  claim if equivalent(a, b, profile) returns verdict { not verdict or first == second }
+
+  reads_as_written(a, name, first, profile)
+  reads_as_written(b, name, second, profile)
+}
+
+pub proof fn lone_space_counts(a: [Node], b: [Node], name: Str, profile: Profile) {
+  require keeps_order(profile)
+  require a is [:text("x"), middle, :text("y")] and holds_just(middle, name, " ")
+  require b is [:text("xy")]
+
+  claim if equivalent(a, b, profile) returns verdict { not verdict }
+
+  prove reading(b, profile).size == 3 by { unfold with_nodes([], b, profile, false) 5 }
+  prove with_node([], a[0], profile, false) == [:byte('x')]
+  prove with_node([:byte('x')], a[1], profile, false).size >= 2
+  prove reading(a, profile).size > 3 by { unfold with_nodes([], a, profile, false) 5 }
+}
+
+spec fn bytes_in(marks: [Mark]) -> [u8] {
+  marks.flat_map(mark => if mark is :byte(byte) { [byte] } else { [] })
+}
+
+proof fn preserved_bytes(text: [u8]) { claim bytes_in(with_text([], text, true)) == text }
+
+proof fn reads_as_written(document: [Node], name: Str, text: Str, profile: Profile) {
+  require preserves(profile, name), document.size == 1, holds_just(document[0], name, text)
+
+  claim bytes_in(reading(document, profile)) == text.bytes
+
+  preserved_bytes(text)
+  prove with_gap(with_node([], document[0], profile, false)) == with_gap(with_text([], text, true))
 }

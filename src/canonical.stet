@@ -3,13 +3,34 @@
 import ./flatten { flatten }
 import ./outline { Entry }
 import ./profile { Profile, Tag }
-import ./token { Item, Symbol, Token, items_of, symbols, tokens_in, with_elements }
+import ./reading { Mark, reading, with_gap, with_text }
+import ./token {
+  Item, Symbol, Token, items_of, marks_of, symbols, tokens_in, with_content, with_elements,
+}
 import ./tree { Node }
 
 part proofs/canonical
 
 pub fn meaning(document: [Node], profile: Profile) -> List<Symbol> {
-  symbols(canonical_tokens(outline.entries(document), profile))
+  claim if keeps_order(profile) {
+    with_gap(read_out(result, profile)) == reading(document, profile)
+  }
+
+  claim every byte: u8 {
+    read_out(result, profile).count_of(:byte(byte))
+      == reading(document, profile).count_of(:byte(byte))
+  }
+
+  entries = outline.entries(document)
+  tokens = canonical_tokens(entries, profile)
+  proof symbols_read_alike(tokens, profile)
+  proof order_keeps_counts(tokens, flatten(entries, profile), profile)
+  symbols(tokens)
+}
+
+pub spec fn read_out(meant: [Symbol], profile: Profile) -> [Mark] {
+  last = meant.last() else return []
+  with_content(read_out(meant[..meant.size - 1], profile), last.content, profile)
 }
 
 pub spec fn keeps_order(profile: Profile) -> Bool {

@@ -29,8 +29,8 @@ pub spec fn with_node(marks: [Mark], node: Node, profile: Profile, is_preserving
     :comment(_) => marks
     :element(element) => {
       layout = profile.layout(element.name)
-      preserves = is_preserving or profile.is_preserving(element.name)
-      with_tag(with_nodes(with_tag(marks, layout), element.children, profile, preserves), layout)
+      is_exact = is_preserving or preserves(profile, element.name)
+      with_tag(with_nodes(with_tag(marks, layout), element.children, profile, is_exact), layout)
     }
   }
 }
@@ -48,5 +48,7 @@ pub spec fn with_tag(marks: [Mark], layout: Layout) -> [Mark] {
 pub spec fn with_gap(marks: [Mark]) -> [Mark] {
   if marks.last() is some(:byte(_)) { marks + [:gap] } else { marks }
 }
+
+pub spec fn preserves(profile: Profile, name: Str) -> Bool { profile.is_preserving(name) }
 
 pub spec fn is_whitespace(byte: u8) -> Bool { byte is ' ' | '\t' | '\n' | '\u{c}' | '\r' }

@@ -30,3 +30,49 @@ proof fn items_carry_tokens(after: [Item], before: [Item]) {
     permutation_sum(after, before, item => item.tokens.count_of(token))
   }
 }
+
+proof fn symbols_read_alike(tokens: [Token], profile: Profile) {
+  claim read_out(tokens.map(token => token.symbol), profile) == marks_of(tokens, profile)
+}
+
+pub proof fn equal_symbols_read_alike(left: [Symbol], right: [Symbol], profile: Profile) {
+  claim if left == right { read_out(left, profile) == read_out(right, profile) }
+}
+
+proof fn counted_in_text(marks: [Mark], text: [u8], byte: u8) {
+  claim with_text(marks, text, true).count_of(:byte(byte))
+    == marks.count_of(:byte(byte)) + text.count_of(byte)
+}
+
+spec fn count_in(token: Token, byte: u8) -> Int {
+  if token.symbol.content is :word(text) | :preserved_space(text) {
+    text.bytes.count_of(byte)
+  } else {
+    0
+  }
+}
+
+proof fn counted_by_token(tokens: [Token], byte: u8, profile: Profile) {
+  claim marks_of(tokens, profile).count_of(:byte(byte))
+    == tokens.sum(token => count_in(token, byte))
+
+  last = tokens.last() else return
+  earlier = tokens[..tokens.size - 1]
+  counted_by_token(earlier, byte, profile)
+  if last.symbol.content is :word(text) | :preserved_space(text) {
+    counted_in_text(marks_of(earlier, profile), text, byte)
+  }
+}
+
+proof fn order_keeps_counts(after: [Token], before: [Token], profile: Profile) {
+  require is_permutation(after, before)
+
+  claim every byte: u8 {
+    marks_of(after, profile).count_of(:byte(byte))
+      == marks_of(before, profile).count_of(:byte(byte))
+  } by {
+    counted_by_token(after, byte, profile)
+    counted_by_token(before, byte, profile)
+    permutation_sum(after, before, token => count_in(token, byte))
+  }
+}
