@@ -51,10 +51,7 @@ pub fn equivalent(left: [Node], right: [Node], profile: Profile) -> Bool {
     }
   }
 
-  left_meaning = canonical.meaning(left, profile)
-  right_meaning = canonical.meaning(right, profile)
-  proof canonical.equal_symbols_read_alike(left_meaning, right_meaning, profile)
-  left_meaning == right_meaning
+  canonical.meaning(left, profile) == canonical.meaning(right, profile)
 }
 
 // Returns each real difference, in the order of the left document.

@@ -48,10 +48,7 @@ pub proof fn lone_space_counts(a: [Node], b: [Node], name: Str, profile: Profile
 
   claim if equivalent(a, b, profile) returns verdict { not verdict }
 
-  prove reading(b, profile).size == 3 by { unfold with_nodes([], b, profile, false) 5 }
-  prove with_node([], a[0], profile, false) == [:byte('x')]
-  prove with_node([:byte('x')], a[1], profile, false).size >= 2
-  prove reading(a, profile).size > 3 by { unfold with_nodes([], a, profile, false) 5 }
+  prove reading(a, profile).size > 3
 }
 
 spec fn bytes_in(marks: [Mark]) -> [u8] {

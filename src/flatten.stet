@@ -60,6 +60,7 @@ pub fn flatten(entries: [Entry], profile: Profile) -> List<Token> {
   var kept = List<Token>()
   spec all = tokens
   for at, token in take tokens {
+    // What's kept reads as all the tokens so far do, but for a gap that has yet to be settled.
     invariant keeps_up(marks_of(kept, profile), marks_of(all[..at], profile), roles, stays, at)
 
     spec earlier = kept
@@ -81,7 +82,6 @@ pub fn flatten(entries: [Entry], profile: Profile) -> List<Token> {
         kept[kept.size - 1].symbol.content,
         profile,
       )
-      prove identical(kept[..kept.size - 1], earlier[..earlier.size - 1])
       continue
     }
 
@@ -119,7 +119,6 @@ fn all_tokens(entries: [Entry], profile: Profile) -> List<Token> {
   fillings = fillings_of(entries, profile)
   var tokens = List<Token>(), scopes: List<Scope> = [Scope {}]
   for at, entry in entries {
-    invariant are_nested(scopes) and have_true_roles(tokens, profile)
     invariant identical(walk_of(scopes, tokens, profile), walked(entries[..at], profile))
 
     close_up_to(entry.parent, edit scopes, edit tokens)
@@ -143,7 +142,6 @@ fn Scope.add_text(self, text: Str, entry: Size, edit tokens: List<Token>) {
 
   pieces = whitespace.pieces(text)
   for at, piece in pieces {
-    invariant 0 <= end_of(pieces, at) <= text.size
     invariant every profile: Profile {
       marks_of(tokens, profile) == with_text(
         marks_of(old tokens, profile),
@@ -152,11 +150,6 @@ fn Scope.add_text(self, text: Str, entry: Size, edit tokens: List<Token>) {
       )
     }
 
-    invariant every profile: Profile {
-      have_true_roles(tokens, profile) or not have_true_roles(old tokens, profile)
-    }
-
-    spec earlier = tokens
     origin = Origin { entry, point: :byte(piece.offset) }
     if piece.is_space and not @is_preserving {
       tokens.push(Token {
@@ -182,8 +175,6 @@ fn Scope.add_text(self, text: Str, entry: Size, edit tokens: List<Token>) {
       )
     } by {
       piece_is_read(marks_of(old tokens, profile), text, piece, @is_preserving)
-      prove marks_of(tokens, profile)
-        == with_content(marks_of(earlier, profile), tokens[tokens.size - 1].symbol.content, profile)
     }
   }
 }

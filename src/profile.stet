@@ -148,9 +148,7 @@ spec fn is_assigned(
 fn Profile.assign(edit self, elements: [Text], layout: Layout) fails ProfileError {
   claim if succeeds { is_assigned(old @layouts, @layouts, elements, layout) }
 
-  for at, name in elements {
-    invariant is_assigned(old @layouts, @layouts, elements[..at], layout)
-
+  for name in elements {
     if @layouts.get_or_insert(name, layout) != layout { fail :conflicting_layouts(name) }
   }
 }

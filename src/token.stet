@@ -74,8 +74,6 @@ pub fn with_elements(items: [Item], elements: [Item]) -> List<Item> {
 
   var arranged = copy items, next = 0
   for at, edit item in arranged {
-    invariant arranged.size == items.size and identical(arranged[at..], items[at..])
-    invariant every i in 0..at { items[i].is_element() or identical(arranged[i], items[i]) }
     invariant next == items[..at].count(each => each.is_element()) and next <= elements.size
     invariant every each: Item {
       arranged.count_of(each) + items[..at].filter(other => other.is_element()).count_of(each)

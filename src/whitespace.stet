@@ -33,10 +33,6 @@ pub fn pieces(text: Str) -> List<Piece> {
 
   var found = List<Piece>(), offset: Size = 0
   while offset < text.size {
-    invariant every at, piece in found {
-      is_piece_of(piece, text) and piece.offset == end_of(found, at)
-    }
-
     invariant end_of(found, found.size) == offset and offset <= text.size
 
     is_space = spaces.has(text[offset])

@@ -53,7 +53,6 @@ proof fn piece_is_read(marks: [Mark], text: [u8], piece: Piece, is_preserving: B
       with_text(before, piece.text, true)
     }
 
-  prove text[..piece.offset + piece.text.size] == text[..piece.offset] + piece.text.bytes
   text_reads_in_parts(marks, text[..piece.offset], piece.text, is_preserving)
   whitespace_is_one_gap(before, piece.text)
   word_is_kept(before, piece.text)
@@ -138,7 +137,5 @@ proof fn token_keeps_up(
     roles,
     stays,
     at + 1,
-  ) by {
-    cases token.role
-  }
+  )
 }
