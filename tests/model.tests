@@ -43,7 +43,7 @@ pub fn default_of(element: Str, name: Str, rules: Rules) -> Text? {
   found
 }
 
-fn value_of(element: Str, name: Str, written: Str, rules: Rules) -> Text {
+pub fn value_of(element: Str, name: Str, written: Str, rules: Rules) -> Text {
   if not is_set(element, name, rules) { return written }
 
   Set.of(words_in(written)).keys().sorted().join(" ")

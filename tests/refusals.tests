@@ -1,0 +1,70 @@
+// A profile is refused exactly when NOTES.md says, and for a reason that's true.
+
+import equimark { DefaultAttribute, Profile, ProfileError, Rules, SetAttribute }
+import random { Rng }
+import ./generate { one_of }
+import ./model { value_of }
+
+fn some_names(edit rng: Rng) -> List<Text> {
+  var names = List<Text>()
+  while rng.below(5) < 2 { names.push(one_of(["p", "q", "r"], edit rng)) }
+  names
+}
+
+fn careless_rules(edit rng: Rng) -> Rules {
+  var rules = Rules {
+    blocks: some_names(edit rng),
+    inline_blocks: some_names(edit rng),
+    formatting: some_names(edit rng),
+    unseen_on_spaces: some_names(edit rng),
+    preserving: some_names(edit rng),
+    unordered: some_names(edit rng),
+  }
+
+  for _ in 0..rng.below(8) {
+    element: Text? = some_names(edit rng).first()
+    name = one_of(["id", "class"], edit rng)
+    if rng.below(3) == 0 {
+      rules.sets.push(SetAttribute { element, name })
+    } else {
+      value = one_of(["a b", "b a", "a"], edit rng)
+      rules.defaults.push(DefaultAttribute { element, name, value })
+    }
+  }
+
+  rules
+}
+
+fn faults(rules: Rules) -> List<ProfileError> {
+  var found = List<ProfileError>()
+  for name in ["p", "q", "r"] {
+    is_formatting = rules.formatting.has(name)
+    layouts = [rules.blocks.has(name), rules.inline_blocks.has(name), is_formatting]
+    if layouts.count(is_listed => is_listed) > 1 { found.push(:conflicting_layouts(name)) }
+    if is_formatting and rules.unordered.has(name) { found.push(:unordered_formatting(name)) }
+    if not is_formatting and rules.unseen_on_spaces.has(name) { found.push(:not_formatting(name)) }
+  }
+
+  for rule in rules.defaults {
+    rivals =
+      rules.defaults.filter(other => other.element == rule.element and other.name == rule.name)
+    values =
+      rivals.map(other => value_of(rule.element else "unlisted", rule.name, other.value, rules))
+    if Set.of(values).size > 1 { found.push(:conflicting_defaults(rule.element, rule.name)) }
+  }
+
+  found
+}
+
+test "rules are refused for a fault that they have, and are otherwise accepted" (seed: u32) {
+  var rng = random.new(seed)
+  for _ in 0..40 {
+    rules = careless_rules(edit rng)
+    _ = Profile.new(rules) catch fault {
+      expect faults(rules).has(fault)
+      continue
+    }
+
+    expect faults(rules) == []
+  }
+}
