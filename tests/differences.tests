@@ -72,3 +72,14 @@ test "a space that's only preserved on one side is the same space" {
 test "a space that didn't change isn't reported along with one that was lost" {
   expect changes("x<u> </u>y z", "xy z") == [`text "x" <u>" "</u> "y" became "xy"`]
 }
+
+test "children may trade places if either name of a renamed element is unordered" {
+  expect changes("<ol><x/><y/></ol>", "<ul><x/><y/></ul>") == ["<ol> became <ul>"]
+  expect changes("<ol><x/><y/></ol>", "<ul><y/><x/></ul>") == ["<ol> became <ul>"]
+  expect changes("<ul><y/><x/></ul>", "<ol><x/><y/></ol>") == ["<ul> became <ol>"]
+}
+
+test "changed unordered children with the same tag are paired as they were written" {
+  expect changes("<ul><li>a 1</li><li>b 2</li></ul>", "<ul><li>b 3</li><li>a 4</li></ul>")
+    == [`text "a 1" became "b 3"`, `text "b 2" became "a 4"`]
+}
