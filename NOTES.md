@@ -27,4 +27,5 @@
 - An element's own default overrides one for all elements. An empty attribute differs from an absent one, unless its default is empty.
 - A profile is refused if an element is in two of `blocks`, `inline_blocks` and `formatting`, is both formatting and unordered, or is unseen on spaces without being formatting, or if an attribute has two different defaults for the same elements.
 - Text is reported by whole words, and changes with only a space between them are one difference. A report isn't always the shortest possible.
-- `parse_html` lowercases names, reads CR LF as LF, keeps the line break after `<pre>`, takes `<x/>` as an empty element, and reads a doctype as a comment.
+- If several unordered children with the same tag have all changed inside, the report pairs them in the order that they were written.
+- `parse_html` lowercases names, reads CR LF or a lone CR as LF, keeps the line break after `<pre>`, takes any `<x/>` as an empty element, even `<script/>`, and reads a doctype as a comment. As in a browser, a NUL in ordinary text is dropped, and a comment that's never closed runs to the end.

@@ -85,14 +85,21 @@ A `Difference` prints as above, and has a `change` and two locations, `left` and
 A `Location` refers to the tree that you passed in. It has a `path` of child indexes from 0, an `xpath` for people, and a `point` in that node, which is `:start`, `:byte(offset)` or `:end`. `location.node_in(document)` returns the node. Where one side lacks something, its location is where that would go.
 
 ## What's proved, and what's tested
-Proved, for calls that return:
+Proved, from the trees that you pass in to the answer, for calls that return:
 - Equivalence is reflexive, symmetric and transitive under any accepted profile.
-- The step that collapses spaces removes nothing but spaces. It always leaves one between two neighboring words that had any, and leaves none elsewhere. Working out from a tree what is a word, a space or a block's edge is only tested, as are the later steps.
-- Equivalent documents get no differences. That all others get at least one is checked on every call.
+- If the profile lists nothing as `unordered`, equivalent documents have the same words, with gaps in the same places, and the same preserved whitespace, character for character and in the same order. So a space between two words is never lost, whatever it sits in. A gap is any run of other whitespace and the tags of blocks or inline blocks.
+- Under any profile, equivalent documents have as many of each byte in their words and preserved whitespace. Flattening keeps the words and gaps in order, and sorting the unordered children then loses no word, space or tag.
+- You get at least one difference exactly when the documents aren't equivalent. If the search for them ever found none, you'd get the first word, space or tag that differs.
+- An accepted profile has exactly the blocks, inline blocks, formatting, preserving and unordered elements that your rules list.
 
-Only tested:
-- Preserved whitespace, flattened formatting and unordered children, by examples and against a slow model under random profiles.
-- What each difference says and where it points, by examples and on random documents.
-- Sets, defaults, refused profiles, `html_rules` and `parse_html`, by examples.
+The proofs stop there. These are only tested, by examples and on random inputs:
+- That other changes are noticed, against a slow model under random profiles. That covers names, attributes, styles, which element holds a text or a gap, a space beside an image, and the order of text under a profile that has `unordered` elements.
+- That what the profile allows makes no difference. Documents are reindented, their formatting is split, joined and renested, their attributes are respelled, and their unordered children are shuffled.
+- What the differences say and where they point. Each report is checked against both documents, so that nothing is missing, misplaced or left over. Changes are also planted in rewritten documents, and have to be all that's reported.
+- That the search finds a difference by itself whenever there is one.
+- Which rules are refused, and that `parse_html` reads back a tree that was written out.
+- That no call panics. Indexes and a few internal assumptions, such as that a tree's tags are balanced, are checked at run time.
 
-There's no limit on size or depth. Two documents of 2 MB take under half a second, or about a second if they differ 30 levels down. Finding differences and sorting unordered children take time in proportion to size times depth.
+`html_rules` is tested on each element of HTML. Nothing has been compared with a browser.
+
+There's no limit on size or depth. Two documents of 2 MB take about half a second, or one to two seconds if they differ 30 levels down. Finding differences and sorting unordered children take time in proportion to size times depth.
