@@ -29,6 +29,16 @@ test "what a browser would show differently doesn't match" {
   expect not same_html("<sup><sup>2</sup></sup>", "<sup>2</sup>")
 }
 
+test "what an icon or a template holds can't hide a space beside it" {
+  expect not same_html("<svg>\n  <path/>\n</svg> Save", "<svg>\n  <path/>\n</svg>Save")
+  expect not same_html("Click <svg><title>Go</title></svg>", "Click<svg><title>Go</title></svg>")
+  expect not same_html("a <template><p>x</p></template> b", "a<template><p>x</p></template>b")
+}
+
+test "an obsolete element preserves whitespace if a browser does" {
+  expect not same_html("<xmp>a  b</xmp>", "<xmp>a b</xmp>")
+}
+
 // HTML's elements, by how they should behave.
 const blocks = words_in(
   "html head title base body article section nav aside h1 h2 h3 h4 h5 h6 hgroup header footer "
