@@ -44,21 +44,25 @@ const blocks = words_in(
   "html head title base body article section nav aside h1 h2 h3 h4 h5 h6 hgroup header footer "
     + "address p hr pre blockquote ol ul menu li dl dt dd figure figcaption main search div br "
     + "table caption colgroup col tbody thead tfoot tr td th form optgroup option fieldset legend "
-    + "details summary"
+    + "details summary center dir listing plaintext xmp"
 )
 
-const controls = words_in("button select textarea")
+// A browser doesn't put what these hold on the line. It's in a box of its own, or isn't shown.
+const boxes = words_in(
+  "button select textarea meter progress marquee svg math iframe object video audio canvas rt "
+    + "template datalist dialog noscript noembed noframes rp"
+)
+
 const typefaces = words_in("em strong i b")
 const decorations = words_in("a s code u mark")
 
-// A closed dialog takes up no room, so like a script it can sit between two words.
+// What these hold is on the line, unless they're void or hold only preserved text.
 const others = words_in(
-  "link meta style small cite q dfn abbr ruby rt rp data time var samp kbd sub sup bdi bdo span "
-    + "wbr ins del picture source img iframe embed object video audio track map area label input "
-    + "datalist output progress meter dialog script noscript template slot canvas svg math my-tag"
+  "link meta style small cite q dfn abbr ruby data time var samp kbd sub sup bdi bdo span wbr ins "
+    + "del picture source img embed track map area label input output script slot my-tag"
 )
 
-const elements = blocks + controls + typefaces + decorations + others
+const elements = blocks + boxes + typefaces + decorations + others
 
 // Renames each <x>, since a void element or a script can't be parsed with markup inside it.
 fn renamed(nodes: [Node], name: Str) -> List<Node> {
@@ -83,10 +87,17 @@ test "the rules name no element that these tests leave out" {
 }
 
 test "each element treats whitespace as it should" {
-  preserving = Set.of(words_in("pre script style textarea"))
+  preserving = Set.of(words_in("pre script style textarea listing plaintext xmp"))
   expect matching("a <x>b</x> c", "a<x>b</x>c") == Set.of(blocks)
-  expect matching("a<x> b </x>c", "a<x>b</x>c") == Set.of(blocks + controls).difference(preserving)
+  expect matching("a<x> b </x>c", "a<x>b</x>c") == Set.of(blocks + boxes).difference(preserving)
   expect matching("<x>a \n b</x>", "<x>a b</x>") == Set.of(elements).difference(preserving)
+}
+
+test "a space beside a box counts, whatever the box holds" {
+  parts = ["", " ", "x", "<br>", "<p>x</p>", "<b> x </b>", "<img>"]
+  box = "<x>{each(parts)}{each(parts)}</x>"
+  lost = matching("a {box} b", each("a{box} b", "a {box}b", "a{box}b"))
+  expect boxes.filter(name => lost.has(name)) == []
 }
 
 test "only formatting may be split, and no children may trade places" {
