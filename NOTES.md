@@ -28,4 +28,5 @@
 - A profile is refused if an element is in two of `blocks`, `inline_blocks` and `formatting`, is both formatting and unordered, or is unseen on spaces without being formatting, or if an attribute has two different defaults for the same elements.
 - Text is reported by whole words, and changes with only a space between them are one difference. A report isn't always the shortest possible.
 - If several unordered children with the same tag have all changed inside, the report pairs them in the order that they were written.
+- `html_rules` lists as inline blocks the elements whose contents a browser boxes or doesn't show, such as `svg`, `video`, `template`, `dialog` and `noscript`. So a space beside one counts, and a space just inside its tags doesn't.
 - `parse_html` lowercases names, reads CR LF or a lone CR as LF, keeps the line break after `<pre>`, takes any `<x/>` as an empty element, even `<script/>`, and reads a doctype as a comment. As in a browser, a NUL in ordinary text is dropped, and a comment that's never closed runs to the end.

@@ -3,20 +3,27 @@
 import ./profile { DefaultAttribute, Rules, SetAttribute }
 
 const blocks = """
-  address article aside base blockquote body br caption col colgroup dd details div dl dt fieldset
-  figcaption figure footer form h1 h2 h3 h4 h5 h6 head header hgroup hr html legend li main menu nav
-  ol optgroup option p pre search section summary table tbody td tfoot th thead title tr ul
+  address article aside base blockquote body br caption center col colgroup dd details dir div dl dt
+  fieldset figcaption figure footer form h1 h2 h3 h4 h5 h6 head header hgroup hr html legend li
+  listing main menu nav ol optgroup option p plaintext pre search section summary table tbody td
+  tfoot th thead title tr ul xmp
+  """
+
+// What these hold is in a box of its own or isn't shown, so it can't stand for a space beside them.
+const inline_blocks = """
+  audio button canvas datalist dialog iframe marquee math meter noembed noframes noscript object
+  progress rp rt select svg template textarea video
   """
 
 pub fn html_rules() -> Rules {
   Rules {
     // <script>, <link> and <meta> can sit between two words, so as blocks they'd lose a space.
     blocks: names(blocks),
-    inline_blocks: names("button select textarea"),
+    inline_blocks: names(inline_blocks),
     // <small>, <sub>, <sup> and <span> are left out, since nesting them can change their effect.
     formatting: names("a b code em i mark s strong u"),
     unseen_on_spaces: names("b em i strong"),
-    preserving: names("pre script style textarea"),
+    preserving: names("listing plaintext pre script style textarea xmp"),
     sets: [SetAttribute { name: "class" }, SetAttribute { name: "rel" }],
     defaults: [
       DefaultAttribute { name: "class", value: "" },
