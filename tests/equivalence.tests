@@ -29,6 +29,11 @@ test "an icon is never lost" {
   expect not same("<i class=save>{inside}</i>", each("", "<i class=trash>{inside}</i>"))
 }
 
+test "icons that hold a space are counted" {
+  star = "<i class=star> </i>"
+  expect not same(star.repeat(5), star.repeat(3))
+}
+
 test "an icon's spaces collapse into one" {
   expect same("<i class=save> <!--x--> </i>", "<i class=save> </i>")
 }
