@@ -1,6 +1,7 @@
 // What must never happen, checked on the original trees under random profiles.
 
 import equimark { Change, Location, Node, Profile, Rules, Run, compare, equivalent }
+import random { Rng }
 import ./generate { trials }
 import ./helpers { is_whitespace, words_in }
 
@@ -39,6 +40,35 @@ test "equivalent documents have the same words and the same preserved whitespace
     rules = Rules { ..trial.rules, unordered: [] }
     if equivalent(trial.left, trial.right, Profile.new(rules)) {
       expect words_in(visible_text(trial.left, rules)) == words_in(visible_text(trial.right, rules))
+    }
+  }
+}
+
+// Picks an element, gives it an attribute that no profile ignores, and writes it `count` times.
+// Returns false if there's none.
+fn repeat_one(edit nodes: List<Node>, count: Size, edit rng: Rng) -> Bool {
+  for at in rng.sample(List.filled_by(nodes.size, index => index), nodes.size) {
+    if edit nodes[at] is :element(element) {
+      if rng.below(3) > 0 and repeat_one(edit element.children, count, edit rng) { return true }
+
+      element.attributes["key"] = "1"
+      repeated = nodes.remove(at)
+      for _ in 0..count { nodes.insert(at, repeated) }
+      return true
+    }
+  }
+
+  false
+}
+
+test "losing an element that has attributes is noticed, even beside its twins" (seed: u32) {
+  var rng = random.new(seed)
+  for trial in trials(seed) {
+    count = rng.below(3)
+    var fewer = copy trial.left, more = copy trial.left, same_choices = copy rng
+    if repeat_one(edit fewer, count, edit rng)
+        and repeat_one(edit more, count + 1, edit same_choices) {
+      expect not equivalent(fewer, more, Profile.new(trial.rules))
     }
   }
 }
