@@ -23,7 +23,7 @@
 - An inline element with no words or elements in it, such as `<img>`, counts as a word. Spaces don't collapse across its tags, or across those of an unordered element's inline child.
 - Formatting only trades places with other formatting, so `<b><p>a</p></b>` differs from `<p><b>a</b></p>`.
 - Formatting inside the very same formatting adds nothing. Two tags with one name and different attributes keep their order, since the inner one overrides the outer.
-- Formatting with attributes is never lost. If it's empty, as an icon is, it's compared as an element, and if it holds only whitespace, one space is kept. It always shows on spaces.
+- Formatting with attributes is never lost. If it's empty, as an icon is, it's compared as an element, and if it holds only whitespace, one space is kept for each such element. That space only merges with an ordinary one in the very same formatting. Such formatting always shows on spaces.
 - An element's own default overrides one for all elements. An empty attribute differs from an absent one, unless its default is empty.
 - A profile is refused if an element is in two of `blocks`, `inline_blocks` and `formatting`, is both formatting and unordered, or is unseen on spaces without being formatting, or if an attribute has two different defaults for the same elements.
 - Text is reported by whole words, and changes with only a space between them are one difference. A report isn't always the shortest possible.

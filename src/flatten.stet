@@ -22,10 +22,10 @@ type Scope {
   space_style: Style = styles.plain(),
   is_preserving: Bool = false,
   is_unordered: Bool = false,
-  space_role: Role = :space,
+  icon: Size? = none,      // The innermost formatting that has attributes and holds only spaces.
   end_role: Role? = none,  // A flattened element has no end tag.
 }
-  claim @space_role is :space | :word and suits_tag(@end_role else :inline_tag, @layout)
+  claim suits_tag(@end_role else :inline_tag, @layout)
 
 // A space is only dropped beside another space or a block's edge, so nothing else may pass for one.
 spec fn have_true_roles(tokens: [Token], profile: Profile) -> Bool {
@@ -74,7 +74,7 @@ pub fn flatten(entries: [Entry], profile: Profile) -> List<Token> {
       profile,
     )
     if not stays[at] { continue }
-    if edit kept.last() is some(previous) and absorb(edit previous.symbol, token.symbol) {
+    if edit kept.last() is some(previous) and absorb(edit previous, token) {
       proof joined_reads_alike(
         marks_of(earlier[..earlier.size - 1], profile),
         earlier[earlier.size - 1].symbol.content,
@@ -91,21 +91,24 @@ pub fn flatten(entries: [Entry], profile: Profile) -> List<Token> {
   kept
 }
 
-// Joins the next symbol to this one if they're parts of the same word or gap, as in
+// Joins the next token to this one if they're parts of the same word or gap, as in
 // <b>a</b><b>b</b>.
-fn absorb(edit symbol: Symbol, next: Symbol) -> Bool {
+fn absorb(edit token: Token, next: Token) -> Bool {
   claim if result {
-    is_joined(old symbol.content, next.content, symbol.content)
+    is_joined(old token.symbol.content, next.symbol.content, token.symbol.content)
   } else {
-    identical(symbol, old symbol)
+    identical(token, old token)
   }
 
-  if symbol.style != next.style { return false }
+  if token.symbol.style != next.symbol.style { return false }
 
-  match edit symbol.content {
-    :word(text) if next.content is :word(more) => text.add(more)
-    :preserved_space(text) if next.content is :preserved_space(more) => text.add(more)
-    :space if next.content is :space => {}
+  // Each icon keeps a space of its own, or five stars in a row would match three.
+  if token.icon is some(first) and next.icon is some(second) and first != second { return false }
+
+  match edit token.symbol.content {
+    :word(text) if next.symbol.content is :word(more) => text.add(more)
+    :preserved_space(text) if next.symbol.content is :preserved_space(more) => text.add(more)
+    :space if next.symbol.content is :space => token.icon = token.icon else next.icon
     else => return false
   }
 
@@ -154,8 +157,9 @@ fn Scope.add_text(self, text: Str, entry: Size, edit tokens: List<Token>) {
     if piece.is_space and not @is_preserving {
       tokens.push(Token {
         symbol: Symbol { content: :space, style: @space_style },
-        role: @space_role,
+        role: if @icon is none { :space } else { :word },
         origin,
+        icon: @icon,
       })
     } else {
       content: Content = if piece.is_space {
@@ -205,11 +209,7 @@ fn Scope.open(
     }
 
     // Dropping the space of <i class="icon"> </i> would lose all trace of the element.
-    space_role = if filling == :spaces and not tag.attributes.is_empty() {
-      Role.word
-    } else {
-      @space_role
-    }
+    icon: Size? = if filling == :spaces and not tag.attributes.is_empty() { entry } else { @icon }
 
     return Scope {
       entry,
@@ -218,7 +218,7 @@ fn Scope.open(
       space_style,
       is_preserving,
       is_unordered: @is_unordered,
-      space_role,
+      icon,
     }
   }
 

@@ -13,7 +13,8 @@ pub type Content = word(Text) | space | preserved_space(Text) | start(Tag) | end
 // The part of a token that's compared.
 pub data Symbol { content: Content, style: Style }
 
-pub data Token { symbol: Symbol, role: Role, origin: Origin }
+// If a space is all that shows of an icon, `icon` is that element's position in the outline.
+pub data Token { symbol: Symbol, role: Role, origin: Origin, icon: Size? = none }
 
 pub data Item { tokens: [Token] } where tokens.size > 0
 

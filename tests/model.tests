@@ -17,6 +17,7 @@ pub data Cell {
   opens: Tag? = none,
   closes: Bool = false,
   style: Text = "",
+  icon: List<Size>? = none,
 }
 
 data Context {
@@ -24,7 +25,7 @@ data Context {
   style: List<Tag> = [],
   is_preserving: Bool = false,
   is_unordered: Bool = false,
-  is_icon: Bool = false,
+  icon: List<Size>? = none,  // The path of the innermost one.
 }
 
 fn Context.place(self, point: Point) -> Place { Place { path: @path, point } }
@@ -102,8 +103,8 @@ fn character_cell(character: Char, offset: Size, context: Context, rules: Rules)
   }
 
   style = describe(context.style.filter(tag => shows_on_spaces(tag, rules)))
-  shape = if context.is_icon { "w" } else { " " }
-  Cell { text: "_{style};", shape, place, character: ' ', style }
+  shape = if context.icon is none { " " } else { "w" }
+  Cell { text: "_{style};", shape, place, character: ' ', style, icon: context.icon }
 }
 
 fn element_cells(element: Element, context: Context, rules: Rules) -> List<Cell> {
@@ -112,12 +113,8 @@ fn element_cells(element: Element, context: Context, rules: Rules) -> List<Cell>
   is_preserving = context.is_preserving or rules.preserving.has(name)
   is_blank = contents(element.children, rules).chars.all(is_whitespace)
   if only_formats(element, rules) {
-    var inner = Context {
-      ..context,
-      is_preserving,
-      is_icon: context.is_icon or (is_blank and not tag.attributes.is_empty()),
-    }
-
+    var inner = Context { ..context, is_preserving }
+    if is_blank and not tag.attributes.is_empty() { inner.icon = context.path }
     inner.style.push(tag)
     return cells(element.children, inner, rules)
   }
@@ -188,11 +185,16 @@ fn write(edit rest: Deque<Cell>, is_unordered: Bool, rules: Rules) -> Text {
 
 pub fn kept_cells(document: [Node], rules: Rules) -> Deque<Cell> {
   all = cells(document, Context {}, rules)
-  var kept = Deque<Cell>()
+  var kept = Deque<Cell>(), icons_in_gap = List<List<Size>>()
   for at, cell in all {
-    // Even an icon's spaces collapse into one.
+    if is_collapsed(all, at) { continue }
+
+    // Even an icon's spaces collapse into one, but not into another icon's.
     repeats_space = cell.text.starts_with("_") and kept.last()?.text == cell.text
-    if not repeats_space and not is_collapsed(all, at) { kept.push_back(cell) }
+    if not repeats_space { icons_in_gap.clear() }
+    is_new_icon = cell.icon is not none and icons_in_gap.last() != cell.icon
+    if not repeats_space or (is_new_icon and not icons_in_gap.is_empty()) { kept.push_back(cell) }
+    if cell.icon is some(path) { icons_in_gap.push(path) }
   }
 
   kept
