@@ -33,6 +33,18 @@ test "markup goes on after a self-closing element that could only have held text
   expect parse_html("<{name}/><p") fails :unfinished_tag
 }
 
+test "SVG is still SVG after a self-closing element of HTML inside it" {
+  chart = "<svg><foreignObject>_</foreignObject><text><![CDATA[10]]></text></svg>"
+  expect parse_html(chart.replace("_", "<iframe/>"))
+    == parse_html(chart.replace("_", "<iframe></iframe>"))
+}
+
+test "no element of SVG is void" {
+  link = Element { name: "link", children: [:text("a")] }
+  expect parse_html("<svg><link>a</link></svg>")
+    == [:element(Element { name: "svg", children: [:element(link)] })]
+}
+
 test "as in a browser, the first of two attributes wins" {
   expect parse_html("<input type=a type=b>") == parse_html("<input type=a>")
 }
