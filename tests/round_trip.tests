@@ -10,6 +10,11 @@ const void = words_in("area base br col embed hr img input link meta source trac
 const raw = words_in("script style")  // These hold text, in which "&amp;" is five characters.
 const text_only = words_in("textarea title")
 
+// In SVG and MathML, no element is void or raw, and text may be written as CDATA.
+const foreign_roots = words_in("svg math")
+const foreign = words_in("g text link source script style")
+const holding_html = words_in("foreignobject mtext annotation-xml")
+
 const fragments = "a|A|é|🙂| |\t|\n|\r|\u{c}|\u{a0}|\u{feff}|<|>|&|&amp;|\"|'|=|/|<b>|</p>"
 
 fn random_text(edit rng: Rng) -> Text {
@@ -37,11 +42,43 @@ fn random_nodes(edit rng: Rng, depth: Int) -> List<Node> {
   nodes
 }
 
+fn random_foreign(root: Str, edit rng: Rng, depth: Int) -> List<Node> {
+  var nodes = List<Node>()
+  for _ in 0..rng.below(5) {
+    if nodes.last() is not some(:text(_)) and rng.below(3) == 0 {
+      nodes.push(:text(unescaped_text(edit rng)))
+    } else if rng.below(2) == 0 {
+      nodes.push(:element(random_html_holder(root, edit rng, depth)))
+    } else if depth > 0 {
+      children = random_foreign(root, edit rng, depth - 1)
+      nodes.push(:element(Element { name: one_of(foreign, edit rng), children }))
+    }
+  }
+
+  nodes
+}
+
+fn random_html_holder(root: Str, edit rng: Rng, depth: Int) -> Element {
+  children = random_nodes(edit rng, depth)
+  if root == "svg" { return Element { name: "foreignobject", children } }
+  if rng.below(2) == 0 { return Element { name: "mtext", children } }
+
+  Element {
+    name: "annotation-xml",
+    attributes: Map.of_pairs([("encoding", "text/html")]),
+    children,
+  }
+}
+
 fn random_element(edit rng: Rng, depth: Int) -> Element {
-  var element = match rng.below(8) {
+  var element = match rng.below(9) {
     0 => Element { name: one_of(void, edit rng) }
     1 => Element { name: one_of(raw, edit rng), children: [:text(unescaped_text(edit rng))] }
     2 => Element { name: one_of(text_only, edit rng), children: [:text(random_text(edit rng))] }
+    3 => {
+      root = one_of(foreign_roots, edit rng)
+      Element { name: root, children: random_foreign(root, edit rng, depth - 1) }
+    }
     else => Element {
       name: one_of(ordinary, edit rng),
       children: random_nodes(edit rng, depth - 1),
@@ -54,6 +91,16 @@ fn random_element(edit rng: Rng, depth: Int) -> Element {
   }
 
   element
+}
+
+type Syntax = html | raw | foreign
+
+fn syntax_inside(name: Str, outside: Syntax) -> Syntax {
+  if outside == :foreign {
+    return if holding_html.has(name) { :html } else { :foreign }
+  }
+
+  if foreign_roots.has(name) { :foreign } else if raw.has(name) { :raw } else { :html }
 }
 
 // `end_tags` has the ranges in `source` of those that can't be left out.
@@ -100,16 +147,16 @@ fn Writer.add_attribute(edit self, name: Str, value: Str) {
   @source.add(if quote == "" { " " } else { quote })
 }
 
-fn Writer.add_element(edit self, element: Element) {
+fn Writer.add_element(edit self, element: Element, syntax: Syntax) {
   @source.add("<")
   @add_name(element.name)
   for name, value in element.attributes { @add_attribute(name, value) }
   if element.children.is_empty() and @rng.below(2) == 0 { return @add_one_of(["/>", " />"]) }
 
   @add_one_of([">", " >"])
-  if void.has(element.name) { return }
+  if syntax == :html and void.has(element.name) { return }
 
-  @add_nodes(element.children, raw.has(element.name))
+  @add_nodes(element.children, syntax_inside(element.name, syntax))
   start = @source.size
   @source.add("</")
   @add_name(element.name)
@@ -119,13 +166,14 @@ fn Writer.add_element(edit self, element: Element) {
   if ordinary.has(element.name) { @end_tags.push((start, @source.size)) }
 }
 
-fn Writer.add_nodes(edit self, nodes: [Node], is_raw: Bool = false) {
+fn Writer.add_nodes(edit self, nodes: [Node], syntax: Syntax = :html) {
   for node in nodes {
     match node {
-      :text(text) if is_raw => @source.add(text)
+      :text(text) if syntax == :raw => @source.add(text)
+      :text(text) if syntax == :foreign and @rng.below(2) == 0 => @source.add("<![CDATA[{text}]]>")
       :text(text) => @add_escaped(text, "<")
       :comment(text) => @source.add("<!--{text}-->")
-      :element(element) => @add_element(element)
+      :element(element) => @add_element(element, syntax)
     }
   }
 }
