@@ -29,4 +29,4 @@
 - Text is reported by whole words, and changes with only a space between them are one difference. A report isn't always the shortest possible.
 - If several unordered children with the same tag have all changed inside, the report pairs them in the order that they were written.
 - `html_rules` lists as inline blocks the elements whose contents a browser boxes or doesn't show, such as `svg`, `video`, `template`, `dialog` and `noscript`. So a space beside one counts, and a space just inside its tags doesn't.
-- `parse_html` lowercases names, reads CR LF or a lone CR as LF, keeps the line break after `<pre>`, takes any `<x/>` as an empty element, even `<script/>`, and reads a doctype as a comment. As in a browser, a NUL in ordinary text is dropped, and a comment that's never closed runs to the end.
+- `parse_html` lowercases names, reads CR LF or a lone CR as LF, keeps the line break after `<pre>`, takes any `<x/>` as an empty element, even `<script/>`, and reads a doctype as a comment. As in a browser, CDATA is text in SVG and MathML and a comment elsewhere, no element of theirs is void, a NUL in ordinary text is dropped, and a comment that's never closed runs to the end.
