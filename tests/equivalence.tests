@@ -83,6 +83,11 @@ test "formatting is still flattened where whitespace is preserved" {
   expect same("<pre><b><i>a \n</i></b></pre>", "<pre><i><b>a </b><b>\n</b></i></pre>")
 }
 
+test "a preserved space has only the formatting that shows on it" {
+  expect same("<pre><b>public</b> <b>static</b></pre>", "<pre><b>public static</b></pre>")
+  expect not same("<pre><u>public</u> <u>static</u></pre>", "<pre><u>public static</u></pre>")
+}
+
 test "unordered children may trade places, at every level" {
   expect same("<ul><li>a</li> <li>b</li></ul>", "<ul><li>b</li><li> a </li></ul>")
   expect same("<ul><ul><x/><z/></ul><ul><y/></ul></ul>", "<ul><ul><y/></ul><ul><z/><x/></ul></ul>")
