@@ -73,7 +73,7 @@ fn Rewriter.text(edit self, text: Str, is_preserving: Bool) -> List<Node> {
     :respace if not is_preserving => [
       :text(text.chars.map(each => if is_whitespace(each) { @gap() } else { "{each}" }).join("")),
     ]
-    :format_space if not is_preserving and text.chars.all(is_whitespace) => {
+    :format_space if text.chars.all(is_whitespace) => {
       unseen = @rules.unseen_on_spaces.filter(name => not @rules.preserving.has(name))
       name = @rng.choice(unseen) else return [:text(text)]
       [:element(Element { name, children: [:text(text)] })]
