@@ -1,7 +1,7 @@
 # Notes
 
 ## Open questions
-- **Does a space have a style?** An underlined space shows, and a bold one doesn't. So a space keeps its formatting, unless the profile lists that element in `unseen_on_spaces`.
+- **Does a space have a style?** An underlined space shows, and a bold one doesn't. So a space keeps its formatting, unless the profile lists that element in `unseen_on_spaces`. That goes for preserved whitespace too, but formatting that's itself `preserving` always shows.
 - **Is text one of an unordered element's children?** Here it isn't. The child elements may trade places, and the text between them stays where it is. Otherwise a sentence could be scrambled, or lose a space, and still pass.
 - **Does a space beside a block separate two words?** Here the block's edge separates them, and is itself compared, so the space is dropped.
 - **May a block always trade places with an inline sibling?** Here it may not, if that brings a space to separate two words, even just outside the unordered element. So in an unordered inline `<t>`, `<t><p/><x>a</x></t> b` differs from `<t><x>a</x><p/></t> b`. If they matched, `a b` would match `ab` by rule 1, so rule 3 wins over rule 4 there.

@@ -168,7 +168,8 @@ fn Scope.add_text(self, text: Str, entry: Size, edit tokens: List<Token>) {
         :word(piece.text)
       }
 
-      tokens.push(Token { symbol: Symbol { content, style: @style }, role: :word, origin })
+      style = if piece.is_space { @space_style } else { @style }
+      tokens.push(Token { symbol: Symbol { content, style }, role: :word, origin })
     }
 
     prove every profile: Profile {

@@ -12,7 +12,7 @@ pub data Rules {
   inline_blocks: List<Text> = [],
   // These only style what they hold, so they may be split, joined and nested in any order.
   formatting: List<Text> = [],
-  // Formatting that doesn't show on a space between words, as long as it has no attributes.
+  // Formatting that doesn't show on whitespace, as long as it has no attributes.
   unseen_on_spaces: List<Text> = [],
   // All whitespace in these is compared exactly, however deep it is.
   preserving: List<Text> = [],
@@ -110,9 +110,9 @@ internal fn Profile.layout(self, element: Str) -> Layout { @layouts.get(element)
 internal fn Profile.is_preserving(self, element: Str) -> Bool { @preserving.has(element) }
 internal fn Profile.is_unordered(self, element: Str) -> Bool { @unordered.has(element) }
 
-// An attribute such as a class could give a space a background.
+// An attribute such as a class could give a space a background, and preserving a space shows too.
 internal fn Profile.shows_on_spaces(self, tag: Tag) -> Bool {
-  not (@unseen_on_spaces.has(tag.name) and tag.attributes.is_empty())
+  not @unseen_on_spaces.has(tag.name) or not tag.attributes.is_empty() or @is_preserving(tag.name)
 }
 
 internal fn Profile.tag(self, element: Element) -> Tag {

@@ -191,7 +191,7 @@ fn runs(items: [Item], profile: Profile) -> List<Run> {
 // A space between two bold words is counted as bold if it looks no different, to keep them one run.
 fn apparent_style(items: [Item], at: Size, profile: Profile) -> List<Tag> {
   own = items[at].head().style.value
-  if items[at].head().content is not :space or at == 0 or at == items.size - 1 { return own }
+  if not items[at].is_space() or at == 0 or at == items.size - 1 { return own }
 
   around = items[at - 1].head().style.value
   looks_the_same = around.filter(tag => profile.shows_on_spaces(tag)) == own

@@ -4,6 +4,7 @@
 
 import equimark { Change, Difference, Location, Node, Profile, Rules, Run, Tag, compare }
 import ./generate { Trial, trials }
+import ./helpers { is_whitespace }
 import ./model { Cell, Place, describe, kept_cells, shows_on_spaces }
 
 // A character, or an element with what it holds.
@@ -64,7 +65,7 @@ fn Audit.after_runs(self, runs: [Run], row: Row, start: Size) -> Size {
     for character in run.text.chars {
       cell = row.parts[at].cell
       expect cell.character == character
-      expect cell.style == describe(if cell.text.starts_with("_") { on_spaces } else { run.style })
+      expect cell.style == describe(if is_whitespace(character) { on_spaces } else { run.style })
       at += 1
     }
   }

@@ -25,6 +25,7 @@ test "a lost space is reported" {
 test "formatting is reported, on text and around an element" {
   expect changes("a b c", "a <u>b c</u>") == [`text "b c" became <u>"b c"</u>`]
   expect changes("<u>a</u> <u>b</u>", "") == [`text <u>"a"</u> " " <u>"b"</u> was removed`]
+  expect changes("<pre><b>a  b</b></pre>", "<pre></pre>") == [`text <b>"a  b"</b> was removed`]
   expect changes("<a href=1><img></a>", "<img>") == [`formatting went from <a href="1"> to plain`]
 }
 

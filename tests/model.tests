@@ -92,17 +92,19 @@ pub fn describe(style: [Tag]) -> Text {
 }
 
 pub fn shows_on_spaces(tag: Tag, rules: Rules) -> Bool {
-  not tag.attributes.is_empty() or not rules.unseen_on_spaces.has(tag.name)
+  is_unseen = rules.unseen_on_spaces.has(tag.name) and not rules.preserving.has(tag.name)
+  not is_unseen or not tag.attributes.is_empty()
 }
 
 fn character_cell(character: Char, offset: Size, context: Context, rules: Rules) -> Cell {
   place = context.place(:byte(offset))
+  style = describe(
+    context.style.filter(tag => not is_whitespace(character) or shows_on_spaces(tag, rules))
+  )
   if context.is_preserving or not is_whitespace(character) {
-    style = describe(context.style)
     return Cell { text: "{character}{style};", shape: "w", place, character, style }
   }
 
-  style = describe(context.style.filter(tag => shows_on_spaces(tag, rules)))
   shape = if context.icon is none { " " } else { "w" }
   Cell { text: "_{style};", shape, place, character: ' ', style, icon: context.icon }
 }
