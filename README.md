@@ -42,7 +42,7 @@ That's the demo, which `stet run demo/main.stet` runs. It prints:
 | `equivalent(left, right, profile)` | Says whether there are none. |
 | `Profile.new(rules)` | Accepts your `Rules`, or fails with a `ProfileError` if they contradict each other. |
 | `html_rules()` | Returns rules for HTML with a browser's default styles, for you to add to. |
-| `parse_html(source)` | Reads HTML into a document. It fails with a `ParseError` where a browser would repair the nesting, so write every end tag. |
+| `parse_html(source)` | Reads HTML into a document. It fails with a `ParseError` if an end tag is missing or out of place, so write every one. It doesn't check which elements may hold which, so `<p><div></div></p>` is read as it's written. |
 
 A document is a list of nodes. For XML or any other markup, build it yourself:
 
@@ -85,21 +85,21 @@ A `Difference` prints as above, and has a `change` and two locations, `left` and
 A `Location` refers to the tree that you passed in. It has a `path` of child indexes from 0, an `xpath` for people, and a `point` in that node, which is `:start`, `:byte(offset)` or `:end`. `location.node_in(document)` returns the node. Where one side lacks something, its location is where that would go.
 
 ## What's proved, and what's tested
-Proved, from the trees that you pass in to the answer, for calls that return:
+Proved, for the trees and the profile that you pass in, and for calls that return:
 - Equivalence is reflexive, symmetric and transitive under any accepted profile.
-- If the profile lists nothing as `unordered`, equivalent documents have the same words, with gaps in the same places, and the same preserved whitespace, character for character and in the same order. So a space between two words is never lost, whatever it sits in. A gap is any run of other whitespace and the tags of blocks or inline blocks.
-- Under any profile, equivalent documents have as many of each byte in their words and preserved whitespace. Flattening keeps the words and gaps in order, and sorting the unordered children then loses no word, space or tag.
+- If the profile lists nothing as `unordered`, equivalent documents have the same words, with gaps in the same places, and the same preserved whitespace, character for character and in the same order. A gap is any run of other whitespace and the tags of blocks or inline blocks. So a space between two words is never lost, whatever it sits in, unless one of those tags also separates them.
+- If it lists anything as `unordered`, less is proved of the verdict: equivalent documents have as many of each byte in their words and preserved whitespace.
 - You get at least one difference exactly when the documents aren't equivalent. If the search for them ever found none, you'd get the first word, space or tag that differs.
 - An accepted profile has exactly the blocks, inline blocks, formatting, preserving and unordered elements that your rules list.
 
 The proofs stop there. These are only tested, by examples and on random inputs:
-- That other changes are noticed, against a slow model under random profiles. That covers names, attributes, styles, which element holds a text or a gap, a space beside an image, and the order of text under a profile that has `unordered` elements.
+- That other changes are noticed, against a slow model under random profiles. That covers names, attributes, styles, the number of icons, which element holds a text or a gap, and a space beside an image or an inline block. Under a profile that has `unordered` elements, it also covers the gaps and the order of text.
 - That what the profile allows makes no difference. Documents are reindented, their formatting is split, joined and renested, their attributes are respelled, and their unordered children are shuffled.
 - What the differences say and where they point. Each report is checked against both documents, so that nothing is missing, misplaced or left over. Changes are also planted in rewritten documents, and have to be all that's reported.
 - That the search finds a difference by itself whenever there is one.
-- Which rules are refused, and that `parse_html` reads back a tree that was written out.
+- Which rules are refused, and that `parse_html` reads back a tree that was written out, with SVG and MathML in it.
 - That no call panics. Indexes and a few internal assumptions, such as that a tree's tags are balanced, are checked at run time.
 
 `html_rules` is tested on each element of HTML. Nothing has been compared with a browser.
 
-There's no limit on size or depth. Two documents of 2 MB take about half a second, or one to two seconds if they differ 30 levels down. Finding differences and sorting unordered children take time in proportion to size times depth.
+There's no limit on size or depth. Two documents of 2 MB take about half a second, or one to two seconds if they differ 30 levels down. Finding differences, sorting unordered children and nesting unlike formatting take time in proportion to size times depth.
