@@ -1,8 +1,12 @@
-import equimark { Element, Node, Profile, equivalent, html_rules, parse_html }
+import equimark { Element, Node, Profile, compare, equivalent, html_rules, parse_html }
 import ./helpers { words_in }
 
 fn same_html(left: Str, right: Str) -> Bool {
   equivalent(parse_html(left), parse_html(right), Profile.new(html_rules()))
+}
+
+fn report(left: Str, right: Str) -> List<Text> {
+  compare(parse_html(left), parse_html(right), Profile.new(html_rules())).map(each => "{each}")
 }
 
 test "an indented page matches its minified form" {
@@ -37,6 +41,23 @@ test "what an icon or a template holds can't hide a space beside it" {
 
 test "an obsolete element preserves whitespace if a browser does" {
   expect not same_html("<xmp>a  b</xmp>", "<xmp>a b</xmp>")
+}
+
+test "a space just inside a fallback counts if it could separate two words" {
+  name = each("canvas", "noscript", "object", "template")
+  text = "/p[1]/{name}[1]/text()[1], byte 0"
+  expect report(
+    "<p>Turn on<{name}> JavaScript</{name}></p>",
+    "<p>Turn on<{name}>JavaScript</{name}></p>",
+  ) == ["text \" \" was removed (left: {text}; right: {text})"]
+}
+
+test "a fallback may be indented, but what it holds can't stand for a space beside it" {
+  expect same_html(
+    "<div>\n <noscript>\n  <img src=x>\n </noscript>\n</div>",
+    "<div><noscript><img src=x></noscript></div>",
+  )
+  expect not same_html("<p>a<noscript>b </noscript> c</p>", "<p>a<noscript>b </noscript>c</p>")
 }
 
 // HTML's elements, by how they should behave.
