@@ -1,5 +1,7 @@
 import equimark { Element, Node, Profile, compare, equivalent, html_rules, parse_html }
-import ./helpers { words_in }
+import random { Rng }
+import ./generate { one_of }
+import ./helpers { as_html, words_in }
 
 fn same_html(left: Str, right: Str) -> Bool {
   equivalent(parse_html(left), parse_html(right), Profile.new(html_rules()))
@@ -70,9 +72,12 @@ const blocks = words_in(
 
 // A browser doesn't put what these hold on the line. It's in a box of its own, or isn't shown.
 const boxes = words_in(
-  "button select textarea meter progress marquee svg math iframe object video audio canvas rt "
-    + "template datalist dialog noscript noembed noframes rp"
+  "button select textarea meter progress marquee svg math iframe video audio rt datalist dialog "
+    + "noembed noframes rp"
 )
+
+// What these hold is on the line for some readers, and isn't there for others.
+const fallbacks = words_in("canvas noscript object template")
 
 const typefaces = words_in("em strong i b")
 const decorations = words_in("a s code u mark")
@@ -83,7 +88,7 @@ const others = words_in(
     + "del picture source img embed track map area label input output script slot my-tag"
 )
 
-const elements = blocks + boxes + typefaces + decorations + others
+const elements = blocks + boxes + fallbacks + typefaces + decorations + others
 
 // Renames each <x>, since a void element or a script can't be parsed with markup inside it.
 fn renamed(nodes: [Node], name: Str) -> List<Node> {
@@ -114,11 +119,77 @@ test "each element treats whitespace as it should" {
   expect matching("<x>a \n b</x>", "<x>a b</x>") == Set.of(elements).difference(preserving)
 }
 
-test "a space beside a box counts, whatever the box holds" {
+test "a space beside a box or a fallback counts, whatever that holds" {
   parts = ["", " ", "x", "<br>", "<p>x</p>", "<b> x </b>", "<img>"]
   box = "<x>{each(parts)}{each(parts)}</x>"
   lost = matching("a {box} b", each("a{box} b", "a {box}b", "a{box}b"))
-  expect boxes.filter(name => lost.has(name)) == []
+  expect (boxes + fallbacks).filter(name => lost.has(name)) == []
+}
+
+fn random_page(edit rng: Rng, depth: Int) -> List<Node> {
+  var nodes = List<Node>()
+  for _ in 0..rng.below(6) {
+    if depth == 0 or rng.below(3) > 0 {
+      nodes.push(:text(one_of([" ", "a"], edit rng)))
+    } else {
+      kind = one_of([blocks, boxes, fallbacks, typefaces, decorations, others], edit rng)
+      name = one_of(kind, edit rng)
+      nodes.push(:element(Element { name, children: random_page(edit rng, depth - 1) }))
+    }
+  }
+
+  nodes
+}
+
+// Returns each page that lacks just one of this page's spaces.
+fn with_a_space_lost(page: [Node]) -> List<List<Node>> {
+  var pages = List<List<Node>>()
+  for at, node in page {
+    if node is :text(" ") { pages.push(page[..at] + page[at + 1..]) }
+    if node is :element(element) {
+      for children in with_a_space_lost(element.children) {
+        pages.push(page[..at] + [:element(Element { ..element, children })] + page[at + 1..])
+      }
+    }
+  }
+
+  pages
+}
+
+// Lays out a page by the lists above, and not by the rules. A box is drawn as a word in brackets.
+fn on_screen(page: [Node], unshown: [Text]) -> Text {
+  var shown = ""
+  for node in page {
+    if node is :text(text) { shown.add(text) }
+    if node is :element(element) and not unshown.has(element.name) {
+      inside = on_screen(element.children, unshown)
+      if blocks.has(element.name) {
+        shown.add(" {inside} ")
+      } else if boxes.has(element.name) {
+        shown.add("[ {inside} ]")
+      } else {
+        shown.add(inside)
+      }
+    }
+  }
+
+  shown
+}
+
+test "a lost space is noticed if it would join two words for any reader" (seed: u32) {
+  var rng = random.new(seed)
+  profile = Profile.new(html_rules())
+  for _ in 0..40 {
+    page = random_page(edit rng, 3)
+    some_fallbacks = rng.sample(fallbacks, rng.between(1, 3))
+    for changed in with_a_space_lost(page).filter(other => equivalent(page, other, profile)) {
+      for unshown in [List<Text>(), some_fallbacks, fallbacks] {
+        (before, after) = (on_screen(page, unshown), on_screen(changed, unshown))
+        if words_in(before) != words_in(after) { Log.line("{as_html(page)}, without {unshown}") }
+        expect words_in(before) == words_in(after)
+      }
+    }
+  }
 }
 
 test "only formatting may be split, and no children may trade places" {
