@@ -11,8 +11,8 @@ const blocks = """
 
 // What these hold is in a box of its own or isn't shown, so it can't stand for a space beside them.
 const inline_blocks = """
-  audio button canvas datalist dialog iframe marquee math meter noembed noframes noscript object
-  progress rp rt select svg template textarea video
+  audio button datalist dialog iframe marquee math meter noembed noframes progress rp rt select svg
+  textarea video
   """
 
 pub fn html_rules() -> Rules {
@@ -22,6 +22,7 @@ pub fn html_rules() -> Rules {
     inline_blocks: names(inline_blocks),
     // <small>, <sub>, <sup> and <span> are left out, since nesting them can change their effect.
     formatting: names("a b code em i mark s strong u"),
+    fallbacks: names("canvas noscript object template"),
     unseen_on_spaces: names("b em i strong"),
     preserving: names("listing plaintext pre script style textarea xmp"),
     sets: [SetAttribute { name: "class" }, SetAttribute { name: "rel" }],

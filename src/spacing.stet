@@ -11,6 +11,8 @@ pub table Role       | front: Side | back: Side {
   block_tag          | :line_edge  | :line_edge
   inline_block_start | :word       | :line_edge
   inline_block_end   | :line_edge  | :word
+  fallback_start     | :word       | :nothing
+  fallback_end       | :nothing    | :word
 }
 
 // Says whether two words have only spaces and inline tags between them.
@@ -21,17 +23,20 @@ pub spec fn are_neighbors(roles: [Role], first: Int, second: Int) -> Bool {
     and every at in first + 1..second { roles[at] is :space | :inline_tag }
 }
 
-// Says whether a position is between two neighboring words, with no other space before it there.
-spec fn is_first_space(roles: [Role], gap: Int) -> Bool {
-  any first in 0..gap, second in gap + 1..roles.size {
-    are_neighbors(roles, first, second) and has_no_space(roles, first + 1, gap)
-  }
+// Says whether a space at a position would be the first one after a word.
+pub spec fn follows_word(roles: [Role], at: Int) -> Bool {
+  role = roles.get(at - 1) else return false
+  if role == :space { return false }
+
+  if role.back == :nothing { follows_word(roles, at - 1) } else { role.back == :word }
 }
 
-spec fn has_no_space(roles: [Role], start: Int, end: Int) -> Bool {
-  every at, role in roles {
-    if start <= at < end { role != :space }
-  }
+// Says whether the next thing from a position on is a word, whatever spaces come first.
+pub spec fn reaches_word(roles: [Role], at: Int) -> Bool {
+  decreases roles.size - at
+
+  role = roles.get(at) else return false
+  if role.front == :nothing { reaches_word(roles, at + 1) } else { role.front == :word }
 }
 
 // Says of each role whether it stays. Of the spaces between two words, only the first does.
@@ -46,39 +51,30 @@ pub fn survivors(roles: [Role]) -> List<Bool> {
     }
   }
 
-  // No other space stays.
-  claim every gap, role in roles {
-    if role == :space and result[gap] { is_first_space(roles, gap) }
+  // The first space between two words stays, and no other does.
+  claim every at, role in roles {
+    if role == :space {
+      result[at] == (follows_word(roles, at) and reaches_word(roles, at))
+    }
   }
 
-  var stays = roles.map(role => role != :space)
-  var is_after_word = false, pending: Size? = none
-  spec var latest = -1  // The last role so far that is neither a space nor an inline tag.
+  var stays = List.filled(roles.size, true)
+  var is_after_word = false
   for at, role in roles {
-    invariant -1 <= latest < at and (latest == -1 or roles[latest].back != :nothing)
-    invariant every i in latest + 1..at { roles[i] is :space | :inline_tag }
-    invariant (is_after_word or pending is not none)
-      == (latest >= 0 and roles[latest].back == :word)
-    invariant if is_after_word { has_no_space(roles, latest + 1, at) }
-    invariant if pending is some(gap) {
-      latest < gap < at and roles[gap] == :space and has_no_space(roles, latest + 1, gap)
-    }
-
-    invariant every first in 0..at, second in 0..at, gap in first + 1..second {
-      if are_neighbors(roles, first, second) and roles[gap] == :space {
-        any i in first + 1..second { roles[i] == :space and stays[i] }
-      }
-    }
-
     if role == :space {
-      if is_after_word { pending = at }
+      stays[at] = is_after_word
       is_after_word = false
-    } else if role != :inline_tag {
-      if pending is some(space) and role.front == :word { stays[space] = true }
-
-      spec latest = at
-      pending = none
+    } else if role.back != :nothing {
       is_after_word = role.back == :word
+    }
+  }
+
+  var is_before_word = false
+  for at, role in reverse roles {
+    if role == :space {
+      stays[at] = stays[at] and is_before_word
+    } else if role.front != :nothing {
+      is_before_word = role.front == :word
     }
   }
 

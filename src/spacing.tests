@@ -19,3 +19,10 @@ test "an inline block keeps the spaces outside it" {
   expect kept_spaces([:word, :space, :inline_block_start, :space, :word]) == [1]
   expect kept_spaces([:word, :space, :inline_block_end, :space, :word]) == [3]
 }
+
+test "a fallback is a word to the spaces outside it, and lets those inside it see out" {
+  expect kept_spaces([:word, :space, :fallback_start, :space, :word]) == [1]
+  expect kept_spaces([:word, :fallback_start, :space, :word]) == [2]
+  expect kept_spaces([:word, :space, :fallback_end, :space, :word]) == [1, 3]
+  expect kept_spaces([:fallback_start, :space, :word, :space, :fallback_end]) == []
+}

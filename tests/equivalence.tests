@@ -57,6 +57,25 @@ test "a space between two words is never discarded" {
   expect not same("<button>a </button> b", "<button>a </button>b")
 }
 
+test "a space in a fallback can't rely on one in another fallback" {
+  expect not same(
+    "<noscript>a </noscript><noscript> b</noscript>",
+    each(
+      "<noscript>a</noscript><noscript> b</noscript>",
+      "<noscript>a </noscript><noscript>b</noscript>",
+    ),
+  )
+  expect same(
+    "a<noscript> <noscript> b</noscript></noscript>",
+    "a<noscript> <noscript>b</noscript></noscript>",
+  )
+}
+
+test "spaces don't collapse across the tags of a fallback that's blank or may be moved" {
+  shape = each("<p><noscript>_</noscript></p>", "<ul><noscript>_a</noscript></ul>")
+  expect not same(shape.replace("_", " "), shape.replace("_", ""))
+}
+
 test "a space has the formatting that shows on it" {
   expect same("x<b> </b>y", "x y")
   expect same("<b>x</b> <b>y</b>", "<b>x y</b>")

@@ -11,16 +11,18 @@ fn spelled_out(character: Char) -> Text {
 
 // Returns the words that a reader would see. Preserved whitespace is spelled out, as a part of
 // them.
-fn visible_text(nodes: [Node], rules: Rules, is_preserving: Bool = false) -> Text {
+fn visible_text(nodes: [Node], rules: Rules, unshown: [Text], is_preserving: Bool = false) -> Text {
   var all = ""
   for node in nodes {
     match node {
       :text(text) if is_preserving => all.add(text.chars.map(spelled_out).join(""))
       :text(text) => all.add(text)
       :comment(_) => {}
+      :element(element) if unshown.has(element.name) => {}
       :element(element) => {
         name = element.name
-        inside = visible_text(element.children, rules, is_preserving or rules.preserving.has(name))
+        is_exact = is_preserving or rules.preserving.has(name)
+        inside = visible_text(element.children, rules, unshown, is_exact)
         all.add(
           if rules.blocks.has(name) or rules.inline_blocks.has(name) {
             " {inside} "
@@ -35,11 +37,20 @@ fn visible_text(nodes: [Node], rules: Rules, is_preserving: Bool = false) -> Tex
   all
 }
 
+fn subsets(names: [Text]) -> List<List<Text>> {
+  var all: List<List<Text>> = [[]]
+  for name in names { all.append(all.map(subset => subset + [name])) }
+  all
+}
+
 test "equivalent documents have the same words and the same preserved whitespace" (seed: u32) {
   for trial in trials(seed) {
     rules = Rules { ..trial.rules, unordered: [] }
     if equivalent(trial.left, trial.right, Profile.new(rules)) {
-      expect words_in(visible_text(trial.left, rules)) == words_in(visible_text(trial.right, rules))
+      for unshown in subsets(rules.fallbacks) {
+        expect words_in(visible_text(trial.left, rules, unshown))
+          == words_in(visible_text(trial.right, rules, unshown))
+      }
     }
   }
 }

@@ -108,7 +108,12 @@ fn matching(left: Str, right: Str) -> Set<Text> {
 
 test "the rules name no element that these tests leave out" {
   rules = html_rules()
-  named = rules.blocks + rules.inline_blocks + rules.formatting + rules.preserving + rules.unordered
+  named = rules.blocks
+    + rules.inline_blocks
+    + rules.formatting
+    + rules.fallbacks
+    + rules.preserving
+    + rules.unordered
   expect named.filter(name => not elements.has(name)) == []
 }
 

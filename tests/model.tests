@@ -7,6 +7,9 @@ import ./helpers { is_whitespace, words_in }
 
 pub data Place { path: List<Size>, point: Point }
 
+// An element that has a shape of its own to the spaces outside it, whatever it holds.
+pub data Cover { path: List<Size>, shape: Text }
+
 // A character or a tag. `shape` is how it looks to a space: a "w" for a word, a "|" for the edge of
 // a line, a " " for a space that may collapse, and nothing for an inline tag.
 pub data Cell {
@@ -18,6 +21,7 @@ pub data Cell {
   closes: Bool = false,
   style: Text = "",
   icon: List<Size>? = none,
+  covers: List<Cover> = [],  // Those that it's a part of, outermost first.
 }
 
 data Context {
@@ -143,6 +147,12 @@ fn element_cells(element: Element, context: Context, rules: Rules) -> List<Cell>
     )
   )
   all.push(Cell { text: "</>", shape: shapes.1, place: context.place(:end), closes: true })
+  if rules.fallbacks.has(name) {
+    for edit cell in all {
+      cell.covers.insert(0, Cover { path: context.path, shape: "w" })
+    }
+  }
+
   all
 }
 
@@ -161,11 +171,15 @@ fn cells(nodes: [Node], outer: Context, rules: Rules) -> List<Cell> {
   all
 }
 
+fn Cell.shape_to(self, space: Cell) -> Text {
+  @covers.first_where(cover => not space.covers.has(cover))?.shape else @shape
+}
+
 fn is_collapsed(all: [Cell], at: Size) -> Bool {
   if all[at].shape != " " { return false }
 
-  before = all[..at].map(cell => cell.shape).join("")
-  after = all[at..].map(cell => cell.shape).join("")
+  before = all[..at].map(cell => cell.shape_to(all[at])).join("")
+  after = all[at..].map(cell => cell.shape_to(all[at])).join("")
   not (before.ends_with("w") and after.trim_start().starts_with("w"))
 }
 
