@@ -62,6 +62,15 @@ test "a fallback may be indented, but what it holds can't stand for a space besi
   expect not same_html("<p>a<noscript>b </noscript> c</p>", "<p>a<noscript>b </noscript>c</p>")
 }
 
+test "a space beside a title or a base counts, in the place of the first one" {
+  spaced = "<p>a <title>t</title> b</p>"
+  expect report(spaced, "<p>a<title>t</title>b</p>")
+    == [`text " " was removed (left: /p[1]/text()[1], byte 1; right: /p[1]/title[1])`]
+  expect same_html(spaced, "<p>a <title>t</title>b</p>")
+  expect not same_html(spaced, "<p>a<title>t</title> b</p>")
+  expect not same_html("<p>a <base href=x> b</p>", "<p>a<base href=x>b</p>")
+}
+
 // HTML's elements, by how they should behave.
 const blocks = words_in(
   "html head title base body article section nav aside h1 h2 h3 h4 h5 h6 hgroup header footer "
