@@ -73,7 +73,7 @@ test "a space beside a title or a base counts, in the place of the first one" {
 
 // HTML's elements, by how they should behave.
 const blocks = words_in(
-  "html head title base body article section nav aside h1 h2 h3 h4 h5 h6 hgroup header footer "
+  "html head body article section nav aside h1 h2 h3 h4 h5 h6 hgroup header footer "
     + "address p hr pre blockquote ol ul menu li dl dt dd figure figcaption main search div br "
     + "table caption colgroup col tbody thead tfoot tr td th form optgroup option fieldset legend "
     + "details summary center dir listing plaintext xmp"
@@ -88,6 +88,9 @@ const boxes = words_in(
 // What these hold is on the line for some readers, and isn't there for others.
 const fallbacks = words_in("canvas noscript object template")
 
+// These take no room on the line.
+const hidden = words_in("base title")
+
 const typefaces = words_in("em strong i b")
 const decorations = words_in("a s code u mark")
 
@@ -97,7 +100,7 @@ const others = words_in(
     + "del picture source img embed track map area label input output script slot my-tag"
 )
 
-const elements = blocks + boxes + fallbacks + typefaces + decorations + others
+const elements = blocks + boxes + fallbacks + hidden + typefaces + decorations + others
 
 // Renames each <x>, since a void element or a script can't be parsed with markup inside it.
 fn renamed(nodes: [Node], name: Str) -> List<Node> {
@@ -129,7 +132,8 @@ test "the rules name no element that these tests leave out" {
 test "each element treats whitespace as it should" {
   preserving = Set.of(words_in("pre script style textarea listing plaintext xmp"))
   expect matching("a <x>b</x> c", "a<x>b</x>c") == Set.of(blocks)
-  expect matching("a<x> b </x>c", "a<x>b</x>c") == Set.of(blocks + boxes).difference(preserving)
+  expect matching("a<x> b </x>c", "a<x>b</x>c")
+    == Set.of(blocks + boxes + hidden).difference(preserving)
   expect matching("<x>a \n b</x>", "<x>a b</x>") == Set.of(elements).difference(preserving)
 }
 
@@ -146,7 +150,7 @@ fn random_page(edit rng: Rng, depth: Int) -> List<Node> {
     if depth == 0 or rng.below(3) > 0 {
       nodes.push(:text(one_of([" ", "a"], edit rng)))
     } else {
-      kind = one_of([blocks, boxes, fallbacks, typefaces, decorations, others], edit rng)
+      kind = one_of([blocks, boxes, fallbacks, hidden, typefaces, decorations, others], edit rng)
       name = one_of(kind, edit rng)
       nodes.push(:element(Element { name, children: random_page(edit rng, depth - 1) }))
     }
@@ -175,7 +179,9 @@ fn on_screen(page: [Node], unshown: [Text]) -> Text {
   var shown = ""
   for node in page {
     if node is :text(text) { shown.add(text) }
-    if node is :element(element) and not unshown.has(element.name) {
+    if node is :element(element)
+        and not hidden.has(element.name)
+        and not unshown.has(element.name) {
       inside = on_screen(element.children, unshown)
       if blocks.has(element.name) {
         shown.add(" {inside} ")
@@ -204,6 +210,14 @@ test "a lost space is noticed if it would join two words for any reader" (seed: 
       }
     }
   }
+}
+
+test "one space counts around a hidden element, whatever that holds" {
+  parts = ["", " ", "x", "<br>", "<p>x</p>", "<b> x </b>", "<img>", "<x> </x>"]
+  element = "<x>{each(parts)}{each(parts)}</x>"
+  lost = matching("a {element} b", each("a{element} b", "a{element}b"))
+  expect hidden.filter(name => lost.has(name)) == []
+  expect matching("a {element} b", "a {element}b").has_all(Set.of(hidden))
 }
 
 test "only formatting may be split, and no children may trade places" {
