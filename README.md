@@ -63,6 +63,7 @@ Every field of `Rules` is a list, and starts out empty.
 | `blocks` | Elements whose tags ignore the whitespace on both sides of them. |
 | `inline_blocks` | Elements that are blocks inside but words to their neighbors, such as `button`. |
 | `formatting` | Elements that only style text, and so may be split, joined and nested in any order. |
+| `hidden` | Elements that take no room on the line, such as `title`. A space outside one passes over it and all that it holds, and to a space inside one it's a block. It's still compared as any element is. |
 | `fallbacks` | Elements whose contents may or may not be shown on the line, such as `noscript`. They're inline blocks to a space outside them, and inline elements to a space inside them. |
 | `unseen_on_spaces` | Formatting that doesn't show on a space, so that `<b>a</b> <b>b</b>` matches `<b>a b</b>`. |
 | `preserving` | Elements in which all whitespace is compared exactly, at any depth. |
@@ -70,7 +71,7 @@ Every field of `Rules` is a list, and starts out empty.
 | `sets` | Attributes that hold a set of words: `SetAttribute { name: "class" }`. |
 | `defaults` | Values that may be left out: `DefaultAttribute { element: "input", name: "type", value: "text" }`. |
 
-A set or a default with no `element` applies to all of them. An element that's in none of the first four lists is inline: spaces collapse across its tags, but its nesting has to match. So to ignore the indentation of data, list its elements as blocks. NOTES.md has the finer points.
+A set or a default with no `element` applies to all of them. An element that's in none of the first five lists is inline: spaces collapse across its tags, but its nesting has to match. So to ignore the indentation of data, list its elements as blocks. NOTES.md has the finer points.
 
 ## Differences
 A `Difference` prints as above, and has a `change` and two locations, `left` and `right`.

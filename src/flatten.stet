@@ -45,6 +45,7 @@ spec fn suits_tag(role: Role, layout: Layout) -> Bool {
   match layout {
     :block => role == :block_tag
     :inline_block => role is :inline_block_start | :inline_block_end
+    :hidden => role is :hidden_start | :hidden_end
     :fallback => role is :fallback_start | :fallback_end | :word
     :inline | :formatting => role is :inline_tag | :word
   }
@@ -278,6 +279,7 @@ fn close_up_to(parent: Size?, edit scopes: List<Scope>, edit tokens: List<Token>
 table tag_roles(layout: Layout, stands_alone: Bool) -> (Role, Role) {
   :block                 | _     => (:block_tag, :block_tag)
   :inline_block          | _     => (:inline_block_start, :inline_block_end)
+  :hidden                | _     => (:hidden_start, :hidden_end)
   :fallback              | true  => (:word, :word)
   :fallback              | false => (:fallback_start, :fallback_end)
   :inline or :formatting | true  => (:word, :word)

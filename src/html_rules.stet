@@ -3,10 +3,10 @@
 import ./profile { DefaultAttribute, Rules, SetAttribute }
 
 const blocks = """
-  address article aside base blockquote body br caption center col colgroup dd details dir div dl dt
+  address article aside blockquote body br caption center col colgroup dd details dir div dl dt
   fieldset figcaption figure footer form h1 h2 h3 h4 h5 h6 head header hgroup hr html legend li
   listing main menu nav ol optgroup option p plaintext pre search section summary table tbody td
-  tfoot th thead title tr ul xmp
+  tfoot th thead tr ul xmp
   """
 
 // What these hold is in a box of its own or isn't shown, so it can't stand for a space beside them.
@@ -22,6 +22,7 @@ pub fn html_rules() -> Rules {
     inline_blocks: names(inline_blocks),
     // <small>, <sub>, <sup> and <span> are left out, since nesting them can change their effect.
     formatting: names("a b code em i mark s strong u"),
+    hidden: names("base title"),
     fallbacks: names("canvas noscript object template"),
     unseen_on_spaces: names("b em i strong"),
     preserving: names("listing plaintext pre script style textarea xmp"),

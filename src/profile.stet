@@ -3,7 +3,7 @@
 import ./tree { Element }
 import ./whitespace
 
-// An element that's in none of the first four lists is inline: spaces collapse across its tags,
+// An element that's in none of the first five lists is inline: spaces collapse across its tags,
 // but it has to be in the same place in both documents.
 pub data Rules {
   // Whitespace beside these elements' tags is ignored, inside and outside.
@@ -12,6 +12,9 @@ pub data Rules {
   inline_blocks: List<Text> = [],
   // These only style what they hold, so they may be split, joined and nested in any order.
   formatting: List<Text> = [],
+  // These take no room on the line. A space outside one passes over it, and to a space inside one
+  // it's a block.
+  hidden: List<Text> = [],
   // What these hold may or may not be shown. They're inline blocks to a space outside them, and
   // inline elements to a space inside them.
   fallbacks: List<Text> = [],
@@ -43,7 +46,7 @@ pub ProfileError is Shown {
   fn text(self) -> Text {
     match self {
       :conflicting_layouts(element) =>
-        "<{element}> is in more than one of blocks, inline_blocks, formatting and fallbacks"
+        "<{element}> is in more than one of blocks, inline_blocks, formatting, hidden and fallbacks"
       :unordered_formatting(element) => "<{element}> is formatting, so it can't be unordered"
       :not_formatting(element) => "<{element}> is in unseen_on_spaces, but not in formatting"
       :conflicting_defaults(none, attribute) => "{attribute} has two different defaults"
@@ -53,7 +56,7 @@ pub ProfileError is Shown {
   }
 }
 
-pub type Layout = block | inline_block | inline | formatting | fallback
+pub type Layout = block | inline_block | inline | formatting | hidden | fallback
 
 // An element's name and the attributes that count, which are sorted by name. Sets are sorted too,
 // and defaults are left out, so two tags mean the same exactly when they're equal.
@@ -78,6 +81,7 @@ pub fn Profile.new(rules: Rules) -> Profile fails ProfileError {
       (result.layout(name) == :block) == rules.blocks.has(name)
         and (result.layout(name) == :inline_block) == rules.inline_blocks.has(name)
         and (result.layout(name) == :formatting) == rules.formatting.has(name)
+        and (result.layout(name) == :hidden) == rules.hidden.has(name)
         and (result.layout(name) == :fallback) == rules.fallbacks.has(name)
         and result.is_preserving(name) == rules.preserving.has(name)
         and result.is_unordered(name) == rules.unordered.has(name)
@@ -95,6 +99,7 @@ pub fn Profile.new(rules: Rules) -> Profile fails ProfileError {
   profile.assign(rules.blocks, :block)
   profile.assign(rules.inline_blocks, :inline_block)
   profile.assign(rules.formatting, :formatting)
+  profile.assign(rules.hidden, :hidden)
   profile.assign(rules.fallbacks, :fallback)
   for name in rules.unordered {
     if profile.layout(name) == :formatting { fail :unordered_formatting(name) }

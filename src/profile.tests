@@ -40,6 +40,15 @@ test "rules that contradict each other are refused" {
   expect Profile.new(Rules { unseen_on_spaces: ["b"] }) fails :not_formatting("b")
 }
 
+test "a hidden element or a fallback has no other layout, but may be preserving and unordered" {
+  expect Profile.new(Rules { hidden: ["x"], blocks: ["x"] }) fails :conflicting_layouts("x")
+  expect Profile.new(Rules { hidden: ["x"], fallbacks: ["x"] }) fails :conflicting_layouts("x")
+  expect "{ProfileError.conflicting_layouts("x")}"
+    == "<x> is in more than one of blocks, inline_blocks, formatting, hidden and fallbacks"
+  expect Profile.new(Rules { hidden: ["x"], preserving: ["x"], unordered: ["x"] }) succeeds
+  expect Profile.new(Rules { fallbacks: ["x"], preserving: ["x"], unordered: ["x"] }) succeeds
+}
+
 test "two defaults conflict only if they mean different things" {
   defaults: List<DefaultAttribute> = [
     DefaultAttribute { name: "class", value: "a b" },

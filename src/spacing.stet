@@ -3,7 +3,8 @@
 // What a space finds when it looks toward a neighbor.
 pub type Side = word | line_edge | nothing
 
-// `front` faces what comes before, and `back` faces what comes after.
+// `front` faces what comes before, and `back` faces what comes after. A space outside a hidden
+// element also passes over all that's between its tags.
 pub table Role       | front: Side | back: Side {
   space              | :nothing    | :nothing
   inline_tag         | :nothing    | :nothing
@@ -11,6 +12,8 @@ pub table Role       | front: Side | back: Side {
   block_tag          | :line_edge  | :line_edge
   inline_block_start | :word       | :line_edge
   inline_block_end   | :line_edge  | :word
+  hidden_start       | :nothing    | :line_edge
+  hidden_end         | :line_edge  | :nothing
   fallback_start     | :word       | :nothing
   fallback_end       | :nothing    | :word
 }
@@ -23,20 +26,30 @@ pub spec fn are_neighbors(roles: [Role], first: Int, second: Int) -> Bool {
     and every at in first + 1..second { roles[at] is :space | :inline_tag }
 }
 
-// Says whether a space at a position would be the first one after a word.
-pub spec fn follows_word(roles: [Role], at: Int) -> Bool {
+// Says whether a space at a position would be the first one after a word. The search starts `depth`
+// levels inside a hidden element that it's passing over.
+pub spec fn follows_word(roles: [Role], at: Int, depth: Int) -> Bool {
   role = roles.get(at - 1) else return false
-  if role == :space { return false }
-
-  if role.back == :nothing { follows_word(roles, at - 1) } else { role.back == :word }
+  match role {
+    :hidden_end => follows_word(roles, at - 1, depth + 1)
+    :hidden_start => depth > 0 and follows_word(roles, at - 1, depth - 1)
+    :space if depth == 0 => false
+    _ if depth > 0 or role.back == :nothing => follows_word(roles, at - 1, depth)
+    else => role.back == :word
+  }
 }
 
 // Says whether the next thing from a position on is a word, whatever spaces come first.
-pub spec fn reaches_word(roles: [Role], at: Int) -> Bool {
+pub spec fn reaches_word(roles: [Role], at: Int, depth: Int) -> Bool {
   decreases roles.size - at
 
   role = roles.get(at) else return false
-  if role.front == :nothing { reaches_word(roles, at + 1) } else { role.front == :word }
+  match role {
+    :hidden_start => reaches_word(roles, at + 1, depth + 1)
+    :hidden_end => depth > 0 and reaches_word(roles, at + 1, depth - 1)
+    _ if depth > 0 or role.front == :nothing => reaches_word(roles, at + 1, depth)
+    else => role.front == :word
+  }
 }
 
 // Says of each role whether it stays. Of the spaces between two words, only the first does.
@@ -54,29 +67,41 @@ pub fn survivors(roles: [Role]) -> List<Bool> {
   // The first space between two words stays, and no other does.
   claim every at, role in roles {
     if role == :space {
-      result[at] == (follows_word(roles, at) and reaches_word(roles, at))
+      result[at] == (follows_word(roles, at, 0) and reaches_word(roles, at, 0))
     }
   }
 
-  var stays = List.filled(roles.size, true)
-  var is_after_word = false
+  var stays = List.filled(roles.size, true), behind = Lookout {}, ahead = Lookout {}
   for at, role in roles {
-    if role == :space {
-      stays[at] = is_after_word
-      is_after_word = false
-    } else if role.back != :nothing {
-      is_after_word = role.back == :word
+    match role {
+      :space => stays[at] = replace(edit behind.sees_word, false)
+      :hidden_start => behind.enter_hidden()
+      :hidden_end => behind.leave_hidden()
+      else => behind.pass(role.back)
     }
   }
 
-  var is_before_word = false
   for at, role in reverse roles {
-    if role == :space {
-      stays[at] = stays[at] and is_before_word
-    } else if role.front != :nothing {
-      is_before_word = role.front == :word
+    match role {
+      :space => stays[at] = stays[at] and ahead.sees_word
+      :hidden_end => ahead.enter_hidden()
+      :hidden_start => ahead.leave_hidden()
+      else => ahead.pass(role.front)
     }
   }
 
   stays
+}
+
+// What a space would see in one direction, here and just outside each hidden element that it's in.
+type Lookout { sees_word: Bool = false, outside: List<Bool> = [] }
+
+fn Lookout.pass(edit self, side: Side) {
+  if side != :nothing { @sees_word = side == :word }
+}
+
+fn Lookout.enter_hidden(edit self) { @outside.push(replace(edit @sees_word, false)) }
+
+fn Lookout.leave_hidden(edit self) {
+  @sees_word = @outside.pop() else panic("the tags of a tree are balanced")
 }

@@ -26,3 +26,9 @@ test "a fallback is a word to the spaces outside it, and lets those inside it se
   expect kept_spaces([:word, :space, :fallback_end, :space, :word]) == [1, 3]
   expect kept_spaces([:fallback_start, :space, :word, :space, :fallback_end]) == []
 }
+
+test "spaces outside a hidden element pass over it, and those inside it stop at its tags" {
+  element: List<Role> = [:hidden_start, :space, :word, :space, :word, :space, :hidden_end]
+  expect kept_spaces([Role.word, :space] + element + [:space, :word]) == [1, 5]
+  expect kept_spaces(element + [:space, :word, :space] + element) == [3, 13]
+}

@@ -57,6 +57,11 @@ test "a space between two words is never discarded" {
   expect not same("<button>a </button> b", "<button>a </button>b")
 }
 
+test "an element that holds a hidden one isn't empty" {
+  expect same("a <sup><meta></sup> b", "a <sup><meta></sup>b")
+  expect same("<i class=x><meta><meta></i>", "<i class=x><meta></i><i class=x><meta></i>")
+}
+
 test "a space in a fallback can't rely on one in another fallback" {
   expect not same(
     "<noscript>a </noscript><noscript> b</noscript>",
@@ -135,4 +140,11 @@ test "a block can't trade places so that a space comes to separate two words" {
   expect not same(word_last.replace("|", " "), block_last.replace("|", " "))
   expect same(block_last.replace("|", " "), block_last.replace("|", ""))
   expect same(block_last.replace("|", ""), word_last.replace("|", ""))
+}
+
+test "a hidden child may trade places, unless that changes which spaces count or where they are" {
+  expect same("<ul> <meta> <note>a</note> <x/> </ul>", "<ul><x/><note>a</note><meta></ul>")
+  expect same("<ul><x/> <meta> <y/></ul>", "<ul><y/> <meta><x/></ul>")
+  expect not same("<ul><x/> <y/><meta></ul>", "<ul><meta> <x/><y/></ul>")
+  expect not same("<ul><x/> <meta> <y/></ul>", "<ul><meta> <x/> <y/></ul>")
 }

@@ -32,11 +32,12 @@ pub fn one_of<T: Copy>(choices: [T], edit rng: Rng) -> T { choices[rng.below(cho
 fn random_rules(edit rng: Rng) -> Rules {
   var rules = Rules {}
   for name in names {
-    match rng.below(6) {
+    match rng.below(7) {
       0 => rules.blocks.push(name)
       1 => rules.inline_blocks.push(name)
       2 | 3 => rules.formatting.push(name)
-      4 => rules.fallbacks.push(name)
+      4 => rules.hidden.push(name)
+      5 => rules.fallbacks.push(name)
       else => {}
     }
 

@@ -10,7 +10,7 @@ fn spelled_out(character: Char) -> Text {
 }
 
 // Returns the words that a reader would see. Preserved whitespace is spelled out, as a part of
-// them.
+// them. A hidden element that isn't in `unshown` is read as a block.
 fn visible_text(nodes: [Node], rules: Rules, unshown: [Text], is_preserving: Bool = false) -> Text {
   var all = ""
   for node in nodes {
@@ -24,7 +24,7 @@ fn visible_text(nodes: [Node], rules: Rules, unshown: [Text], is_preserving: Boo
         is_exact = is_preserving or rules.preserving.has(name)
         inside = visible_text(element.children, rules, unshown, is_exact)
         all.add(
-          if rules.blocks.has(name) or rules.inline_blocks.has(name) {
+          if rules.blocks.has(name) or rules.inline_blocks.has(name) or rules.hidden.has(name) {
             " {inside} "
           } else {
             inside
@@ -47,7 +47,7 @@ test "equivalent documents have the same words and the same preserved whitespace
   for trial in trials(seed) {
     rules = Rules { ..trial.rules, unordered: [] }
     if equivalent(trial.left, trial.right, Profile.new(rules)) {
-      for unshown in subsets(rules.fallbacks) {
+      for unshown in subsets(rules.hidden + rules.fallbacks) {
         expect words_in(visible_text(trial.left, rules, unshown))
           == words_in(visible_text(trial.right, rules, unshown))
       }

@@ -5,6 +5,7 @@ pub fn sample_profile() -> Profile {
     blocks: ["div", "p", "h1", "pre", "ul", "ol", "li"],
     inline_blocks: ["button"],
     formatting: ["a", "b", "i", "u", "code"],
+    hidden: ["meta", "note"],
     fallbacks: ["noscript"],
     unseen_on_spaces: ["b", "i"],
     preserving: ["pre", "code"],

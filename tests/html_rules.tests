@@ -123,6 +123,7 @@ test "the rules name no element that these tests leave out" {
   named = rules.blocks
     + rules.inline_blocks
     + rules.formatting
+    + rules.hidden
     + rules.fallbacks
     + rules.preserving
     + rules.unordered

@@ -128,7 +128,7 @@ fn element_cells(element: Element, context: Context, rules: Rules) -> List<Cell>
   var shapes = ("", "")
   if is_blank or context.is_unordered { shapes = ("w", "w") }
   if rules.inline_blocks.has(name) { shapes = ("w|", "|w") }
-  if rules.blocks.has(name) { shapes = ("|", "|") }
+  if rules.blocks.has(name) or rules.hidden.has(name) { shapes = ("|", "|") }
   style = describe(context.style)
   var all: List<Cell> = [
     Cell {
@@ -147,10 +147,9 @@ fn element_cells(element: Element, context: Context, rules: Rules) -> List<Cell>
     )
   )
   all.push(Cell { text: "</>", shape: shapes.1, place: context.place(:end), closes: true })
-  if rules.fallbacks.has(name) {
-    for edit cell in all {
-      cell.covers.insert(0, Cover { path: context.path, shape: "w" })
-    }
+  if rules.hidden.has(name) or rules.fallbacks.has(name) {
+    cover = Cover { path: context.path, shape: if rules.hidden.has(name) { "" } else { "w" } }
+    for edit cell in all { cell.covers.insert(0, cover) }
   }
 
   all

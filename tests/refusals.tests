@@ -16,6 +16,7 @@ fn careless_rules(edit rng: Rng) -> Rules {
     blocks: some_names(edit rng),
     inline_blocks: some_names(edit rng),
     formatting: some_names(edit rng),
+    hidden: some_names(edit rng),
     fallbacks: some_names(edit rng),
     unseen_on_spaces: some_names(edit rng),
     preserving: some_names(edit rng),
@@ -40,7 +41,7 @@ fn faults(rules: Rules) -> List<ProfileError> {
   var found = List<ProfileError>()
   for name in ["p", "q", "r"] {
     is_formatting = rules.formatting.has(name)
-    layouts = [rules.blocks, rules.inline_blocks, rules.formatting, rules.fallbacks]
+    layouts = [rules.blocks, rules.inline_blocks, rules.formatting, rules.hidden, rules.fallbacks]
     if layouts.count(names => names.has(name)) > 1 { found.push(:conflicting_layouts(name)) }
     if is_formatting and rules.unordered.has(name) { found.push(:unordered_formatting(name)) }
     if not is_formatting and rules.unseen_on_spaces.has(name) { found.push(:not_formatting(name)) }

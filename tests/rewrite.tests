@@ -13,6 +13,7 @@ type Rewrite =
   | format_space
   | indent_around
   | indent_inside
+  | repeat_space_after_hidden
   | move_attributes
   | state_default
   | respell_set
@@ -53,7 +54,14 @@ fn Rewriter.nodes(edit self, nodes: [Node], is_preserving: Bool) -> List<Node> {
       :element(written) => {
         children = @nodes(written.children, is_preserving or @rules.preserving.has(written.name))
         element = Element { ..written, children }
-        made.append(if is_chosen { @element(element, is_preserving) } else { [:element(element)] })
+        is_after_space = made.last() is some(:text(text)) and text.ends_with(" ")
+        made.append(
+          if is_chosen {
+            @element(element, is_preserving, is_after_space)
+          } else {
+            [:element(element)]
+          }
+        )
       }
       else => made.push(node)
     }
@@ -83,10 +91,15 @@ fn Rewriter.text(edit self, text: Str, is_preserving: Bool) -> List<Node> {
 }
 
 // `is_preserving` is about the whitespace around the element.
-fn Rewriter.element(edit self, take element: Element, is_preserving: Bool) -> List<Node> {
+fn Rewriter.element(
+  edit self,
+  take element: Element,
+  is_preserving: Bool,
+  is_after_space: Bool,
+) -> List<Node> {
   name = element.name
   is_block = @rules.blocks.has(name)
-  is_block_inside = is_block or @rules.inline_blocks.has(name)
+  is_block_inside = is_block or @rules.inline_blocks.has(name) or @rules.hidden.has(name)
   match @rewrite {
     :indent_around if is_block and not is_preserving =>
       return [:text(@gap()), :element(element), :text(@gap())]
@@ -94,6 +107,9 @@ fn Rewriter.element(edit self, take element: Element, is_preserving: Bool) -> Li
       element.children.insert(0, :text(@gap()))
       element.children.push(:text(@gap()))
     }
+    :repeat_space_after_hidden
+      if @rules.hidden.has(name) and is_after_space and not is_preserving =>
+        return [:element(element), :text(@gap())]
     :move_attributes =>
       element.attributes = Map.of_pairs(element.attributes.map((k, v) => (k, v)).reversed())
     :state_default => for rule in @rules.defaults {
@@ -145,15 +161,16 @@ fn has_word(node: Node) -> Bool {
   }
 }
 
-// A block only trades places with an inline element if no space can be beside it, since one that it
-// hid could come to separate two words.
+// A block or a hidden element only trades places with another kind if no space can be beside it,
+// since that could change which spaces separate two words.
 fn Rewriter.shuffle(edit self, edit children: [Node], is_on_own_lines: Bool) {
   can_mix = is_on_own_lines and children.all(child => @movable_name(child) is not none)
   for at in 0..children.size {
     other = @rng.below(children.size)
     first = @movable_name(children[at]) else continue
     second = @movable_name(children[other]) else continue
-    if can_mix or @rules.blocks.has(first) == @rules.blocks.has(second) { children.swap(at, other) }
+    are_alike = [@rules.blocks, @rules.hidden].all(kind => kind.has(first) == kind.has(second))
+    if can_mix or are_alike { children.swap(at, other) }
   }
 }
 
