@@ -71,6 +71,46 @@ test "a space beside a title or a base counts, in the place of the first one" {
   expect not same_html("<p>a <base href=x> b</p>", "<p>a<base href=x>b</p>")
 }
 
+const indented_head = """
+  <head>
+   <meta charset=utf-8>
+   <title> Cart </title>
+   <link href=a>
+   <script src=b></script>
+  </head>
+  """
+
+test "an indented head matches a minified one, unless an element in it has changed" {
+  minified =
+    "<head><meta charset=utf-8><title>Cart</title><link href=a><script src=b></script></head>"
+  expect same_html(indented_head, minified)
+  expect report(indented_head, minified.replace("href=a", "href=c"))
+    == [`attribute href went from "a" to "c" (left: /head[1]/link[1]; right: /head[1]/link[1])`]
+}
+
+test "a head's elements may trade places once it's unordered" {
+  reordered = """
+    <head>
+     <title>Cart</title>
+     <script src=b></script>
+     <meta charset=utf-8>
+     <link href=a>
+    </head>
+    """
+
+  expect not same_html(indented_head, reordered)
+
+  var rules = html_rules()
+  rules.unordered.push("head")
+  expect equivalent(parse_html(indented_head), parse_html(reordered), Profile.new(rules))
+}
+
+test "preserved whitespace is exact in a hidden element and around it" {
+  expect not same_html("<p>a<script>x </script> b</p>", "<p>a<script>x </script>b</p>")
+  expect not same_html("<p>a<script>x </script>b</p>", "<p>a<script>x</script>b</p>")
+  expect not same_html("<pre>a <meta> b</pre>", "<pre>a <meta>b</pre>")
+}
+
 // HTML's elements, by how they should behave.
 const blocks = words_in(
   "html head body article section nav aside h1 h2 h3 h4 h5 h6 hgroup header footer "
