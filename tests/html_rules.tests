@@ -1,4 +1,4 @@
-import equimark { Element, Node, Profile, compare, equivalent, html_rules, parse_html }
+import equimark { Element, Node, Profile, Rules, compare, equivalent, html_rules, parse_html }
 import random { Rng }
 import ./generate { one_of }
 import ./helpers { as_html, words_in }
@@ -129,15 +129,15 @@ const boxes = words_in(
 const fallbacks = words_in("canvas noscript object template")
 
 // These take no room on the line.
-const hidden = words_in("base title")
+const hidden = words_in("area base link meta param script source style title track")
 
 const typefaces = words_in("em strong i b")
 const decorations = words_in("a s code u mark")
 
-// What these hold is on the line, unless they're void or hold only preserved text.
+// What these hold is on the line, unless they're void.
 const others = words_in(
-  "link meta style small cite q dfn abbr ruby data time var samp kbd sub sup bdi bdo span wbr ins "
-    + "del picture source img embed track map area label input output script slot my-tag"
+  "small cite q dfn abbr ruby data time var samp kbd sub sup bdi bdo span wbr ins del picture img "
+    + "embed map label input output slot my-tag"
 )
 
 const elements = blocks + boxes + fallbacks + hidden + typefaces + decorations + others
@@ -259,6 +259,50 @@ test "one space counts around a hidden element, whatever that holds" {
   lost = matching("a {element} b", each("a{element} b", "a{element}b"))
   expect hidden.filter(name => lost.has(name)) == []
   expect matching("a {element} b", "a {element}b").has_all(Set.of(hidden))
+}
+
+fn randomly_indented_head(children: [Element], edit rng: Rng) -> List<Node> {
+  indents = ["", " ", "\n  ", "\r\n\t"]
+  var nodes: List<Node> = [:text(one_of(indents, edit rng))]
+  for child in children {
+    nodes.append([:element(child), :text(one_of(indents, edit rng))])
+  }
+
+  [:element(Element { name: "head", children: nodes })]
+}
+
+fn random_hidden(edit rng: Rng) -> Element {
+  var element = Element { name: one_of(hidden, edit rng) }
+  if rng.below(2) == 0 { element.attributes["id"] = one_of(["1", "2"], edit rng) }
+  if rng.below(2) == 0 {
+    element.children.push(:text(one_of(["a b", "ab"], edit rng)))
+  }
+
+  element
+}
+
+test "heads match exactly when their hidden elements do, however they're indented" (seed: u32) {
+  var rng = random.new(seed)
+  ordered = Profile.new(html_rules())
+  unordered = Profile.new(Rules { ..html_rules(), unordered: ["head"] })
+  for _ in 0..40 {
+    left = List.filled_by(rng.between(1, 5), _ => random_hidden(edit rng))
+    var right = copy left
+    at = rng.below(right.size)
+    match rng.below(5) {
+      0 => right[at] = random_hidden(edit rng)
+      1 => right[at].children = random_hidden(edit rng).children
+      2 => _ = right.remove(at)
+      3 => rng.shuffle(edit right)
+      else => {}
+    }
+
+    (a, b) = (randomly_indented_head(left, edit rng), randomly_indented_head(right, edit rng))
+    expect equivalent(a, b, ordered) == (left == right)
+    expect equivalent(a, b, unordered) == (left + right).all(
+      child => left.count(each => each == child) == right.count(each => each == child)
+    )
+  }
 }
 
 test "only formatting may be split, and no children may trade places" {
