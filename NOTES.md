@@ -5,7 +5,6 @@
 - **Is text one of an unordered element's children?** Here it isn't. The child elements may trade places, and the text between them stays where it is. Otherwise a sentence could be scrambled, or lose a space, and still pass.
 - **Does a space beside a block separate two words?** Here the block's edge separates them, and is itself compared, so the space is dropped.
 - **May a block always trade places with an inline sibling?** Here it may not, if that brings a space to separate two words, even just outside the unordered element. So in an unordered inline `<t>`, `<t><p/><x>a</x></t> b` differs from `<t><x>a</x><p/></t> b`. If they matched, `a b` would match `ab` by rule 1, so rule 3 wins over rule 4 there. A block that moves away does take its gap with it, so `<t><x>a</x> <br> <x>b</x></t>` matches `<t><x>a</x><x>b</x><br></t>`.
-- **Should `html_rules` ignore the indentation of a `<head>`?** Here it doesn't. `meta`, `link` and `script` can sit between two words, so a space between two of them counts, as does one between two templates or dialogs. An indented head then differs from a minified one, and in an unordered head the title can't always move. A caller can add those three to `blocks`, but `a <script></script> b` then matches `a<script></script>b`. Having both would take a new kind of rule.
 - **Should there be a rule for an element that keeps the spaces on both sides of its tags?** Here there isn't, so `html_rules` misses a few lost spaces. `a <q> b</q>` matches `a <q>b</q>`, despite the quotation mark.
 - **Should changed unordered children be paired by how alike they are?** Here those with the same tag are paired in the order that they were written. So if two rows trade places and each gets a new price, the report also says that "Tea" became "Scone". The verdict is right, and a distinct attribute on each row avoids it.
 - **Should `parse_html` refuse all nesting that a browser would change?** Here it only checks that the tags balance. So `<a href=1><a href=1>x</a>y</a>` matches `<a href=1>xy</a>`, though a browser wouldn't link the y.
@@ -17,6 +16,7 @@
 4. My test doesn't break over anything that my profile says is the same, and it does break over any other change.
 5. I get at least one difference exactly when the documents aren't equivalent.
 6. Each difference points to the right place in both of the trees that I passed in.
+7. Indenting a head that holds only hidden elements never breaks my test, and a real change to one of those elements always does.
 
 ## Other rules
 - Whitespace is the space, tab, line feed, form feed and carriage return. A no-break space is part of a word.
@@ -33,5 +33,5 @@
 - An element's own default overrides one for all elements. An empty attribute differs from an absent one, unless its default is empty.
 - A profile is refused if an element is in two of `blocks`, `inline_blocks`, `formatting`, `hidden` and `fallbacks`, is both formatting and unordered, or is unseen on spaces without being formatting, or if an attribute has two different defaults for the same elements.
 - Text is reported by whole words, and changes with only a space between them are one difference. A report isn't always the shortest possible.
-- `html_rules` lists as inline blocks the elements whose contents a browser boxes or doesn't show, such as `svg`, `video` and `dialog`. So a space beside one counts, and a space just inside its tags doesn't. Its hidden elements are `base` and `title`, and its fallbacks are `canvas`, `noscript`, `object` and `template`.
+- `html_rules` lists as inline blocks the elements whose contents a browser boxes or doesn't show, such as `svg`, `video` and `dialog`. So a space beside one counts, and a space just inside its tags doesn't. Its hidden elements are `area`, `base`, `link`, `meta`, `param`, `script`, `source`, `style`, `title` and `track`, and its fallbacks are `canvas`, `noscript`, `object` and `template`.
 - `parse_html` lowercases names, reads CR LF or a lone CR as LF, keeps the line break after `<pre>`, takes any `<x/>` as an empty element, even `<script/>`, and reads a doctype as a comment. As in a browser, CDATA is text in SVG and MathML and a comment elsewhere, no element of theirs is void, a NUL in ordinary text is dropped, and a comment that's never closed runs to the end.

@@ -17,12 +17,11 @@ const inline_blocks = """
 
 pub fn html_rules() -> Rules {
   Rules {
-    // <script>, <link> and <meta> can sit between two words, so as blocks they'd lose a space.
     blocks: names(blocks),
     inline_blocks: names(inline_blocks),
     // <small>, <sub>, <sup> and <span> are left out, since nesting them can change their effect.
     formatting: names("a b code em i mark s strong u"),
-    hidden: names("base title"),
+    hidden: names("area base link meta param script source style title track"),
     fallbacks: names("canvas noscript object template"),
     unseen_on_spaces: names("b em i strong"),
     preserving: names("listing plaintext pre script style textarea xmp"),
