@@ -72,3 +72,9 @@ test "a tag that's cut off is refused, and not dropped" {
   expect parse_html(each("a<b class=", "<p></p><b", "<b class='>")) fails :unfinished_tag
   expect parse_html("a <") == [:text("a <")]
 }
+
+test "</> is ignored at the end of the source, as it is elsewhere" {
+  expect parse_html(each("<p>a</></p>", "<p>a</p></>", "<p>a</p></></>")) == parse_html("<p>a</p>")
+  expect parse_html("<p>a</>") fails :unclosed("p")
+  expect parse_html(each("<p>a</p></p", "</><p", "<p id='</>")) fails :unfinished_tag
+}
