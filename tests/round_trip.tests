@@ -93,18 +93,25 @@ fn random_element(edit rng: Rng, depth: Int) -> Element {
   element
 }
 
-type Syntax = html | raw | foreign
+type Syntax = html | raw | text_only | foreign
 
 fn syntax_inside(name: Str, outside: Syntax) -> Syntax {
   if outside == :foreign {
     return if holding_html.has(name) { :html } else { :foreign }
   }
 
-  if foreign_roots.has(name) { :foreign } else if raw.has(name) { :raw } else { :html }
+  if foreign_roots.has(name) { return :foreign }
+
+  if raw.has(name) { :raw } else if text_only.has(name) { :text_only } else { :html }
 }
 
-// `end_tags` has the ranges in `source` of those that can't be left out.
-type Writer { rng: Rng, source: Text = "", end_tags: List<(Size, Size)> = [] }
+type Writer {
+  rng: Rng,
+  source: Text = "",
+  end_tags: List<(Size, Size)> = [],  // The ranges in `source` of those that can't be left out.
+  in_tags: List<Size> = [],           // Some positions that are inside a tag.
+  between_nodes: List<Size> = [],     // Some that aren't.
+}
 
 fn Writer.add_one_of(edit self, choices: [Str]) { @source.add(one_of(choices, edit @rng)) }
 
@@ -151,6 +158,7 @@ fn Writer.add_element(edit self, element: Element, syntax: Syntax) {
   @source.add("<")
   @add_name(element.name)
   for name, value in element.attributes { @add_attribute(name, value) }
+  @in_tags.push(@source.size)
   if element.children.is_empty() and @rng.below(2) == 0 { return @add_one_of(["/>", " />"]) }
 
   @add_one_of([">", " >"])
@@ -160,6 +168,7 @@ fn Writer.add_element(edit self, element: Element, syntax: Syntax) {
   start = @source.size
   @source.add("</")
   @add_name(element.name)
+  if ordinary.has(element.name) { @in_tags.push(@source.size) }
   @add_one_of([">", "\n>"])
 
   // Without its end tag, a title or a script just runs on to the next one's, which is valid HTML.
@@ -175,6 +184,10 @@ fn Writer.add_nodes(edit self, nodes: [Node], syntax: Syntax = :html) {
       :comment(text) => @source.add("<!--{text}-->")
       :element(element) => @add_element(element, syntax)
     }
+
+    // A browser ignores an end tag that has no name.
+    while syntax is :html | :foreign and @rng.below(5) == 0 { @source.add("</>") }
+    @between_nodes.push(@source.size)
   }
 }
 
@@ -189,5 +202,20 @@ test "a tree reads back as it was written, and is refused if an end tag is lost"
       broken = writer.source[..start] + writer.source[end..]
       expect parse_html(broken) fails :unclosed(_) | :unexpected_end(_, _)
     }
+  }
+}
+
+fn ends_inside_a_tag(source: Str) -> Bool {
+  _ = parse_html(source) catch fault { return fault == :unfinished_tag }
+  false
+}
+
+test "a source that's cut short is said to end inside a tag exactly when it does" (seed: u32) {
+  var rng = random.new(seed)
+  for _ in 0..10 {
+    var writer = Writer { rng: random.new(rng.next()) }
+    writer.add_nodes(random_nodes(edit rng, 2))
+    for end in writer.in_tags { expect ends_inside_a_tag(writer.source[..end]) }
+    for end in writer.between_nodes { expect not ends_inside_a_tag(writer.source[..end]) }
   }
 }
