@@ -34,4 +34,4 @@
 - A profile is refused if an element is in two of `blocks`, `inline_blocks`, `formatting`, `hidden` and `fallbacks`, is both formatting and unordered, or is unseen on spaces without being formatting, or if an attribute has two different defaults for the same elements.
 - Text is reported by whole words, and changes with only a space between them are one difference. A report isn't always the shortest possible.
 - `html_rules` lists as inline blocks the elements whose contents a browser boxes or doesn't show, such as `svg`, `video` and `dialog`. So a space beside one counts, and a space just inside its tags doesn't. Its hidden elements are `area`, `base`, `link`, `meta`, `param`, `script`, `source`, `style`, `title` and `track`, and its fallbacks are `canvas`, `noscript`, `object` and `template`.
-- `parse_html` lowercases names, reads CR LF or a lone CR as LF, keeps the line break after `<pre>`, takes any `<x/>` as an empty element, even `<script/>`, and reads a doctype as a comment. As in a browser, CDATA is text in SVG and MathML and a comment elsewhere, no element of theirs is void, a NUL in ordinary text is dropped, and a comment that's never closed runs to the end.
+- `parse_html` lowercases names, reads CR LF or a lone CR as LF, keeps the line break after `<pre>`, takes any `<x/>` as an empty element, even `<script/>`, and reads a doctype as a comment. As in a browser, CDATA is text in SVG and MathML and a comment elsewhere, no element of theirs is void, a NUL in ordinary text is dropped, `</>` is ignored, and a comment that's never closed runs to the end.

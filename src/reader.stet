@@ -21,7 +21,8 @@ pub fn parse_html(source: Str) -> List<Node> fails ParseError {
   var has_more = reader.read(source)
   while has_more { has_more = reader.resume() }
 
-  if source.bytes[reader.read_to..].has('<') { fail :unfinished_tag }
+  // The tokenizer has no token for a tag that's cut off, or for </>, which means nothing.
+  if source[reader.read_to..].replace("</>", "").has('<') { fail :unfinished_tag }
   if not reader.ancestors.is_empty() { fail :unclosed(reader.current.name) }
   reader.current.children
 }
