@@ -39,6 +39,12 @@ fn main() {
   check("one word in many pieces", "<b>a</b>".repeat(count), "<b>{"a".repeat(count)}</b>", 0)
   check("repetitive text", "a b c ".repeat(count), "a b d ".repeat(count), count)
 
+  metas = rows(count, at => "\n  <meta name={at}>")
+  check("long head", "<head>{metas}</head>", "<head>{metas.replace("\n  ", "")}</head>", 0)
+  check("one space lost among hidden elements", "a{metas}b", "a{metas.replace("\n  ", "")}b", 1)
+  fallbacks = "<object>a ".repeat(count) + "</object> ".repeat(count)
+  check("deep fallbacks", fallbacks, fallbacks.replace(" ", "").replace("a<", "a <"), 0)
+
   check("deep and equivalent", nested("div", count, "a"), nested("div", count, " a"), 0)
   check("deep and different", nested("div", 2000, "a"), nested("div", 2000, "b"), 1)
   check("deep and unordered", nested("ul", 1000, "a"), nested("ul", 1000, "b"), 1)
