@@ -1,5 +1,7 @@
 // Decides which of a document's spaces count, from the role of each thing in it.
 
+part proofs/spacing
+
 // What a space finds when it looks toward a neighbor.
 pub type Side = word | line_edge | nothing
 
@@ -62,6 +64,8 @@ pub fn survivors(roles: [Role]) -> List<Bool> {
     if are_neighbors(roles, first, second) and roles[gap] == :space {
       any at in first + 1..second { roles[at] == :space and result[at] }
     }
+  } by {
+    neighbors_keep_a_space(roles, first, second)
   }
 
   // The first space between two words stays, and no other does.
@@ -73,6 +77,16 @@ pub fn survivors(roles: [Role]) -> List<Bool> {
 
   var stays = List.filled(roles.size, true), behind = Lookout {}, ahead = Lookout {}
   for at, role in roles {
+    invariant stays.size == roles.size
+    invariant behind.sees_word == follows_word(roles, at, 0)
+    invariant every i, sees_word in behind.outside {
+      sees_word == follows_word(roles, at, behind.outside.size - i)
+    }
+
+    invariant every i, each in roles {
+      stays[i] == (i >= at or each != :space or follows_word(roles, i, 0))
+    }
+
     match role {
       :space => stays[at] = replace(edit behind.sees_word, false)
       :hidden_start => behind.enter_hidden()
@@ -82,6 +96,17 @@ pub fn survivors(roles: [Role]) -> List<Bool> {
   }
 
   for at, role in reverse roles {
+    invariant stays.size == roles.size
+    invariant ahead.sees_word == reaches_word(roles, at, 0)
+    invariant every i, sees_word in ahead.outside {
+      sees_word == reaches_word(roles, at, ahead.outside.size - i)
+    }
+
+    invariant every i, each in roles {
+      stays[i]
+        == (each != :space or (follows_word(roles, i, 0) and (i < at or reaches_word(roles, i, 0))))
+    }
+
     match role {
       :space => stays[at] = stays[at] and ahead.sees_word
       :hidden_end => ahead.enter_hidden()
