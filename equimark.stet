@@ -39,15 +39,19 @@ pub fn html_rules() -> Rules { preset.html_rules() }
 
 // Says whether two documents mean the same.
 pub fn equivalent(left: [Node], right: [Node], profile: Profile) -> Bool {
-  // Equivalent documents have the same words, gaps and preserved whitespace, in the same order.
+  // Equivalent documents have the same words, gaps and preserved whitespace, in the same order,
+  // whichever hidden elements and fallbacks aren't shown.
   claim if result and canonical.keeps_order(profile) {
-    reading(left, profile) == reading(right, profile)
+    every unshown: Set<Text> {
+      reading(left, profile, unshown) == reading(right, profile, unshown)
+    }
   }
 
   // Where children may trade places, they still have as many of each of those bytes.
   claim if result {
     every byte: u8 {
-      reading(left, profile).count_of(:byte(byte)) == reading(right, profile).count_of(:byte(byte))
+      reading(left, profile, Set()).count_of(:byte(byte))
+        == reading(right, profile, Set()).count_of(:byte(byte))
     }
   }
 

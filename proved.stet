@@ -2,7 +2,9 @@
 
 import ./equimark { Node, Profile, equivalent }
 import ./src/canonical { keeps_order }
-import ./src/reading { Mark, preserves, reading, with_gap, with_node, with_nodes, with_text }
+import ./src/reading {
+  Mark, layout_of, preserves, reading, sight, with_end, with_node, with_start, with_text,
+}
 
 pub proof fn is_reflexive(a: [Node], profile: Profile) { claim equivalent(a, a, profile) }
 
@@ -48,20 +50,34 @@ pub proof fn lone_space_counts(a: [Node], b: [Node], name: Str, profile: Profile
 
   claim if equivalent(a, b, profile) returns verdict { not verdict }
 
-  prove reading(a, profile).size > 3
+  prove reading(a, profile, Set()).size > 3
 }
 
 spec fn bytes_in(marks: [Mark]) -> [u8] {
   marks.flat_map(mark => if mark is :byte(byte) { [byte] } else { [] })
 }
 
-proof fn preserved_bytes(text: [u8]) { claim bytes_in(with_text([], text, true)) == text }
+proof fn preserved_bytes(marks: [Mark], text: [u8]) {
+  claim bytes_in(with_text(marks, text, true)) == bytes_in(marks) + text
+}
+
+proof fn bytes_are_seen(marks: [Mark]) {
+  claim sight(marks, Set()).depth == 0 and bytes_in(sight(marks, Set()).marks) == bytes_in(marks)
+
+  if marks.size > 0 { bytes_are_seen(marks[..marks.size - 1]) }
+}
 
 proof fn reads_as_written(document: [Node], name: Str, text: Str, profile: Profile) {
   require preserves(profile, name), document.size == 1, holds_just(document[0], name, text)
 
-  claim bytes_in(reading(document, profile)) == text.bytes
+  claim bytes_in(reading(document, profile, Set())) == text.bytes
 
-  preserved_bytes(text)
-  prove with_gap(with_node([], document[0], profile, false)) == with_gap(with_text([], text, true))
+  :element(element) = document[0] else return
+  spec layout = layout_of(profile, name)
+  spec started = with_start([], element.name, layout)
+  spec marks = with_end(with_text(started, text, true), layout)
+  preserved_bytes(started, text)
+  prove with_node([], document[0], profile, false) == marks
+  prove bytes_in(marks) == text.bytes
+  bytes_are_seen(marks)
 }

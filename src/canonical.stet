@@ -3,7 +3,7 @@
 import ./flatten { flatten }
 import ./outline { Entry }
 import ./profile { Profile, Tag }
-import ./reading { Mark, reading, with_gap, with_text }
+import ./reading { Mark, all_bytes_are_seen, reading, seen, with_text }
 import ./token {
   Item, Symbol, Token, items_of, marks_of, symbols, tokens_in, with_content, with_elements,
 }
@@ -13,18 +13,21 @@ part proofs/canonical
 
 pub fn meaning(document: [Node], profile: Profile) -> List<Symbol> {
   claim if keeps_order(profile) {
-    with_gap(read_out(result, profile)) == reading(document, profile)
+    every unshown: Set<Text> {
+      seen(read_out(result, profile), unshown) == reading(document, profile, unshown)
+    }
   }
 
   claim every byte: u8 {
     read_out(result, profile).count_of(:byte(byte))
-      == reading(document, profile).count_of(:byte(byte))
+      == reading(document, profile, Set()).count_of(:byte(byte))
   }
 
   entries = outline.entries(document)
   tokens = canonical_tokens(entries, profile)
   proof symbols_read_alike(tokens, profile)
   proof order_keeps_counts(tokens, flatten(entries, profile), profile)
+  proof all_bytes_are_seen(marks_of(flatten(entries, profile), profile))
   symbols(tokens)
 }
 

@@ -2,8 +2,11 @@
 
 import ./outline { Entry, Open, Origin, Walk, closed, visited, walked }
 import ./profile { Layout, Profile, Tag }
-import ./reading { Mark, is_whitespace, with_gap, with_tag, with_text }
-import ./spacing { Role, are_neighbors }
+import ./reading {
+  Mark, Sight, gap_is_seen, is_whitespace, seen, sight, text_is_seen, with_gap, with_start,
+  with_text,
+}
+import ./spacing { Role, follows_word, reaches_word }
 import ./style as styles { Style }
 import ./token { Content, Symbol, Token, marks_of, with_content }
 import ./tree { Element }
@@ -25,7 +28,7 @@ type Scope {
   icon: Size? = none,      // The innermost formatting that has attributes and holds only spaces.
   end_role: Role? = none,  // A flattened element has no end tag.
 }
-  claim suits_tag(@end_role else :inline_tag, @layout)
+  claim suits_end(@end_role else :inline_tag, @layout)
 
 // A space is only dropped beside another space or a block's edge, so nothing else may pass for one.
 spec fn have_true_roles(tokens: [Token], profile: Profile) -> Bool {
@@ -36,25 +39,37 @@ spec fn has_true_role(token: Token, profile: Profile) -> Bool {
   match token.symbol.content {
     :word(_) | :preserved_space(_) => token.role == :word
     :space => token.role is :space | :word
-    :start(tag) => suits_tag(token.role, profile.layout(tag.name))
-    :end(layout) => suits_tag(token.role, layout)
+    :start(tag) => suits_start(token.role, profile.layout(tag.name))
+    :end(layout) => suits_end(token.role, layout)
   }
 }
 
-spec fn suits_tag(role: Role, layout: Layout) -> Bool {
+spec fn suits_start(role: Role, layout: Layout) -> Bool {
   match layout {
     :block => role == :block_tag
-    :inline_block => role is :inline_block_start | :inline_block_end
-    :hidden => role is :hidden_start | :hidden_end
-    :fallback => role is :fallback_start | :fallback_end | :word
+    :inline_block => role == :inline_block_start
+    :hidden => role == :hidden_start
+    :fallback => role is :fallback_start | :word
+    :inline | :formatting => role is :inline_tag | :word
+  }
+}
+
+spec fn suits_end(role: Role, layout: Layout) -> Bool {
+  match layout {
+    :block => role == :block_tag
+    :inline_block => role == :inline_block_end
+    :hidden => role == :hidden_end
+    :fallback => role is :fallback_end | :word
     :inline | :formatting => role is :inline_tag | :word
   }
 }
 
 pub fn flatten(entries: [Entry], profile: Profile) -> List<Token> {
-  // No word, gap or preserved whitespace is lost, added or moved.
-  claim with_gap(marks_of(result, profile))
-    == with_gap(closed(walked(entries, profile), none).marks)
+  // No word, gap or preserved whitespace is lost, added or moved, whatever isn't shown.
+  claim every unshown: Set<Text> {
+    seen(marks_of(result, profile), unshown)
+      == seen(closed(walked(entries, profile), none).marks, unshown)
+  }
 
   tokens = all_tokens(entries, profile)
   roles = tokens.map(token => token.role)
@@ -63,14 +78,21 @@ pub fn flatten(entries: [Entry], profile: Profile) -> List<Token> {
   spec all = tokens
   for at, token in take tokens {
     // What's kept reads as all the tokens so far do, but for a gap that has yet to be settled.
-    invariant keeps_up(marks_of(kept, profile), marks_of(all[..at], profile), roles, stays, at)
+    invariant every unshown: Set<Text> {
+      keeps_up(
+        sight(marks_of(kept, profile), unshown),
+        sight(marks_of(all[..at], profile), unshown),
+        roles,
+        at,
+      )
+    }
 
     spec earlier = kept
     proof token_keeps_up(
       marks_of(kept, profile),
       marks_of(all[..at], profile),
       roles,
-      stays,
+      stays[at],
       at,
       token,
       profile,
@@ -197,7 +219,8 @@ fn Scope.open(
 ) -> Scope {
   claim result.entry == entry and result.layout == profile.layout(element.name)
   claim result.is_preserving == (@is_preserving or profile.is_preserving(element.name))
-  claim marks_of(tokens, profile) == with_tag(marks_of(old tokens, profile), result.layout)
+  claim marks_of(tokens, profile)
+    == with_start(marks_of(old tokens, profile), element.name, result.layout)
   claim if have_true_roles(old tokens, profile) { have_true_roles(tokens, profile) }
 
   tag = profile.tag(element)

@@ -2,7 +2,7 @@
 // deep tree can't overflow the stack.
 
 import ./profile { Layout, Profile }
-import ./reading { Mark, with_node, with_nodes, with_tag, with_text }
+import ./reading { Mark, with_end, with_node, with_nodes, with_start, with_text }
 import ./tree { Node }
 
 part proofs/outline
@@ -37,7 +37,7 @@ pub spec fn visited(walk: Walk, node: Node, entry: Int, profile: Profile) -> Wal
       is_preserving = walk.is_preserving() or profile.is_preserving(element.name)
       Walk {
         open: walk.open + [Open { entry, layout, is_preserving }],
-        marks: with_tag(walk.marks, layout),
+        marks: with_start(walk.marks, element.name, layout),
       }
     }
   }
@@ -51,7 +51,7 @@ pub spec fn closed(walk: Walk, parent: Size?) -> Walk {
   if parent is some(entry) and entry == inner.entry { return walk }
 
   closed(
-    Walk { open: walk.open[..walk.open.size - 1], marks: with_tag(walk.marks, inner.layout) },
+    Walk { open: walk.open[..walk.open.size - 1], marks: with_end(walk.marks, inner.layout) },
     parent,
   )
 }

@@ -4,11 +4,16 @@
 import ./profile { Layout, Profile }
 import ./tree { Node }
 
-// A byte of a word or of preserved whitespace, or the gap that ends a word.
-pub type Mark = byte(u8) | gap
+part proofs/reading
 
-pub spec fn reading(document: [Node], profile: Profile) -> [Mark] {
-  with_gap(with_nodes([], document, profile, false))
+// A byte of a word or of preserved whitespace, the gap that ends a word, or a tag of a hidden
+// element or a fallback.
+pub type Mark = byte(u8) | gap | start(name: Text, layout: Layout) | end(Layout)
+
+// `unshown` names the hidden elements and fallbacks that this reader doesn't get. Any other hidden
+// element is read as a block, and any other fallback as an inline element.
+pub spec fn reading(document: [Node], profile: Profile, unshown: Set<Text>) -> [Mark] {
+  seen(with_nodes([], document, profile, false), unshown)
 }
 
 // Each of these functions returns the marks so far, followed by those of one more thing.
@@ -30,7 +35,8 @@ pub spec fn with_node(marks: [Mark], node: Node, profile: Profile, is_preserving
     :element(element) => {
       layout = profile.layout(element.name)
       is_exact = is_preserving or preserves(profile, element.name)
-      with_tag(with_nodes(with_tag(marks, layout), element.children, profile, is_exact), layout)
+      started = with_start(marks, element.name, layout)
+      with_end(with_nodes(started, element.children, profile, is_exact), layout)
     }
   }
 }
@@ -41,14 +47,60 @@ pub spec fn with_text(marks: [Mark], text: [u8], is_preserving: Bool) -> [Mark] 
   if is_whitespace(last) and not is_preserving { with_gap(before) } else { before + [:byte(last)] }
 }
 
-pub spec fn with_tag(marks: [Mark], layout: Layout) -> [Mark] {
-  if layout is :block | :inline_block { with_gap(marks) } else { marks }
+pub spec fn with_start(marks: [Mark], name: Text, layout: Layout) -> [Mark] {
+  match layout {
+    :block | :inline_block => with_gap(marks)
+    :hidden | :fallback => marks + [:start(name, layout)]
+    :inline | :formatting => marks
+  }
+}
+
+pub spec fn with_end(marks: [Mark], layout: Layout) -> [Mark] {
+  match layout {
+    :block | :inline_block => with_gap(marks)
+    :hidden | :fallback => marks + [:end(layout)]
+    :inline | :formatting => marks
+  }
 }
 
 pub spec fn with_gap(marks: [Mark]) -> [Mark] {
-  if marks.last() is some(:byte(_)) { marks + [:gap] } else { marks }
+  if marks.last() is none | some(:gap) { marks } else { marks + [:gap] }
 }
 
+// The bytes and gaps that are outside the unshown elements.
+pub spec fn seen(marks: [Mark], unshown: Set<Text>) -> [Mark] {
+  with_gap(sight(marks, unshown).marks)
+}
+
+// What has been seen so far. Inside an unshown element, `depth` counts the open elements that have
+// its layout, from that one on.
+pub spec data Sight { marks: List<Mark>, skipped: Layout, depth: Int }
+
+pub spec fn sight(marks: [Mark], unshown: Set<Text>) -> Sight {
+  claim result.depth >= 0
+
+  last = marks.last() else return Sight { marks: [], skipped: :inline, depth: 0 }
+  sight(marks[..marks.size - 1], unshown).after(last, unshown)
+}
+
+pub spec fn Sight.after(self, mark: Mark, unshown: Set<Text>) -> Sight {
+  if @depth > 0 {
+    return match mark {
+      :start(_, layout) if layout == @skipped => Sight { ..self, depth: @depth + 1 }
+      :end(layout) if layout == @skipped => Sight { ..self, depth: @depth - 1 }
+      else => self
+    }
+  }
+
+  match mark {
+    :start(name, layout) if unshown.has(name) => Sight { ..self, skipped: layout, depth: 1 }
+    :gap | :start(_, :hidden) | :end(:hidden) => Sight { ..self, marks: with_gap(@marks) }
+    :start(_, _) | :end(_) => self
+    :byte(_) => Sight { ..self, marks: @marks + [mark] }
+  }
+}
+
+pub spec fn layout_of(profile: Profile, name: Str) -> Layout { profile.layout(name) }
 pub spec fn preserves(profile: Profile, name: Str) -> Bool { profile.is_preserving(name) }
 
 pub spec fn is_whitespace(byte: u8) -> Bool { byte is ' ' | '\t' | '\n' | '\u{c}' | '\r' }

@@ -3,7 +3,7 @@
 
 import ./outline { Origin }
 import ./profile { Layout, Profile, Tag }
-import ./reading { Mark, with_gap, with_tag, with_text }
+import ./reading { Mark, with_end, with_gap, with_start, with_text }
 import ./spacing { Role }
 import ./style { Style }
 
@@ -30,8 +30,8 @@ pub spec fn with_content(marks: [Mark], content: Content, profile: Profile) -> [
   match content {
     :word(text) | :preserved_space(text) => with_text(marks, text, true)
     :space => with_gap(marks)
-    :start(tag) => with_tag(marks, profile.layout(tag.name))
-    :end(layout) => with_tag(marks, layout)
+    :start(tag) => with_start(marks, tag.name, profile.layout(tag.name))
+    :end(layout) => with_end(marks, layout)
   }
 }
 

@@ -85,57 +85,48 @@ proof fn joined_reads_alike(
   }
 }
 
-// The last position before `end` that has neither a space nor an inline tag, or else -1.
-spec fn latest(roles: [Role], end: Int) -> Int {
-  require 0 <= end <= roles.size
+// The kept tokens before `at` are seen as all of them are. They may still lack a gap if the line is
+// about to end, and a space that follows no word would add nothing.
+spec fn keeps_up(kept: Sight, all: Sight, roles: [Role], at: Int) -> Bool {
+  if kept.depth != all.depth or kept.skipped != all.skipped { return false }
 
-  claim -1 <= result < end and (result == -1 or roles[result].back != :nothing)
-  claim every at in result + 1..end { roles[at] is :space | :inline_tag }
-
-  if end > 0 and roles[end - 1] is :space | :inline_tag { latest(roles, end - 1) } else { end - 1 }
-}
-
-// The kept tokens before `end` read as all of them do. After a word they may still lack a gap, as
-// long as no space has stayed since then.
-spec fn keeps_up(kept: [Mark], all: [Mark], roles: [Role], stays: [Bool], end: Int) -> Bool {
-  require 0 <= end <= roles.size, stays.size == roles.size
-
-  last = latest(roles, end)
-  if last == -1 or roles[last].back != :word { return kept == all and with_gap(all) == all }
-
-  has_space = any at in last + 1..end { roles[at] == :space }
-  has_kept_space = any at in last + 1..end { roles[at] == :space and stays[at] }
-  if has_space {
-    with_gap(kept) == all and (kept == all or not has_kept_space)
-  } else {
-    kept == all
+  // Outside it, a fallback is a word, so nothing is left to settle there.
+  if all.depth > 0 and all.skipped != :hidden {
+    return all.skipped == :fallback and kept.marks == all.marks
   }
+
+  (kept.marks == all.marks
+      or (with_gap(kept.marks) == all.marks and not reaches_word(roles, at, all.depth)))
+    and (with_gap(all.marks) == all.marks or follows_word(roles, at, all.depth))
 }
 
 proof fn token_keeps_up(
   kept: [Mark],
   all: [Mark],
   roles: [Role],
-  stays: [Bool],
+  stays: Bool,
   at: Int,
   token: Token,
   profile: Profile,
 ) {
-  require 0 <= at < roles.size, stays.size == roles.size, keeps_up(kept, all, roles, stays, at)
-  require roles[at] == token.role, has_true_role(token, profile), token.role == :space or stays[at]
-  require every gap in latest(roles, at) + 1..at {
-    if are_neighbors(roles, latest(roles, at), at) and roles[gap] == :space {
-      any i in latest(roles, at) + 1..at { roles[i] == :space and stays[i] }
-    }
-  }
+  require 0 <= at < roles.size, roles[at] == token.role, has_true_role(token, profile)
+  require stays
+    == (token.role != :space or (follows_word(roles, at, 0) and reaches_word(roles, at, 0)))
 
   spec content = token.symbol.content
+  spec next_kept = if stays { with_content(kept, content, profile) } else { kept }
+  spec next_all = with_content(all, content, profile)
 
-  claim keeps_up(
-    if stays[at] { with_content(kept, content, profile) } else { kept },
-    with_content(all, content, profile),
-    roles,
-    stays,
-    at + 1,
-  )
+  claim every unshown: Set<Text> {
+    if keeps_up(sight(kept, unshown), sight(all, unshown), roles, at) {
+      keeps_up(sight(next_kept, unshown), sight(next_all, unshown), roles, at + 1)
+    }
+  } by {
+    gap_is_seen(kept, unshown)
+    gap_is_seen(all, unshown)
+    if content is :word(text) | :preserved_space(text) {
+      text_is_seen(kept, text, unshown)
+      text_is_seen(all, text, unshown)
+    }
+  }
 }
