@@ -42,7 +42,7 @@ pub fn equivalent(left: [Node], right: [Node], profile: Profile) -> Bool {
   // Equivalent documents have the same words, gaps and preserved whitespace, in the same order,
   // whichever hidden elements and fallbacks aren't shown.
   claim if result and canonical.keeps_order(profile) {
-    every unshown: Set<Text> {
+    every unshown: List<Text> {
       reading(left, profile, unshown) == reading(right, profile, unshown)
     }
   }
@@ -50,8 +50,8 @@ pub fn equivalent(left: [Node], right: [Node], profile: Profile) -> Bool {
   // Where children may trade places, they still have as many of each of those bytes.
   claim if result {
     every byte: u8 {
-      reading(left, profile, Set()).count_of(:byte(byte))
-        == reading(right, profile, Set()).count_of(:byte(byte))
+      reading(left, profile, []).count_of(:byte(byte))
+        == reading(right, profile, []).count_of(:byte(byte))
     }
   }
 

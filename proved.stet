@@ -1,9 +1,10 @@
 // The spec's laws of equivalence.
 
-import ./equimark { Node, Profile, equivalent }
+import ./equimark { Element, Node, Profile, equivalent }
 import ./src/canonical { keeps_order }
 import ./src/reading {
-  Mark, layout_of, preserves, reading, sight, with_end, with_node, with_start, with_text,
+  Mark, layout_of, preserves, reading, sight, with_end, with_gap, with_node, with_nodes,
+  node_is_unseen, text_is_seen, with_start, with_text,
 }
 
 pub proof fn is_reflexive(a: [Node], profile: Profile) { claim equivalent(a, a, profile) }
@@ -16,7 +17,7 @@ pub proof fn is_transitive(a: [Node], b: [Node], c: [Node], profile: Profile) {
   claim if equivalent(a, b, profile) and equivalent(b, c, profile) { equivalent(a, c, profile) }
 }
 
-// `equivalent` claims that documents read the same. The next two laws follow from that, and don't
+// `equivalent` claims that documents read the same. The next laws follow from that, and don't
 // mention `reading`, so they'd fail if it shared a mistake with the code.
 
 spec fn holds_just(node: Node, name: Str, text: Str) -> Bool {
@@ -50,7 +51,57 @@ pub proof fn lone_space_counts(a: [Node], b: [Node], name: Str, profile: Profile
 
   claim if equivalent(a, b, profile) returns verdict { not verdict }
 
-  prove reading(a, profile, Set()).size > 3
+  prove reading(a, profile, []).size > 3
+}
+
+// Whatever the element holds, "x y" never matches "xy", with the space on either side of it.
+pub proof fn space_beside_unshown_counts(a: [Node], b: [Node], middle: Element, profile: Profile) {
+  require keeps_order(profile), layout_of(profile, middle.name) is :hidden | :fallback
+  require a.size == 3, b.size == 3, identical(a[1], :element(middle)), identical(b[1], a[1])
+  require a is [:text("x "), _, :text("y")] | [:text("x"), _, :text(" y")]
+  require b is [:text("x"), _, :text("y")]
+
+  claim if equivalent(a, b, profile) returns verdict { not verdict }
+
+  spec unshown = [middle.name]
+  reads_without_middle(a, middle, unshown, profile)
+  reads_without_middle(b, middle, unshown, profile)
+  prove reading(a, profile, unshown).size == 4
+  prove reading(b, profile, unshown).size == 3
+}
+
+pub proof fn space_inside_fallback_counts(a: [Node], b: [Node], name: Str, profile: Profile) {
+  require keeps_order(profile), layout_of(profile, name) == :fallback
+  require a is [:text("x"), spaced] and holds_just(spaced, name, " y")
+  require b is [:text("x"), joined] and holds_just(joined, name, "y")
+
+  claim if equivalent(a, b, profile) returns verdict { not verdict }
+
+  prove reading(a, profile, []).size == 4
+  prove reading(b, profile, []).size == 3
+}
+
+proof fn reads_without_middle(
+  document: [Node],
+  middle: Element,
+  unshown: [Text],
+  profile: Profile,
+) {
+  require unshown.has(middle.name), layout_of(profile, middle.name) is :hidden | :fallback
+  require document.size == 3, identical(document[1], :element(middle))
+
+  claim if document is [:text(first), _, :text(last)] {
+    reading(document, profile, unshown)
+      == with_gap(with_text(with_text([], first, false), last, false))
+  }
+
+  [:text(first), _, :text(last)] = document else return
+  spec before = with_text([], first, false)
+  spec after = with_node(before, document[1], profile, false)
+  text_is_seen([], first, false, unshown)
+  node_is_unseen(before, document[1], profile, false, unshown)
+  text_is_seen(after, last, false, unshown)
+  prove with_nodes([], document, profile, false) == with_text(after, last, false)
 }
 
 spec fn bytes_in(marks: [Mark]) -> [u8] {
@@ -62,7 +113,7 @@ proof fn preserved_bytes(marks: [Mark], text: [u8]) {
 }
 
 proof fn bytes_are_seen(marks: [Mark]) {
-  claim sight(marks, Set()).depth == 0 and bytes_in(sight(marks, Set()).marks) == bytes_in(marks)
+  claim sight(marks, []).depth == 0 and bytes_in(sight(marks, []).marks) == bytes_in(marks)
 
   if marks.size > 0 { bytes_are_seen(marks[..marks.size - 1]) }
 }
@@ -70,7 +121,7 @@ proof fn bytes_are_seen(marks: [Mark]) {
 proof fn reads_as_written(document: [Node], name: Str, text: Str, profile: Profile) {
   require preserves(profile, name), document.size == 1, holds_just(document[0], name, text)
 
-  claim bytes_in(reading(document, profile, Set())) == text.bytes
+  claim bytes_in(reading(document, profile, [])) == text.bytes
 
   :element(element) = document[0] else return
   spec layout = layout_of(profile, name)

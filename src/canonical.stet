@@ -13,14 +13,14 @@ part proofs/canonical
 
 pub fn meaning(document: [Node], profile: Profile) -> List<Symbol> {
   claim if keeps_order(profile) {
-    every unshown: Set<Text> {
+    every unshown: List<Text> {
       seen(read_out(result, profile), unshown) == reading(document, profile, unshown)
     }
   }
 
   claim every byte: u8 {
     read_out(result, profile).count_of(:byte(byte))
-      == reading(document, profile, Set()).count_of(:byte(byte))
+      == reading(document, profile, []).count_of(:byte(byte))
   }
 
   entries = outline.entries(document)

@@ -66,7 +66,7 @@ spec fn suits_end(role: Role, layout: Layout) -> Bool {
 
 pub fn flatten(entries: [Entry], profile: Profile) -> List<Token> {
   // No word, gap or preserved whitespace is lost, added or moved, whatever isn't shown.
-  claim every unshown: Set<Text> {
+  claim every unshown: List<Text> {
     seen(marks_of(result, profile), unshown)
       == seen(closed(walked(entries, profile), none).marks, unshown)
   }
@@ -78,7 +78,7 @@ pub fn flatten(entries: [Entry], profile: Profile) -> List<Token> {
   spec all = tokens
   for at, token in take tokens {
     // What's kept reads as all the tokens so far do, but for a gap that has yet to be settled.
-    invariant every unshown: Set<Text> {
+    invariant every unshown: List<Text> {
       keeps_up(
         sight(marks_of(kept, profile), unshown),
         sight(marks_of(all[..at], profile), unshown),

@@ -12,7 +12,7 @@ pub type Mark = byte(u8) | gap | start(name: Text, layout: Layout) | end(Layout)
 
 // `unshown` names the hidden elements and fallbacks that this reader doesn't get. Any other hidden
 // element is read as a block, and any other fallback as an inline element.
-pub spec fn reading(document: [Node], profile: Profile, unshown: Set<Text>) -> [Mark] {
+pub spec fn reading(document: [Node], profile: Profile, unshown: [Text]) -> [Mark] {
   seen(with_nodes([], document, profile, false), unshown)
 }
 
@@ -68,22 +68,20 @@ pub spec fn with_gap(marks: [Mark]) -> [Mark] {
 }
 
 // The bytes and gaps that are outside the unshown elements.
-pub spec fn seen(marks: [Mark], unshown: Set<Text>) -> [Mark] {
-  with_gap(sight(marks, unshown).marks)
-}
+pub spec fn seen(marks: [Mark], unshown: [Text]) -> [Mark] { with_gap(sight(marks, unshown).marks) }
 
 // What has been seen so far. Inside an unshown element, `depth` counts the open elements that have
 // its layout, from that one on.
 pub spec data Sight { marks: List<Mark>, skipped: Layout, depth: Int }
 
-pub spec fn sight(marks: [Mark], unshown: Set<Text>) -> Sight {
+pub spec fn sight(marks: [Mark], unshown: [Text]) -> Sight {
   claim result.depth >= 0
 
   last = marks.last() else return Sight { marks: [], skipped: :inline, depth: 0 }
   sight(marks[..marks.size - 1], unshown).after(last, unshown)
 }
 
-pub spec fn Sight.after(self, mark: Mark, unshown: Set<Text>) -> Sight {
+pub spec fn Sight.after(self, mark: Mark, unshown: [Text]) -> Sight {
   if @depth > 0 {
     return match mark {
       :start(_, layout) if layout == @skipped => Sight { ..self, depth: @depth + 1 }

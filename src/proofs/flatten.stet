@@ -117,7 +117,7 @@ proof fn token_keeps_up(
   spec next_kept = if stays { with_content(kept, content, profile) } else { kept }
   spec next_all = with_content(all, content, profile)
 
-  claim every unshown: Set<Text> {
+  claim every unshown: List<Text> {
     if keeps_up(sight(kept, unshown), sight(all, unshown), roles, at) {
       keeps_up(sight(next_kept, unshown), sight(next_all, unshown), roles, at + 1)
     }
@@ -125,8 +125,8 @@ proof fn token_keeps_up(
     gap_is_seen(kept, unshown)
     gap_is_seen(all, unshown)
     if content is :word(text) | :preserved_space(text) {
-      text_is_seen(kept, text, unshown)
-      text_is_seen(all, text, unshown)
+      text_is_seen(kept, text, true, unshown)
+      text_is_seen(all, text, true, unshown)
     }
   }
 }

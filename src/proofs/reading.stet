@@ -2,29 +2,85 @@
 
 part of reading
 
-pub proof fn gap_is_seen(marks: [Mark], unshown: Set<Text>) {
+pub proof fn gap_is_seen(marks: [Mark], unshown: [Text]) {
   claim identical(sight(with_gap(marks), unshown), sight(marks, unshown).after(:gap, unshown))
 }
 
-pub proof fn text_is_seen(marks: [Mark], text: [u8], unshown: Set<Text>) {
+pub proof fn text_is_seen(marks: [Mark], text: [u8], is_preserving: Bool, unshown: [Text]) {
   spec before = sight(marks, unshown)
 
   claim identical(
-    sight(with_text(marks, text, true), unshown),
+    sight(with_text(marks, text, is_preserving), unshown),
     if before.depth > 0 {
       before
     } else {
-      Sight { ..before, marks: with_text(before.marks, text, true) }
+      Sight { ..before, marks: with_text(before.marks, text, is_preserving) }
     },
   )
 
-  if text.size > 0 { text_is_seen(marks, text[..text.size - 1], unshown) }
+  if text.size == 0 { return }
+
+  text_is_seen(marks, text[..text.size - 1], is_preserving, unshown)
+  gap_is_seen(with_text(marks, text[..text.size - 1], is_preserving), unshown)
+}
+
+// Nothing is seen of an unshown element, or of any node inside one.
+pub proof fn node_is_unseen(
+  marks: [Mark],
+  node: Node,
+  profile: Profile,
+  is_preserving: Bool,
+  unshown: [Text],
+) {
+  spec before = sight(marks, unshown)
+  spec after = sight(with_node(marks, node, profile, is_preserving), unshown)
+
+  claim if before.depth > 0 { identical(after, before) }
+  claim if node is :element(element)
+      and unshown.has(element.name)
+      and profile.layout(element.name) is :hidden | :fallback {
+    after.marks == before.marks and after.depth == before.depth
+  }
+
+  if node is :text(text) { text_is_seen(marks, text, is_preserving, unshown) }
+  :element(element) = node else return
+  spec started = with_start(marks, element.name, profile.layout(element.name))
+  spec is_exact = is_preserving or preserves(profile, element.name)
+  gap_is_seen(marks, unshown)
+  nodes_are_unseen(started, element.children, profile, is_exact, unshown)
+  gap_is_seen(with_nodes(started, element.children, profile, is_exact), unshown)
+}
+
+proof fn nodes_are_unseen(
+  marks: [Mark],
+  nodes: [Node],
+  profile: Profile,
+  is_preserving: Bool,
+  unshown: [Text],
+) {
+  claim if sight(marks, unshown).depth > 0 {
+    identical(
+      sight(with_nodes(marks, nodes, profile, is_preserving), unshown),
+      sight(marks, unshown),
+    )
+  }
+
+  if nodes.size == 0 { return }
+
+  node_is_unseen(marks, nodes[0], profile, is_preserving, unshown)
+  nodes_are_unseen(
+    with_node(marks, nodes[0], profile, is_preserving),
+    nodes[1..],
+    profile,
+    is_preserving,
+    unshown,
+  )
 }
 
 pub proof fn all_bytes_are_seen(marks: [Mark]) {
-  claim sight(marks, Set()).depth == 0
+  claim sight(marks, []).depth == 0
   claim every byte: u8 {
-    sight(marks, Set()).marks.count_of(:byte(byte)) == marks.count_of(:byte(byte))
+    sight(marks, []).marks.count_of(:byte(byte)) == marks.count_of(:byte(byte))
   }
 
   if marks.size > 0 { all_bytes_are_seen(marks[..marks.size - 1]) }
