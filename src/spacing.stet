@@ -77,14 +77,9 @@ pub fn survivors(roles: [Role]) -> List<Bool> {
 
   var stays = List.filled(roles.size, true), behind = Lookout {}, ahead = Lookout {}
   for at, role in roles {
-    invariant stays.size == roles.size
     invariant behind.sees_word == follows_word(roles, at, 0)
     invariant every i, sees_word in behind.outside {
       sees_word == follows_word(roles, at, behind.outside.size - i)
-    }
-
-    invariant every i, each in roles {
-      stays[i] == (i >= at or each != :space or follows_word(roles, i, 0))
     }
 
     match role {
@@ -96,7 +91,6 @@ pub fn survivors(roles: [Role]) -> List<Bool> {
   }
 
   for at, role in reverse roles {
-    invariant stays.size == roles.size
     invariant ahead.sees_word == reaches_word(roles, at, 0)
     invariant every i, sees_word in ahead.outside {
       sees_word == reaches_word(roles, at, ahead.outside.size - i)

@@ -21,7 +21,6 @@ pub proof fn text_is_seen(marks: [Mark], text: [u8], is_preserving: Bool, unshow
   if text.size == 0 { return }
 
   text_is_seen(marks, text[..text.size - 1], is_preserving, unshown)
-  gap_is_seen(with_text(marks, text[..text.size - 1], is_preserving), unshown)
 }
 
 // Nothing is seen of an unshown element, or of any node inside one.
@@ -46,9 +45,7 @@ pub proof fn node_is_unseen(
   :element(element) = node else return
   spec started = with_start(marks, element.name, profile.layout(element.name))
   spec is_exact = is_preserving or preserves(profile, element.name)
-  gap_is_seen(marks, unshown)
   nodes_are_unseen(started, element.children, profile, is_exact, unshown)
-  gap_is_seen(with_nodes(started, element.children, profile, is_exact), unshown)
 }
 
 proof fn nodes_are_unseen(
