@@ -1,14 +1,5 @@
 # Notes
 
-## Open questions
-- **Does a space have a style?** An underlined space shows, and a bold one doesn't. So a space keeps its formatting, unless the profile lists that element in `unseen_on_spaces`. That goes for preserved whitespace too, but formatting that's itself `preserving` always shows.
-- **Is text one of an unordered element's children?** Here it isn't. The child elements may trade places, and the text between them stays where it is. Otherwise a sentence could be scrambled, or lose a space, and still pass.
-- **Does a space beside a block separate two words?** Here the block's edge separates them, and is itself compared, so the space is dropped.
-- **May a block always trade places with an inline sibling?** Here it may not, if that brings a space to separate two words, even just outside the unordered element. So in an unordered inline `<t>`, `<t><p/><x>a</x></t> b` differs from `<t><x>a</x><p/></t> b`. If they matched, `a b` would match `ab` by rule 1, so rule 3 wins over rule 4 there. A block that moves away does take its gap with it, so `<t><x>a</x> <br> <x>b</x></t>` matches `<t><x>a</x><x>b</x><br></t>`.
-- **Should there be a rule for an element that keeps the spaces on both sides of its tags?** Here there isn't, so `html_rules` misses a few lost spaces. `a <q> b</q>` matches `a <q>b</q>`, despite the quotation mark.
-- **Should changed unordered children be paired by how alike they are?** Here those with the same tag are paired in the order that they were written. So if two rows trade places and each gets a new price, the report also says that "Tea" became "Scone". The verdict is right, and a distinct attribute on each row avoids it.
-- **Should `parse_html` refuse all nesting that a browser would change?** Here it only checks that the tags balance. So `<a href=1><a href=1>x</a>y</a>` matches `<a href=1>xy</a>`, though a browser wouldn't link the y.
-
 ## Rules that must always hold
 1. It doesn't matter which document I pass first, and two documents that match a third match each other.
 2. Whitespace in a preserving element is compared character for character.
@@ -23,15 +14,23 @@
 - Names, values and text are compared exactly, with no folding of case or Unicode forms.
 - The start and end of a document are the edges of a block.
 - Of several spaces in a row, the first one counts, in its own place and style. So `<u>a </u>b` differs from `<u>a</u> b`, and `a <title/>b` from `a<title/> b`.
+- A space keeps its formatting, unless the profile lists that element in `unseen_on_spaces`. That goes for preserved whitespace too, but formatting that's itself `preserving` always shows.
+- A space beside a block is dropped, since the block's edge separates the words and is itself compared.
+- Text isn't one of an unordered element's children. The child elements may trade places, and the text between them stays where it is.
+- A block or a hidden element may not trade places if that changes which spaces count, or where they are, even just outside the unordered element. So in an unordered inline `<t>`, `<t><p/><x>a</x></t> b` differs from `<t><x>a</x><p/></t> b`. If they matched, `a b` would match `ab` by rule 1, so rule 3 wins over rule 4 there. A block that moves away does take its gap with it, so `<t><x>a</x> <br> <x>b</x></t>` matches `<t><x>a</x><x>b</x><br></t>`.
 - Comments are ignored.
 - An inline element with no words or elements in it, such as `<img>`, counts as a word. Spaces don't collapse across its tags, or across those of an unordered element's inline child.
+- Nor do they collapse across the tags of a fallback that's blank, or is an unordered element's child. So `<canvas> </canvas>` differs from `<canvas></canvas>`.
 - An element that holds a hidden one isn't empty. Spaces pass over a hidden element even if it's an unordered element's child.
-- A fallback follows that rule too, so `<canvas> </canvas>` differs from `<canvas></canvas>`.
 - Formatting only trades places with other formatting, so `<b><p>a</p></b>` differs from `<p><b>a</b></p>`.
 - Formatting inside the very same formatting adds nothing, unless an element that isn't formatting is between them. Two tags with one name and different attributes keep their order, since the inner one overrides the outer.
 - Formatting with attributes is never lost. If it's empty, as an icon is, it's compared as an element, and if it holds only whitespace, one space is kept for each such element. That space only merges with an ordinary one in the very same formatting. Such formatting always shows on spaces.
 - An element's own default overrides one for all elements. An empty attribute differs from an absent one, unless its default is empty.
 - A profile is refused if an element is in two of `blocks`, `inline_blocks`, `formatting`, `hidden` and `fallbacks`, is both formatting and unordered, or is unseen on spaces without being formatting, or if an attribute has two different defaults for the same elements.
 - Text is reported by whole words, and changes with only a space between them are one difference. A report isn't always the shortest possible.
-- `html_rules` lists as inline blocks the elements whose contents a browser boxes or doesn't show, such as `svg`, `video` and `dialog`. So a space beside one counts, and a space just inside its tags doesn't. Its hidden elements are `area`, `base`, `link`, `meta`, `param`, `script`, `source`, `style`, `title` and `track`, and its fallbacks are `canvas`, `noscript`, `object` and `template`.
+- Changed unordered children that have the same tag are paired in the order that they were written.
+- `<q>` is an ordinary inline element, so its quotation marks don't keep a space.
+- `html_rules` lists as inline blocks the elements whose contents a browser keeps off the line, such as `svg`, `video` and `dialog`. So a space beside one counts, and a space just inside its tags doesn't.
+- The hidden elements of `html_rules` are `area`, `base`, `link`, `meta`, `param`, `script`, `source`, `style`, `title` and `track`, and its fallbacks are `canvas`, `noscript`, `object` and `template`.
+- `parse_html` only checks that the tags balance, and accepts nesting that a browser would change.
 - `parse_html` lowercases names, reads CR LF or a lone CR as LF, keeps the line break after `<pre>`, takes any `<x/>` as an empty element, even `<script/>`, and reads a doctype as a comment. As in a browser, CDATA is text in SVG and MathML and a comment elsewhere, no element of theirs is void, a NUL in ordinary text is dropped, `</>` is ignored, and a comment that's never closed runs to the end.

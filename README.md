@@ -86,22 +86,30 @@ A `Difference` prints as above, and has a `change` and two locations, `left` and
 
 A `Location` refers to the tree that you passed in. It has a `path` of child indexes from 0, an `xpath` for people, and a `point` in that node, which is `:start`, `:byte(offset)` or `:end`. `location.node_in(document)` returns the node. Where one side lacks something, its location is where that would go.
 
+## Limits
+- A space just inside `<q>` collapses as in any inline element, so `a <q> b</q>` matches `a <q>b</q>`, despite the quotation mark.
+- Changed unordered children with the same tag are paired in the order that they were written. So if two rows trade places and each gets a new price, the report also says that "Tea" became "Scone". The verdict is right, and a distinct attribute on each row avoids it.
+- `parse_html` accepts nesting that a browser would change. So `<a href=1><a href=1>x</a>y</a>` matches `<a href=1>xy</a>`, though a browser wouldn't link the y.
+- Under `html_rules`, a space between two templates, two dialogs or two inputs still counts, even if neither of them is shown.
+
 ## What's proved, and what's tested
 Proved, for the trees and the profile that you pass in, and for calls that return:
 - Equivalence is reflexive, symmetric and transitive under any accepted profile.
 - If the profile lists nothing as `unordered`, equivalent documents have the same words, with gaps in the same places, and the same preserved whitespace, character for character and in the same order. A gap is any run of other whitespace and the tags of blocks or inline blocks. So a space between two words is never lost, whatever it sits in, unless one of those tags also separates them.
+- That holds whichever of the hidden elements and fallbacks a reader doesn't get, chosen by name. One that's left out is neither a word nor a gap, whatever it holds. Any other hidden element is read as a block, and any other fallback as an inline element.
 - If it lists anything as `unordered`, less is proved of the verdict: equivalent documents have as many of each byte in their words and preserved whitespace.
 - You get at least one difference exactly when the documents aren't equivalent. If the search for them ever found none, you'd get the first word, space or tag that differs.
-- An accepted profile has exactly the blocks, inline blocks, formatting, preserving and unordered elements that your rules list.
+- An accepted profile has exactly the blocks, inline blocks, formatting, fallbacks, and hidden, preserving and unordered elements that your rules list.
 
 The proofs stop there. These are only tested, by examples and on random inputs:
-- That other changes are noticed, against a slow model under random profiles. That covers names, attributes, styles, the number of icons, which element holds a text or a gap, and a space beside an image or an inline block. Under a profile that has `unordered` elements, it also covers the gaps and the order of text.
+- That other changes are noticed, against a slow model under random profiles. That covers names, attributes, styles, the number of icons, which element holds a text or a gap, a space beside an image or an inline block, and which side of a hidden element a space is on. Under a profile that has `unordered` elements, it also covers the gaps and the order of text.
 - That what the profile allows makes no difference. Documents are reindented, their formatting is split, joined and renested, their attributes are respelled, and their unordered children are shuffled.
 - What the differences say and where they point. Each report is checked against both documents, so that nothing is missing, misplaced or left over. Changes are also planted in rewritten documents, and have to be all that's reported.
 - That the search finds a difference by itself whenever there is one.
-- Which rules are refused, and that `parse_html` reads back a tree that was written out, with SVG and MathML in it.
+- That indenting a head of hidden elements makes no difference, and that changing one of them does.
+- Which rules are refused, that `parse_html` reads back a tree that was written out, with SVG and MathML in it, and when it says that a source ends inside a tag.
 - That no call panics. Indexes and a few internal assumptions, such as that a tree's tags are balanced, are checked at run time.
 
-`html_rules` is tested on each element of HTML. Nothing has been compared with a browser.
+`html_rules` is tested on each element of HTML, and on random pages that lose a space. Nothing has been compared with a browser.
 
 There's no limit on size or depth. Two documents of 2 MB take about half a second, or one to two seconds if they differ 30 levels down. Finding differences, sorting unordered children and nesting unlike formatting take time in proportion to size times depth.

@@ -111,6 +111,14 @@ test "preserved whitespace is exact in a hidden element and around it" {
   expect not same_html("<pre>a <meta> b</pre>", "<pre>a <meta>b</pre>")
 }
 
+test "the limits that README.md gives hold" {
+  expect same_html("a <q> b</q>", "a <q>b</q>")
+  expect same_html("<a href=1><a href=1>x</a>y</a>", "<a href=1>xy</a>")
+
+  element = each("<template>a</template>", "<dialog>a</dialog>", "<input type=hidden>")
+  expect not same_html("{element} {element}", "{element}{element}")
+}
+
 // HTML's elements, by how they should behave.
 const blocks = words_in(
   "html head body article section nav aside h1 h2 h3 h4 h5 h6 hgroup header footer "
