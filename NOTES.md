@@ -18,6 +18,7 @@
 - A space beside a block is dropped, since the block's edge separates the words and is itself compared.
 - Text isn't one of an unordered element's children. The child elements may trade places, and the text between them stays where it is.
 - A block or a hidden element may not trade places if that changes which spaces count, or where they are, even just outside the unordered element. So in an unordered inline `<t>`, `<t><p/><x>a</x></t> b` differs from `<t><x>a</x><p/></t> b`. If they matched, `a b` would match `ab` by rule 1, so rule 3 wins over rule 4 there. A block that moves away does take its gap with it, so `<t><x>a</x> <br> <x>b</x></t>` matches `<t><x>a</x><x>b</x><br></t>`.
+- A hidden child has a place among the others, so one that trades places with it can end up on the other side of a space. In an unordered inline `<t>`, `a<t><meta> <x>b</x></t>c` matches `a<t><x>b</x> <meta></t>c`.
 - Comments are ignored.
 - An inline element with no words or elements in it, such as `<img>`, counts as a word. Spaces don't collapse across its tags, or across those of an unordered element's inline child.
 - Nor do they collapse across the tags of a fallback that's blank, or is an unordered element's child. So `<canvas> </canvas>` differs from `<canvas></canvas>`.

@@ -3,8 +3,8 @@
 import ./equimark { Element, Node, Profile, equivalent }
 import ./src/canonical { keeps_order }
 import ./src/reading {
-  Mark, layout_of, preserves, reading, sight, with_end, with_gap, with_node, with_nodes,
-  node_is_unseen, text_is_seen, with_start, with_text,
+  Mark, layout_of, node_is_unseen, preserves, reading, sight, text_is_seen, with_end, with_gap,
+  with_node, with_start, with_text,
 }
 
 pub proof fn is_reflexive(a: [Node], profile: Profile) { claim equivalent(a, a, profile) }

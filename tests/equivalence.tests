@@ -145,6 +145,7 @@ test "a block can't trade places so that a space comes to separate two words" {
 test "a hidden child may trade places, unless that changes which spaces count or where they are" {
   expect same("<ul> <meta> <note>a</note> <x/> </ul>", "<ul><x/><note>a</note><meta></ul>")
   expect same("<ul><x/> <meta> <y/></ul>", "<ul><y/> <meta><x/></ul>")
+  expect same("a<tags><meta> <x>b</x></tags>c", "a<tags><x>b</x> <meta></tags>c")
   expect not same("<ul><x/> <y/><meta></ul>", "<ul><meta> <x/><y/></ul>")
   expect not same("<ul><x/> <meta> <y/></ul>", "<ul><meta> <x/> <y/></ul>")
 }
