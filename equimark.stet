@@ -12,6 +12,7 @@ import ./src/profile as profiles
 import ./src/reader
 import ./src/reading { reading }
 import ./src/report
+import ./src/selector
 import ./src/tree
 
 pub type Node = tree.Node
@@ -21,8 +22,11 @@ pub type ParseError = reader.ParseError
 pub type Rules = profiles.Rules
 pub type SetAttribute = profiles.SetAttribute
 pub type DefaultAttribute = profiles.DefaultAttribute
+pub type Selector = selector.Selector
+pub type SelectedAttribute = selector.SelectedAttribute
 pub type Profile = profiles.Profile
 pub type ProfileError = profiles.ProfileError
+pub type EntryFault = selector.EntryFault
 
 pub type Difference = difference.Difference
 pub type Change = difference.Change

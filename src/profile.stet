@@ -1,5 +1,6 @@
 // The caller's rules, and what they make of an element's name and attributes.
 
+import ./selector as selectors { EntryFault, SelectedAttribute, Selector, matches_any }
 import ./tree { Element }
 import ./whitespace
 
@@ -26,6 +27,8 @@ pub data Rules {
   unordered: List<Text> = [],
   sets: List<SetAttribute> = [],
   defaults: List<DefaultAttribute> = [],
+  // It's as though these were never written.
+  ignored_attributes: List<SelectedAttribute> = [],
 }
 
 // An attribute whose value is a set of words. With no `element`, it's a set on all of them.
@@ -41,6 +44,7 @@ pub type ProfileError =
   | unordered_formatting(element: Text)
   | not_formatting(element: Text)
   | conflicting_defaults(element: Text?, attribute: Text)
+  | invalid_entry(list: Text, index: Size, fault: EntryFault)  // `list` is a field of Rules.
 
 pub ProfileError is Shown {
   fn text(self) -> Text {
@@ -52,6 +56,7 @@ pub ProfileError is Shown {
       :conflicting_defaults(none, attribute) => "{attribute} has two different defaults"
       :conflicting_defaults(some(element), attribute) =>
         "{attribute} has two different defaults on <{element}>"
+      :invalid_entry(list, index, fault) => "{list}[{index}] is refused, since {fault}"
     }
   }
 }
@@ -72,6 +77,7 @@ pub type Profile {
   unordered: Set<Text>,
   sets: Map<Text, List<SetAttribute>>,
   defaults: Map<Text, List<DefaultAttribute>>,
+  ignored_attributes: List<SelectedAttribute>,
 }
 
 pub fn Profile.new(rules: Rules) -> Profile fails ProfileError {
@@ -94,6 +100,7 @@ pub fn Profile.new(rules: Rules) -> Profile fails ProfileError {
     unordered: Set.of(rules.unordered),
     sets: rules.sets.group_by(rule => rule.name),
     defaults: rules.defaults.group_by(rule => rule.name),
+    ignored_attributes: rules.ignored_attributes,
   }
 
   profile.assign(rules.blocks, :block)
@@ -113,7 +120,14 @@ pub fn Profile.new(rules: Rules) -> Profile fails ProfileError {
     if profile.is_contradicted(rule) { fail :conflicting_defaults(rule.element, rule.name) }
   }
 
+  check_entries("ignored_attributes", rules.ignored_attributes.map(entry => entry.fault()))
   profile
+}
+
+fn check_entries(list: Str, faults: [EntryFault?]) fails ProfileError {
+  for index, found in faults {
+    if found is some(fault) { fail :invalid_entry(list, index, fault) }
+  }
 }
 
 internal fn Profile.layout(self, element: Str) -> Layout { @layouts.get(element) else :inline }
@@ -126,8 +140,11 @@ internal fn Profile.shows_on_spaces(self, tag: Tag) -> Bool {
 }
 
 internal fn Profile.tag(self, element: Element) -> Tag {
+  ignored = @names_for(element, @ignored_attributes)
   var attributes = List<(Text, Text)>()
   for name, written in element.attributes {
+    if matches_any(name, ignored) { continue }
+
     is_set = @is_set(element.name, name)
     value = normalized(written, is_set)
     is_default =
@@ -137,6 +154,36 @@ internal fn Profile.tag(self, element: Element) -> Tag {
 
   attributes.sort()
   Tag { name: element.name, attributes }
+}
+
+// An element's attributes as a report gives them.
+internal fn Profile.reported_attributes(self, element: Element) -> Map<Text, Text> {
+  ignored = @names_for(element, @ignored_attributes)
+  var reported = copy element.attributes
+  reported.retain((name, _) => not matches_any(name, ignored))
+  reported
+}
+
+fn Profile.picks(self, selector: Selector, element: Element) -> Bool {
+  if selector.element is some(name) and name != element.name { return false }
+
+  attribute = selector.attribute else return true
+  written: Str? = element.attributes.get(attribute)
+  usual = @default_value(element.name, attribute)
+  is_set = @is_set(element.name, attribute)
+  value = normalized(written else usual else return false, is_set)
+  wanted = selector.value else return usual.map(each => normalized(each, is_set)) != value
+  normalized(wanted, is_set) == value or (is_set and whitespace.words(value).has(wanted))
+}
+
+// The attribute names in the entries that pick an element.
+fn Profile.names_for(self, element: Element, entries: [SelectedAttribute]) -> List<Str> {
+  var names = List<Str>()
+  for entry in entries {
+    if @picks(entry.selector, element) { names.push(entry.name) }
+  }
+
+  names
 }
 
 // The elements have the layout, and had no other. Nothing else has changed.

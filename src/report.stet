@@ -96,7 +96,7 @@ fn Report.search(edit self, left: [Token], right: [Token], profile: Profile) {
     for pair in @add_children(task, profile) {
       a = task.left.items[pair.left]
       b = task.right.items[pair.right]
-      @add_start_tags(a, b)
+      @add_start_tags(a, b, profile)
       is_unordered = profile.is_unordered(tag_of(a).name) or profile.is_unordered(tag_of(b).name)
       waiting.push(Task { left: Children.of(a), right: Children.of(b), is_unordered })
     }
@@ -138,19 +138,25 @@ fn Report.add_children(edit self, task: Task, profile: Profile) -> List<Pair> {
   changed
 }
 
-fn Report.add_start_tags(edit self, left: Item, right: Item) {
+fn Report.add_start_tags(edit self, left: Item, right: Item, profile: Profile) {
   left_element = @left.element(entry_of(left))
   right_element = @right.element(entry_of(right))
   var changes = List<Change>()
-  if left_element.name != right_element.name {
+  is_renamed = left_element.name != right_element.name
+  if is_renamed {
     changes.push(:renamed(left_element.name, right_element.name))
   }
 
-  for name in changed_attributes(tag_of(left), tag_of(right)) {
-    (before, after) = (left_element.attributes.get(name), right_element.attributes.get(name))
+  if tag_of(left) != tag_of(right) {
+    left_values = profile.reported_attributes(left_element)
+    right_values = profile.reported_attributes(right_element)
+    for name in changed_attributes(tag_of(left), tag_of(right)) {
+      (before, after) = (left_values.get(name), right_values.get(name))
 
-    // A renamed element may have other sets and defaults, but the renaming already says so.
-    if before != after { changes.push(:attribute(name, before, after)) }
+      // A renamed element may have other rules for one value, but the renaming already says so.
+      if is_renamed and before == after { continue }
+      changes.push(:attribute(name, before, after))
+    }
   }
 
   if left.head().style != right.head().style {

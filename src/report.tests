@@ -1,9 +1,9 @@
-import /tests/generate { trials }
+import /tests/generate { all_trials }
 import ./profile { Rules }
 import ./reader { parse_html }
 
 test "the search finds a difference by itself, whenever there is one" (seed: u32) {
-  for trial in trials(seed) {
+  for trial in all_trials(seed) {
     profile = Profile.new(trial.rules)
     (left, right) = (outline.entries(trial.left), outline.entries(trial.right))
     var report = Report { left: Locator.new(left), right: Locator.new(right) }

@@ -2,10 +2,10 @@
 // to have a difference at exactly those two places, which says all that it takes to bring them
 // back together. So nothing can be missing, misplaced or left over.
 
-import equimark { Change, Difference, Location, Node, Profile, Rules, Run, Tag, compare }
-import ./generate { Trial, trials }
+import equimark { Change, Difference, Element, Location, Node, Profile, Rules, Run, Tag, compare }
+import ./generate { Trial, all_trials }
 import ./helpers { is_whitespace }
-import ./model { Cell, Place, describe, kept_cells, shows_on_spaces }
+import ./model { Cell, Place, describe, is_listed, kept_cells, shows_on_spaces }
 
 // A character, or an element with what it holds.
 type Part { cell: Cell, inside: Row? }
@@ -165,9 +165,10 @@ fn Audit.start_tags(edit self, left: Part, right: Part) {
   var changes = List<Change>()
   if a.name != b.name { changes.push(:renamed(a.name, b.name)) }
   for attribute in a.attributes + b.attributes {
-    before = written_value(@trial.left, here, attribute.0)
-    after = written_value(@trial.right, there, attribute.0)
-    if before != after and a.attributes.has(attribute) != b.attributes.has(attribute) {
+    before = left.reported(attribute.0, @trial.left, @trial.rules)
+    after = right.reported(attribute.0, @trial.right, @trial.rules)
+    differs = a.attributes.has(attribute) != b.attributes.has(attribute)
+    if differs and (before != after or a.name == b.name) {
       changes.push_unique(:attribute(attribute.0, before, after))
     }
   }
@@ -180,15 +181,20 @@ fn Audit.start_tags(edit self, left: Part, right: Part) {
   }
 }
 
-fn written_value(document: [Node], place: Place, name: Str) -> Text? {
-  :element(element) = document[place.path[0]] else panic("expected an element")
-  if place.path.size == 1 { return element.attributes.get(name) }
+fn Part.reported(self, name: Str, document: [Node], rules: Rules) -> Text? {
+  element = element_at(document, @cell.place.path)
+  if is_listed(element, name, rules.ignored_attributes, rules) { return none }
 
-  written_value(element.children, Place { ..place, path: place.path[1..] }, name)
+  element.attributes.get(name)
+}
+
+fn element_at(document: [Node], path: [Size]) -> Element {
+  :element(element) = document[path[0]] else panic("expected an element")
+  if path.size == 1 { element } else { element_at(element.children, path[1..]) }
 }
 
 test "the report accounts for all that differs, at the exact places and in order" (seed: u32) {
-  for trial in trials(seed, most_edits: 8) {
+  for trial in all_trials(seed, most_edits: 8) {
     differences = compare(trial.left, trial.right, Profile.new(trial.rules))
     var left = kept_cells(trial.left, trial.rules), right = kept_cells(trial.right, trial.rules)
     places = left.map(cell => cell.place)
@@ -220,7 +226,7 @@ fn follow(steps: [Str], nodes: [Node]) -> List<Size> {
 }
 
 test "each XPath selects the node that its path leads to" (seed: u32) {
-  for trial in trials(seed, most_edits: 8) {
+  for trial in all_trials(seed, most_edits: 8) {
     for found in compare(trial.left, trial.right, Profile.new(trial.rules)) {
       for (location, document) in [(found.left, trial.left[..]), (found.right, trial.right[..])] {
         steps = location.xpath.strip_prefix("/") else panic("an XPath starts at the root")

@@ -1,6 +1,8 @@
 // Random documents, and small edits that may or may not change what they mean.
 
-import equimark { DefaultAttribute, Element, Node, Rules, SetAttribute }
+import equimark {
+  DefaultAttribute, Element, Node, Rules, SelectedAttribute, Selector, SetAttribute,
+}
 import random { Rng }
 
 const names: List<Text> = ["p", "q", "r", "s"]
@@ -10,6 +12,7 @@ const texts: List<Text> = ["", " ", " ", "\n\t", "a", "é", "a ", " a", " a  é 
 const characters = " \t\n\r\u{c}\u{b}\u{85}\u{a0}\u{2003}aAà".char_list()
 
 const attribute_names: List<Text> = ["id", "class", "rel"]
+const name_patterns: List<Text> = ["id", "class", "rel*", "cl*", "*", "i", "*d"]
 
 const values: List<Text> = ["", " ", "x", "X", "xy", "x y", "y x", "\tx\r\ny\u{c}x ", "x\u{a0}y"]
 
@@ -25,6 +28,20 @@ pub fn trials(seed: u32, most_edits: Int = 2) -> List<Trial> {
   }
 
   made
+}
+
+// The same trials, under rules that also ignore and mask.
+pub fn selective_trials(seed: u32, most_edits: Int = 2) -> List<Trial> {
+  var rng = random.new(~seed), made = trials(seed, most_edits)
+  for edit trial in made {
+    for _ in 0..=rng.below(5) { add_entry(edit trial.rules, edit rng) }
+  }
+
+  made
+}
+
+pub fn all_trials(seed: u32, most_edits: Int = 2) -> List<Trial> {
+  trials(seed, most_edits) + selective_trials(seed, most_edits)
 }
 
 pub fn one_of<T: Copy>(choices: [T], edit rng: Rng) -> T { choices[rng.below(choices.size)] }
@@ -66,6 +83,23 @@ fn add_attribute_rules(edit rules: Rules, element: Str?, name: Str, edit rng: Rn
   if rng.below(3) == 0 {
     rules.defaults.push(DefaultAttribute { element, name, value: one_of(values, edit rng) })
   }
+}
+
+fn add_entry(edit rules: Rules, edit rng: Rng) {
+  selector = random_selector(edit rng)
+  attribute = SelectedAttribute { selector, name: one_of(name_patterns, edit rng) }
+  rules.ignored_attributes.push(attribute)
+}
+
+fn random_selector(edit rng: Rng) -> Selector {
+  var selector = Selector {}
+  if rng.below(2) == 0 { selector.element = one_of(names, edit rng) }
+  if rng.below(2) == 0 {
+    selector.attribute = one_of(attribute_names, edit rng)
+    if rng.below(2) == 0 { selector.value = one_of(values, edit rng) }
+  }
+
+  selector
 }
 
 fn random_text(edit rng: Rng) -> Text {

@@ -1,8 +1,10 @@
 // A slow model that works one character at a time, and shares no code with the package.
 
-import equimark { Element, Node, Point, Profile, Rules, Tag, equivalent }
+import equimark {
+  Element, Node, Point, Profile, Rules, SelectedAttribute, Selector, Tag, equivalent,
+}
 import unicode
-import ./generate { trials }
+import ./generate { all_trials, trials }
 import ./helpers { is_whitespace, words_in }
 
 pub data Place { path: List<Size>, point: Point }
@@ -54,9 +56,32 @@ pub fn value_of(element: Str, name: Str, written: Str, rules: Rules) -> Text {
   Set.of(words_in(written)).keys().sorted().join(" ")
 }
 
+fn picks(selector: Selector, element: Element, rules: Rules) -> Bool {
+  if (selector.element else element.name) != element.name { return false }
+
+  name = selector.attribute else return true
+  usual =
+    default_of(element.name, name, rules).map(each => value_of(element.name, name, each, rules))
+  written = element.attributes.get(name).map(each => value_of(element.name, name, each, rules))
+  wanted = selector.value else return written is not none and written != usual
+  value = written else usual else return false
+  value == value_of(element.name, name, wanted, rules)
+    or (is_set(element.name, name, rules) and words_in(value).has(wanted))
+}
+
+fn fits(pattern: Str, text: Str) -> Bool {
+  pattern == text or any size in 0..=text.size { pattern == "{text.first_bytes(size)}*" }
+}
+
+pub fn is_listed(element: Element, name: Str, entries: [SelectedAttribute], rules: Rules) -> Bool {
+  entries.any(entry => fits(entry.name, name) and picks(entry.selector, element, rules))
+}
+
 fn tag_of(element: Element, rules: Rules) -> Tag {
   var tag = Tag { name: element.name }
   for name in element.attributes.keys().sorted() {
+    if is_listed(element, name, rules.ignored_attributes, rules) { continue }
+
     value = value_of(element.name, name, element.attributes[name], rules)
     usual = default_of(element.name, name, rules)
     if usual.map(written => value_of(element.name, name, written, rules)) != value {
@@ -221,7 +246,7 @@ fn model(document: [Node], rules: Rules) -> Text {
 }
 
 test "the verdict agrees with the model, under any profile" (seed: u32) {
-  for trial in trials(seed) {
+  for trial in all_trials(seed) {
     expected = model(trial.left, trial.rules) == model(trial.right, trial.rules)
     expect equivalent(trial.left, trial.right, Profile.new(trial.rules)) == expected
   }

@@ -1,0 +1,45 @@
+// The entries that say what to ignore or mask.
+
+// Picks elements by name, by one attribute, or by both. With neither, it picks all of them.
+pub data Selector {
+  element: Text? = none,
+  // With no `value`, this has to be written, and not be its default.
+  attribute: Text? = none,
+  // The attribute's value, or one of its words if it's a set. An absent attribute has its default.
+  value: Text? = none,
+}
+
+// An attribute of the picked elements. A * at the end of `name` stands for any ending.
+pub data SelectedAttribute { selector: Selector = Selector {}, name: Text }
+
+pub type EntryFault = value_without_attribute | empty_name
+
+pub EntryFault is Shown {
+  fn text(self) -> Text {
+    match self {
+      :value_without_attribute => "its selector has a value but no attribute"
+      :empty_name => "its attribute name is empty"
+    }
+  }
+}
+
+internal fn Selector.fault(self) -> EntryFault? {
+  if @value is not none and @attribute is none { :value_without_attribute } else { none }
+}
+
+internal fn SelectedAttribute.fault(self) -> EntryFault? {
+  if @name.is_empty() { :empty_name } else { @selector.fault() }
+}
+
+pub fn matches_any(text: Str, patterns: [Str]) -> Bool {
+  patterns.any(pattern => match pattern.strip_suffix("*") {
+    some(prefix) => text.starts_with(prefix)
+    none => text == pattern
+  })
+}
+
+test "only a * at the end stands for anything" {
+  expect matches_any(each("a", "a*", "abc"), ["b", "a*"])
+  expect matches_any(each("a*c", "*", "*x"), ["a*c", "**"])
+  expect not matches_any(each("abc", "a*cd", "x", ""), ["a*c", "**"])
+}
