@@ -24,6 +24,7 @@ pub type SetAttribute = profiles.SetAttribute
 pub type DefaultAttribute = profiles.DefaultAttribute
 pub type Selector = selector.Selector
 pub type SelectedAttribute = selector.SelectedAttribute
+pub type SelectedWord = selector.SelectedWord
 pub type Profile = profiles.Profile
 pub type ProfileError = profiles.ProfileError
 pub type EntryFault = selector.EntryFault

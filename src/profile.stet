@@ -1,6 +1,8 @@
 // The caller's rules, and what they make of an element's name and attributes.
 
-import ./selector as selectors { EntryFault, SelectedAttribute, Selector, matches_any }
+import ./selector as selectors {
+  EntryFault, SelectedAttribute, SelectedWord, Selector, matches_any,
+}
 import ./tree { Element }
 import ./whitespace
 
@@ -29,6 +31,8 @@ pub data Rules {
   defaults: List<DefaultAttribute> = [],
   // It's as though these were never written.
   ignored_attributes: List<SelectedAttribute> = [],
+  // Sets are compared without these.
+  ignored_words: List<SelectedWord> = [],
 }
 
 // An attribute whose value is a set of words. With no `element`, it's a set on all of them.
@@ -78,6 +82,7 @@ pub type Profile {
   sets: Map<Text, List<SetAttribute>>,
   defaults: Map<Text, List<DefaultAttribute>>,
   ignored_attributes: List<SelectedAttribute>,
+  ignored_words: List<SelectedWord>,
 }
 
 pub fn Profile.new(rules: Rules) -> Profile fails ProfileError {
@@ -101,6 +106,7 @@ pub fn Profile.new(rules: Rules) -> Profile fails ProfileError {
     sets: rules.sets.group_by(rule => rule.name),
     defaults: rules.defaults.group_by(rule => rule.name),
     ignored_attributes: rules.ignored_attributes,
+    ignored_words: rules.ignored_words,
   }
 
   profile.assign(rules.blocks, :block)
@@ -121,6 +127,7 @@ pub fn Profile.new(rules: Rules) -> Profile fails ProfileError {
   }
 
   check_entries("ignored_attributes", rules.ignored_attributes.map(entry => entry.fault()))
+  check_entries("ignored_words", rules.ignored_words.map(entry => profile.word_fault(entry)))
   profile
 }
 
@@ -141,14 +148,18 @@ internal fn Profile.shows_on_spaces(self, tag: Tag) -> Bool {
 
 internal fn Profile.tag(self, element: Element) -> Tag {
   ignored = @names_for(element, @ignored_attributes)
+  ignored_words = @ignored_words.filter(entry => @picks(entry.selector, element))
   var attributes = List<(Text, Text)>()
   for name, written in element.attributes {
     if matches_any(name, ignored) { continue }
 
     is_set = @is_set(element.name, name)
-    value = normalized(written, is_set)
-    is_default =
-      @default_value(element.name, name) is some(usual) and normalized(usual, is_set) == value
+    omitted = words_for(name, ignored_words)
+    value = normalized(written, is_set, omitted)
+
+    // The default loses those words too, or writing it out would differ from leaving it out.
+    is_default = @default_value(element.name, name) is some(usual)
+      and normalized(usual, is_set, omitted) == value
     if not is_default { attributes.push((name, value)) }
   }
 
@@ -218,6 +229,14 @@ fn Profile.is_contradicted(self, rule: DefaultAttribute) -> Bool {
   )
 }
 
+fn Profile.word_fault(self, entry: SelectedWord) -> EntryFault? {
+  element = entry.selector.element
+  if entry.name.is_empty() { return :empty_name }
+  if entry.word.is_empty() { return :empty_word }
+  if not @is_set(element, entry.name) { return :not_a_set(element, entry.name) }
+  entry.selector.fault()
+}
+
 // With no element, says whether the attribute is a set on all of them.
 fn Profile.is_set(self, element: Str?, attribute: Str) -> Bool {
   rules = @sets.get(attribute) else return false
@@ -231,10 +250,20 @@ fn Profile.default_value(self, element: Str, attribute: Str) -> Str? {
   rules[try (specific else general)].value
 }
 
-fn normalized(value: Str, is_set: Bool) -> Text {
+fn words_for(attribute: Str, entries: [SelectedWord]) -> List<Str> {
+  var words = List<Str>()
+  for entry in entries {
+    if entry.name == attribute { words.push(entry.word) }
+  }
+
+  words
+}
+
+fn normalized(value: Str, is_set: Bool, omitted: [Str] = []) -> Text {
   if not is_set { return value }
 
   var members = whitespace.words(value).sorted()
   members.dedup()
+  members.retain(word => not matches_any(word, omitted))
   members.join(" ")
 }

@@ -12,13 +12,23 @@ pub data Selector {
 // An attribute of the picked elements. A * at the end of `name` stands for any ending.
 pub data SelectedAttribute { selector: Selector = Selector {}, name: Text }
 
-pub type EntryFault = value_without_attribute | empty_name
+// A word of the set attribute `name`. A * at the end of `word` stands for any ending.
+pub data SelectedWord { selector: Selector = Selector {}, name: Text, word: Text }
+
+pub type EntryFault =
+  | value_without_attribute
+  | empty_name
+  | empty_word
+  | not_a_set(element: Text?, attribute: Text)
 
 pub EntryFault is Shown {
   fn text(self) -> Text {
     match self {
       :value_without_attribute => "its selector has a value but no attribute"
       :empty_name => "its attribute name is empty"
+      :empty_word => "its word is empty"
+      :not_a_set(none, attribute) => "{attribute} isn't a set on all elements"
+      :not_a_set(some(element), attribute) => "{attribute} isn't a set on <{element}>"
     }
   }
 }

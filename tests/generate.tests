@@ -1,7 +1,7 @@
 // Random documents, and small edits that may or may not change what they mean.
 
 import equimark {
-  DefaultAttribute, Element, Node, Rules, SelectedAttribute, Selector, SetAttribute,
+  DefaultAttribute, Element, Node, Rules, SelectedAttribute, SelectedWord, Selector, SetAttribute,
 }
 import random { Rng }
 
@@ -13,6 +13,7 @@ const characters = " \t\n\r\u{c}\u{b}\u{85}\u{a0}\u{2003}aAà".char_list()
 
 const attribute_names: List<Text> = ["id", "class", "rel"]
 const name_patterns: List<Text> = ["id", "class", "rel*", "cl*", "*", "i", "*d"]
+const word_patterns: List<Text> = ["x", "y", "x*", "*", "*y", "x y"]
 
 const values: List<Text> = ["", " ", "x", "X", "xy", "x y", "y x", "\tx\r\ny\u{c}x ", "x\u{a0}y"]
 
@@ -88,7 +89,16 @@ fn add_attribute_rules(edit rules: Rules, element: Str?, name: Str, edit rng: Rn
 fn add_entry(edit rules: Rules, edit rng: Rng) {
   selector = random_selector(edit rng)
   attribute = SelectedAttribute { selector, name: one_of(name_patterns, edit rng) }
-  rules.ignored_attributes.push(attribute)
+  match rng.below(2) {
+    0 => rules.ignored_attributes.push(attribute)
+    else => if rng.choice(rules.sets) is some(set) {
+      rules.ignored_words.push(SelectedWord {
+        selector: Selector { ..selector, element: set.element else selector.element },
+        name: set.name,
+        word: one_of(word_patterns, edit rng),
+      })
+    }
+  }
 }
 
 fn random_selector(edit rng: Rng) -> Selector {

@@ -77,14 +77,25 @@ pub fn is_listed(element: Element, name: Str, entries: [SelectedAttribute], rule
   entries.any(entry => fits(entry.name, name) and picks(entry.selector, element, rules))
 }
 
+fn remainder(element: Element, name: Str, written: Str, rules: Rules) -> Text {
+  var value = value_of(element.name, name, written, rules)
+  for entry in rules.ignored_words {
+    if entry.name == name and picks(entry.selector, element, rules) {
+      value = words_in(value).filter(word => not fits(entry.word, word)).join(" ")
+    }
+  }
+
+  value
+}
+
 fn tag_of(element: Element, rules: Rules) -> Tag {
   var tag = Tag { name: element.name }
   for name in element.attributes.keys().sorted() {
     if is_listed(element, name, rules.ignored_attributes, rules) { continue }
 
-    value = value_of(element.name, name, element.attributes[name], rules)
+    value = remainder(element, name, element.attributes[name], rules)
     usual = default_of(element.name, name, rules)
-    if usual.map(written => value_of(element.name, name, written, rules)) != value {
+    if usual.map(written => remainder(element, name, written, rules)) != value {
       tag.attributes.push((name, value))
     }
   }

@@ -1,7 +1,8 @@
 // Examples of ignoring and masking, under the HTML rules.
 
 import equimark {
-  Profile, Rules, SelectedAttribute, Selector, compare, equivalent, html_rules, parse_html,
+  DefaultAttribute, Profile, Rules, SelectedAttribute, SelectedWord, Selector, SetAttribute,
+  compare, equivalent, html_rules, parse_html,
 }
 
 fn same(rules: Rules, left: Str, right: Str) -> Bool {
@@ -76,4 +77,55 @@ test "a refusal says which ignored attribute is wrong, and why" {
   expect refusal(rules) == "ignored_attributes[1] is refused, since its attribute name is empty"
   expect refusal(ignoring("id", Selector { value: "x" }))
     == "ignored_attributes[0] is refused, since its selector has a value but no attribute"
+}
+
+fn ignoring_word(name: Str, word: Str, take selector: Selector = Selector {}) -> Rules {
+  Rules { ..html_rules(), ignored_words: [SelectedWord { selector, name, word }] }
+}
+
+test "a set is compared without its ignored words, and reported with them" {
+  rules = ignoring_word("class", "css-*")
+  expect same(rules, `<p class="css-1x note">a</p>`, `<p class="note css-9z css-2">a</p>`)
+  expect same(rules, "<p class=css-1x>a</p>", "<p>a</p>")
+  expect not same(rules, "<p rel=css-1>a</p>", "<p rel=css-2>a</p>")
+  expect changes(rules, `<p class="css-1x note">a</p>`, "<p class=css-1x>a</p>")
+    == [`attribute class went from "css-1x note" to "css-1x"`]
+}
+
+test "a default that has an ignored word may still be left out" {
+  var rules = ignoring_word("rel", "a")
+  rules.defaults.push(DefaultAttribute { name: "rel", value: "a b" })
+  expect same(rules, "<p/>", each("<p rel='a b' />", "<p rel=b />"))
+  expect not same(rules, "<p/>", "<p rel=a />")
+}
+
+test "a word that's ignored on one side only is reported, though both sides read alike" {
+  var rules = ignoring_word("class", "a", Selector { attribute: "id" })
+  rules.ignored_attributes.push(SelectedAttribute { name: "id" })
+  expect changes(rules, "<p id=1 class=a />", "<p class=a />")
+    == [`attribute class went from "a" to "a"`]
+}
+
+test "an ignored word has to be of a set, on all that its selector could pick" {
+  var rules = ignoring_word("headers", "x", Selector { element: "td" })
+  expect refusal(rules) == "ignored_words[0] is refused, since headers isn't a set on <td>"
+  rules.sets.push(SetAttribute { element: "td", name: "headers" })
+  expect refusal(rules) is none
+  rules.ignored_words.push(SelectedWord { name: "headers", word: "x" })
+  expect Profile.new(rules) fails :invalid_entry("ignored_words", 1, :not_a_set(none, "headers"))
+}
+
+test "a refusal says which ignored word is wrong, and why" {
+  for (rules, reason) in [
+    (ignoring_word("id", "x"), "id isn't a set on all elements"),
+    (ignoring_word("cl*", "x"), "cl* isn't a set on all elements"),
+    (ignoring_word("", "x"), "its attribute name is empty"),
+    (ignoring_word("class", ""), "its word is empty"),
+    (
+      ignoring_word("rel", "x", Selector { value: "" }),
+      "its selector has a value but no attribute",
+    ),
+  ] {
+    expect refusal(rules) == "ignored_words[0] is refused, since {reason}"
+  }
 }
