@@ -105,13 +105,13 @@ fn sorts_before(a: Item, b: Item) -> Bool {
   false
 }
 
-fn sort_key(symbol: Symbol) -> (Int, Str, [(Text, Text)], [Tag]) {
+fn sort_key(symbol: Symbol) -> (Int, Str, [(Text, Text)], [Text], [Tag]) {
   style = symbol.style.value[..]
   match symbol.content {
-    :word(text) => (0, text, [], style)
-    :space => (1, "", [], style)
-    :preserved_space(text) => (2, text, [], style)
-    :start(tag) => (3, tag.name, tag.attributes, style)
-    :end(_) => (4, "", [], style)
+    :word(text) => (0, text, [], [], style)
+    :space => (1, "", [], [], style)
+    :preserved_space(text) => (2, text, [], [], style)
+    :start(tag) => (3, tag.name, tag.attributes, tag.masked, style)
+    :end(_) => (4, "", [], [], style)
   }
 }

@@ -12,7 +12,7 @@ pub type Change =
   | removed(Tag)                             // Only the left document has this element.
   | added(Tag)                               // Only the right one has it.
   | renamed(left: Text, right: Text)
-  | attribute(name: Text, left: Text?, right: Text?)  // The values are as they were written.
+  | attribute(name: Text, left: Text?, right: Text?)  // As written, unless ignored or masked.
   | formatting(left: List<Tag>, right: List<Tag>)     // The formatting around an element differs.
 
 // Some text in one style, with its spaces collapsed unless they're preserved.

@@ -33,6 +33,8 @@ pub data Rules {
   ignored_attributes: List<SelectedAttribute> = [],
   // Sets are compared without these.
   ignored_words: List<SelectedWord> = [],
+  // The value of one of these matches any other masked value, unless it's blank or the default.
+  masked_attributes: List<SelectedAttribute> = [],
 }
 
 // An attribute whose value is a set of words. With no `element`, it's a set on all of them.
@@ -69,9 +71,16 @@ pub type Layout = block | inline_block | inline | formatting | hidden | fallback
 
 // An element's name and the attributes that count, which are sorted by name. Sets are sorted too,
 // and defaults are left out, so two tags mean the same exactly when they're equal.
-pub data Tag { name: Text, attributes: List<(Text, Text)> = [] }
+pub data Tag {
+  name: Text,
+  attributes: List<(Text, Text)> = [],
+  masked: List<Text> = [],  // The attributes whose "…" stands for a masked value, sorted.
+}
 
 pub Tag is Ordered
+
+// How a report shows a masked value or masked contents.
+pub const ellipsis = "…"
 
 // Rules that have been checked for contradictions.
 pub type Profile {
@@ -83,6 +92,7 @@ pub type Profile {
   defaults: Map<Text, List<DefaultAttribute>>,
   ignored_attributes: List<SelectedAttribute>,
   ignored_words: List<SelectedWord>,
+  masked_attributes: List<SelectedAttribute>,
 }
 
 pub fn Profile.new(rules: Rules) -> Profile fails ProfileError {
@@ -107,6 +117,7 @@ pub fn Profile.new(rules: Rules) -> Profile fails ProfileError {
     defaults: rules.defaults.group_by(rule => rule.name),
     ignored_attributes: rules.ignored_attributes,
     ignored_words: rules.ignored_words,
+    masked_attributes: rules.masked_attributes,
   }
 
   profile.assign(rules.blocks, :block)
@@ -128,6 +139,7 @@ pub fn Profile.new(rules: Rules) -> Profile fails ProfileError {
 
   check_entries("ignored_attributes", rules.ignored_attributes.map(entry => entry.fault()))
   check_entries("ignored_words", rules.ignored_words.map(entry => profile.word_fault(entry)))
+  check_entries("masked_attributes", rules.masked_attributes.map(entry => entry.fault()))
   profile
 }
 
@@ -149,7 +161,8 @@ internal fn Profile.shows_on_spaces(self, tag: Tag) -> Bool {
 internal fn Profile.tag(self, element: Element) -> Tag {
   ignored = @names_for(element, @ignored_attributes)
   ignored_words = @ignored_words.filter(entry => @picks(entry.selector, element))
-  var attributes = List<(Text, Text)>()
+  maskable = @names_for(element, @masked_attributes)
+  var attributes = List<(Text, Text)>(), masked = List<Text>()
   for name, written in element.attributes {
     if matches_any(name, ignored) { continue }
 
@@ -160,11 +173,19 @@ internal fn Profile.tag(self, element: Element) -> Tag {
     // The default loses those words too, or writing it out would differ from leaving it out.
     is_default = @default_value(element.name, name) is some(usual)
       and normalized(usual, is_set, omitted) == value
-    if not is_default { attributes.push((name, value)) }
+    if is_default { continue }
+
+    if matches_any(name, maskable) and not whitespace.is_blank(value) {
+      attributes.push((name, ellipsis))
+      masked.push(name)
+    } else {
+      attributes.push((name, value))
+    }
   }
 
   attributes.sort()
-  Tag { name: element.name, attributes }
+  masked.sort()
+  Tag { name: element.name, attributes, masked }
 }
 
 // An element's attributes as a report gives them.
@@ -172,6 +193,7 @@ internal fn Profile.reported_attributes(self, element: Element) -> Map<Text, Tex
   ignored = @names_for(element, @ignored_attributes)
   var reported = copy element.attributes
   reported.retain((name, _) => not matches_any(name, ignored))
+  for name in @tag(element).masked { reported[name] = ellipsis }
   reported
 }
 

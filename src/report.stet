@@ -150,11 +150,12 @@ fn Report.add_start_tags(edit self, left: Item, right: Item, profile: Profile) {
   if tag_of(left) != tag_of(right) {
     left_values = profile.reported_attributes(left_element)
     right_values = profile.reported_attributes(right_element)
+    half_masked = masked_on_one_side(tag_of(left), tag_of(right))
     for name in changed_attributes(tag_of(left), tag_of(right)) {
       (before, after) = (left_values.get(name), right_values.get(name))
 
       // A renamed element may have other rules for one value, but the renaming already says so.
-      if is_renamed and before == after { continue }
+      if is_renamed and before == after and not half_masked.has(name) { continue }
       changes.push(:attribute(name, before, after))
     }
   }
@@ -169,9 +170,14 @@ fn Report.add_start_tags(edit self, left: Item, right: Item, profile: Profile) {
 fn changed_attributes(left: Tag, right: Tag) -> List<Text> {
   shared = Set.of(left.attributes).intersection(Set.of(right.attributes))
   changed = (left.attributes + right.attributes).filter(attribute => not shared.has(attribute))
-  var names = changed.map(((name, _)) => name).sorted()
+  var names = (changed.map(((name, _)) => name) + masked_on_one_side(left, right).keys()).sorted()
   names.dedup()
   names
+}
+
+fn masked_on_one_side(left: Tag, right: Tag) -> Set<Text> {
+  (a, b) = (Set.of(left.masked), Set.of(right.masked))
+  a.difference(b).union(b.difference(a))
 }
 
 fn runs(items: [Item], profile: Profile) -> List<Run> {

@@ -168,7 +168,8 @@ fn Audit.start_tags(edit self, left: Part, right: Part) {
     before = left.reported(attribute.0, @trial.left, @trial.rules)
     after = right.reported(attribute.0, @trial.right, @trial.rules)
     differs = a.attributes.has(attribute) != b.attributes.has(attribute)
-    if differs and (before != after or a.name == b.name) {
+    is_half_masked = a.masked.has(attribute.0) != b.masked.has(attribute.0)
+    if is_half_masked or (differs and (before != after or a.name == b.name)) {
       changes.push_unique(:attribute(attribute.0, before, after))
     }
   }
@@ -185,7 +186,7 @@ fn Part.reported(self, name: Str, document: [Node], rules: Rules) -> Text? {
   element = element_at(document, @cell.place.path)
   if is_listed(element, name, rules.ignored_attributes, rules) { return none }
 
-  element.attributes.get(name)
+  if @tag().masked.has(name) { "…" } else { element.attributes.get(name) }
 }
 
 fn element_at(document: [Node], path: [Size]) -> Element {

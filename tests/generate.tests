@@ -15,7 +15,18 @@ const attribute_names: List<Text> = ["id", "class", "rel"]
 const name_patterns: List<Text> = ["id", "class", "rel*", "cl*", "*", "i", "*d"]
 const word_patterns: List<Text> = ["x", "y", "x*", "*", "*y", "x y"]
 
-const values: List<Text> = ["", " ", "x", "X", "xy", "x y", "y x", "\tx\r\ny\u{c}x ", "x\u{a0}y"]
+const values: List<Text> = [
+  "",
+  " ",
+  "x",
+  "X",
+  "xy",
+  "x y",
+  "y x",
+  "\tx\r\ny\u{c}x ",
+  "x\u{a0}y",
+  "…",
+]
 
 pub data Trial { rules: Rules, left: List<Node>, right: List<Node> }
 
@@ -89,8 +100,9 @@ fn add_attribute_rules(edit rules: Rules, element: Str?, name: Str, edit rng: Rn
 fn add_entry(edit rules: Rules, edit rng: Rng) {
   selector = random_selector(edit rng)
   attribute = SelectedAttribute { selector, name: one_of(name_patterns, edit rng) }
-  match rng.below(2) {
+  match rng.below(3) {
     0 => rules.ignored_attributes.push(attribute)
+    1 => rules.masked_attributes.push(attribute)
     else => if rng.choice(rules.sets) is some(set) {
       rules.ignored_words.push(SelectedWord {
         selector: Selector { ..selector, element: set.element else selector.element },

@@ -96,7 +96,9 @@ fn tag_of(element: Element, rules: Rules) -> Tag {
     value = remainder(element, name, element.attributes[name], rules)
     usual = default_of(element.name, name, rules)
     if usual.map(written => remainder(element, name, written, rules)) != value {
-      tag.attributes.push((name, value))
+      is_masked = words_in(value) != [] and is_listed(element, name, rules.masked_attributes, rules)
+      tag.attributes.push((name, if is_masked { "…" } else { value }))
+      if is_masked { tag.masked.push(name) }
     }
   }
 

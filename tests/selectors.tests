@@ -9,6 +9,10 @@ fn same(rules: Rules, left: Str, right: Str) -> Bool {
   equivalent(parse_html(left), parse_html(right), Profile.new(rules))
 }
 
+fn report(rules: Rules, left: Str, right: Str) -> List<Text> {
+  compare(parse_html(left), parse_html(right), Profile.new(rules)).map(each => "{each}")
+}
+
 fn changes(rules: Rules, left: Str, right: Str) -> List<Text> {
   compare(parse_html(left), parse_html(right), Profile.new(rules)).map(each => "{each.change}")
 }
@@ -128,4 +132,60 @@ test "a refusal says which ignored word is wrong, and why" {
   ] {
     expect refusal(rules) == "ignored_words[0] is refused, since {reason}"
   }
+}
+
+fn masking(name: Str, take selector: Selector = Selector {}) -> Rules {
+  Rules { ..html_rules(), masked_attributes: [SelectedAttribute { selector, name }] }
+}
+
+test "a masked value matches any other, but a token that goes missing is noticed" {
+  rules = masking("value", Selector { element: "input", attribute: "name", value: "csrf" })
+  token = "<input name=csrf value=abc>"
+  expect same(rules, token, "<input value=xyz name=csrf>")
+  expect report(rules, token, `<input name=csrf value="">`)
+    == [`attribute value went from "…" to "" (left: /input[1]; right: /input[1])`]
+  expect not same(rules, token, each("<input name=csrf>", "<input name=csrf value=' '>"))
+  expect not same(rules, "<input name=qty value=1>", "<input name=qty value=2>")
+}
+
+test "a default isn't masked, and nor is what's ignored" {
+  var rules = masking("*")
+  rules.ignored_attributes.push(SelectedAttribute { name: "id" })
+  rules.ignored_words.push(SelectedWord { name: "class", word: "css-*" })
+  expect changes(rules, "<input id=1 class=a type=url>", "<input class=css-1 type=text>")
+    == [`attribute class went from "…" to "css-1"`, `attribute type went from "…" to "text"`]
+}
+
+test "a masked value doesn't match a real …, even among unordered children" {
+  var rules = masking("title", Selector { attribute: "id" })
+  rules.ignored_attributes.push(SelectedAttribute { name: "id" })
+  rules.unordered.push("ul")
+  (masked, real) = ("<li id=1 title=…>a</li>", "<li title=…>a</li>")
+  expect changes(rules, masked, real) == [`attribute title went from "…" to "…"`]
+  expect changes(rules, masked, "<p title=…>a</p>")
+    == ["<li> became <p>", `attribute title went from "…" to "…"`]
+  expect same(rules, "<ul>{masked}{real}</ul>", "<ul>{real}{masked}</ul>")
+}
+
+test "a masked value is shown as … in a tag, too" {
+  rules = masking("href")
+  expect same(rules, "<a href=1>x</a><a href=2>y</a>", "<a href=3>xy</a>")
+  expect changes(rules, "<a href=1>x</a><link href=2>", "")
+    == [`text <a href="…">"x"</a> was removed`, `<link href="…"> was removed`]
+}
+
+test "unordered children that differ only in masked values match" {
+  var rules = masking("id", Selector { element: "li" })
+  rules.unordered.push("ul")
+  list = "<ul><li id=1>Tea</li><li id=2>Jam</li></ul>"
+  expect same(rules, list, "<ul><li id=3>Jam</li><li id=4>Tea</li></ul>")
+  expect report(rules, list, "<ul><li id=3>Pie</li><li id=4>Tea</li></ul>") == [
+    `text "Jam" became "Pie" `
+      + "(left: /ul[1]/li[2]/text()[1], byte 0; right: /ul[1]/li[1]/text()[1], byte 0)",
+  ]
+}
+
+test "a refusal says which masked attribute is wrong, and why" {
+  expect refusal(masking(""))
+    == "masked_attributes[0] is refused, since its attribute name is empty"
 }
