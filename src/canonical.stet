@@ -23,7 +23,7 @@ pub fn meaning(document: [Node], profile: Profile) -> List<Symbol> {
       == reading(document, profile, []).count_of(:byte(byte))
   }
 
-  entries = outline.entries(document)
+  entries = outline.entries(document, profile)
   tokens = canonical_tokens(entries, profile)
   proof symbols_read_alike(tokens, profile)
   proof order_keeps_counts(tokens, flatten(entries, profile), profile)

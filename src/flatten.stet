@@ -151,6 +151,7 @@ fn all_tokens(entries: [Entry], profile: Profile) -> List<Token> {
     close_up_to(entry.parent, edit scopes, edit tokens)
     scope = scopes.last() else panic("the document's scope is never closed")
     match entry.node {
+      _ if entry.fate == :dropped => {}
       :text(text) => scope.add_text(text, at, edit tokens)
       :element(element) => scopes.push(scope.open(element, at, fillings[at], profile, edit tokens))
       :comment(_) => {}
@@ -319,6 +320,7 @@ fn fillings_of(entries: [Entry], profile: Profile) -> List<Filling> {
   var fillings = List.filled(entries.size, Filling.nothing)
   for at, entry in reverse entries {
     adds: Filling = match entry.node {
+      _ if entry.fate == :dropped => :nothing
       :comment(_) | :text("") => :nothing
       :text(text) if whitespace.is_blank(text) => :spaces
       :element(element) if is_flattened(element, fillings[at], profile) => fillings[at]

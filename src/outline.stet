@@ -8,7 +8,10 @@ import ./tree { Node }
 part proofs/outline
 
 // `parent` is a position in the outline, and `index` is the node's position among its siblings.
-pub data Entry { node: read Node, parent: Size?, index: Size }
+pub data Entry { node: read Node, parent: Size?, index: Size, fate: Fate }
+
+// A node that isn't kept has an entry, since locations count it, but its children don't.
+pub type Fate = kept | dropped
 
 // A point in a node: its start, a byte of its text, or the end of what it holds.
 pub type Point = start | byte(Size) | end
@@ -25,18 +28,20 @@ pub spec fn Walk.is_preserving(self) -> Bool { @open.last()?.is_preserving else 
 pub spec fn walked(outline: [Entry], profile: Profile) -> Walk {
   entry = outline.last() else return Walk { open: [], marks: [] }
   at = outline.size - 1
-  visited(closed(walked(outline[..at], profile), entry.parent), entry.node, at, profile)
+  visited(closed(walked(outline[..at], profile), entry.parent), entry, at, profile)
 }
 
-pub spec fn visited(walk: Walk, node: Node, entry: Int, profile: Profile) -> Walk {
-  match node {
+pub spec fn visited(walk: Walk, entry: Entry, at: Int, profile: Profile) -> Walk {
+  if entry.fate != :kept { return walk }
+
+  match entry.node {
     :text(text) => Walk { ..walk, marks: with_text(walk.marks, text, walk.is_preserving()) }
     :comment(_) => walk
     :element(element) => {
       layout = profile.layout(element.name)
       is_preserving = walk.is_preserving() or profile.is_preserving(element.name)
       Walk {
-        open: walk.open + [Open { entry, layout, is_preserving }],
+        open: walk.open + [Open { entry: at, layout, is_preserving }],
         marks: with_start(walk.marks, element.name, layout),
       }
     }
@@ -56,32 +61,29 @@ pub spec fn closed(walk: Walk, parent: Size?) -> Walk {
   )
 }
 
-pub fn entries(document: [Node]) -> List<Entry> {
+pub fn entries(document: [Node], profile: Profile) -> List<Entry> {
+  from document
+
   // The entries read as the tree does.
-  claim every profile: Profile {
-    closed(walked(result, profile), none).marks == with_nodes([], document, profile, false)
-  }
+  claim closed(walked(result, profile), none).marks == with_nodes([], document, profile, false)
 
   var found = List<Entry>(), waiting = List<Entry>()
-  add_waiting(edit waiting, document, none)
-  prove every profile: Profile {
-    finished(walked(found, profile), waiting, profile) == with_nodes([], document, profile, false)
-  } by {
+  add_waiting(edit waiting, document, none, profile)
+  spec whole = with_nodes([], document, profile, false)
+  prove finished(walked(found, profile), waiting, profile) == whole by {
     children_are_read(walked(found, profile), [], document, none, waiting, profile)
   }
 
   while waiting.pop() is some(entry) {
     invariant every each in waiting { (each.parent else -1) < found.size }
-    invariant every profile: Profile {
-      finished(walked(found, profile), waiting, profile) == with_nodes([], document, profile, false)
-    }
+    invariant finished(walked(found, profile), waiting, profile) == whole
 
     spec rest = waiting
-    if entry.node is :element(element) { add_waiting(edit waiting, element.children, found.size) }
-    prove every profile: Profile {
-      finished(walked(found + [entry], profile), waiting, profile)
-        == with_nodes([], document, profile, false)
-    } by {
+    if entry.fate == :kept and entry.node is :element(element) {
+      add_waiting(edit waiting, element.children, found.size, profile)
+    }
+
+    prove finished(walked(found + [entry], profile), waiting, profile) == whole by {
       visit_keeps_reading(found, entry, rest, waiting, found.size, profile)
     }
 
@@ -91,10 +93,13 @@ pub fn entries(document: [Node]) -> List<Entry> {
   found
 }
 
-fn add_waiting(edit waiting: List<Entry>, nodes: [Node], parent: Size?) {
+fn add_waiting(edit waiting: List<Entry>, nodes: [Node], parent: Size?, profile: Profile) {
   from nodes
 
   claim are_stacked(old waiting, nodes, parent, waiting)
 
-  for index, node in reverse nodes { waiting.push(Entry { node, parent, index }) }
+  for index, node in reverse nodes {
+    is_ignored = node is :element(element) and profile.ignores(element)
+    waiting.push(Entry { node, parent, index, fate: if is_ignored { :dropped } else { :kept } })
+  }
 }

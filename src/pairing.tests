@@ -5,7 +5,8 @@ import ./reader { parse_html }
 import ./token { Token, items_of }
 
 fn tokens_of(source: Str) -> List<Token> {
-  flatten(outline.entries(parse_html(source)), Profile.new(Rules {}))
+  profile = Profile.new(Rules {})
+  flatten(outline.entries(parse_html(source), profile), profile)
 }
 
 fn paired(left: Str, right: Str, pair_up: fn([Item], [Item]) -> List<Pair>) -> List<(Size, Size)> {

@@ -35,6 +35,8 @@ pub data Rules {
   ignored_words: List<SelectedWord> = [],
   // The value of one of these matches any other masked value, unless it's blank or the default.
   masked_attributes: List<SelectedAttribute> = [],
+  // These count as comments, with all that they hold.
+  ignored_elements: List<Selector> = [],
 }
 
 // An attribute whose value is a set of words. With no `element`, it's a set on all of them.
@@ -93,6 +95,7 @@ pub type Profile {
   ignored_attributes: List<SelectedAttribute>,
   ignored_words: List<SelectedWord>,
   masked_attributes: List<SelectedAttribute>,
+  ignored_elements: List<Selector>,
 }
 
 pub fn Profile.new(rules: Rules) -> Profile fails ProfileError {
@@ -118,6 +121,7 @@ pub fn Profile.new(rules: Rules) -> Profile fails ProfileError {
     ignored_attributes: rules.ignored_attributes,
     ignored_words: rules.ignored_words,
     masked_attributes: rules.masked_attributes,
+    ignored_elements: rules.ignored_elements,
   }
 
   profile.assign(rules.blocks, :block)
@@ -140,6 +144,7 @@ pub fn Profile.new(rules: Rules) -> Profile fails ProfileError {
   check_entries("ignored_attributes", rules.ignored_attributes.map(entry => entry.fault()))
   check_entries("ignored_words", rules.ignored_words.map(entry => profile.word_fault(entry)))
   check_entries("masked_attributes", rules.masked_attributes.map(entry => entry.fault()))
+  check_entries("ignored_elements", rules.ignored_elements.map(entry => entry.fault_as_entry()))
   profile
 }
 
@@ -152,6 +157,10 @@ fn check_entries(list: Str, faults: [EntryFault?]) fails ProfileError {
 internal fn Profile.layout(self, element: Str) -> Layout { @layouts.get(element) else :inline }
 internal fn Profile.is_preserving(self, element: Str) -> Bool { @preserving.has(element) }
 internal fn Profile.is_unordered(self, element: Str) -> Bool { @unordered.has(element) }
+
+internal fn Profile.ignores(self, element: Element) -> Bool {
+  @ignored_elements.any(selector => @picks(selector, element))
+}
 
 // An attribute such as a class could give a space a background, and preserving a space shows too.
 internal fn Profile.shows_on_spaces(self, tag: Tag) -> Bool {

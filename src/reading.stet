@@ -32,6 +32,7 @@ pub spec fn with_node(marks: [Mark], node: Node, profile: Profile, is_preserving
   match node {
     :text(text) => with_text(marks, text, is_preserving)
     :comment(_) => marks
+    :element(element) if profile.ignores(element) => marks
     :element(element) => {
       layout = profile.layout(element.name)
       is_exact = is_preserving or preserves(profile, element.name)

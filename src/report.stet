@@ -15,8 +15,8 @@ const document_end = Origin { entry: none, point: :end }
 pub fn compare(left: [Node], right: [Node], profile: Profile) -> List<Difference> {
   claim result.is_empty() == (meaning(left, profile) == meaning(right, profile))
 
-  left_entries = outline.entries(left)
-  right_entries = outline.entries(right)
+  left_entries = outline.entries(left, profile)
+  right_entries = outline.entries(right, profile)
   left_tokens = canonical_tokens(left_entries, profile)
   right_tokens = canonical_tokens(right_entries, profile)
   if symbols(left_tokens) == symbols(right_tokens) { return [] }

@@ -5,7 +5,7 @@ import ./reader { parse_html }
 test "the search finds a difference by itself, whenever there is one" (seed: u32) {
   for trial in all_trials(seed) {
     profile = Profile.new(trial.rules)
-    (left, right) = (outline.entries(trial.left), outline.entries(trial.right))
+    (left, right) = (outline.entries(trial.left, profile), outline.entries(trial.right, profile))
     var report = Report { left: Locator.new(left), right: Locator.new(right) }
     report.search(canonical_tokens(left, profile), canonical_tokens(right, profile), profile)
     expect report.differences.is_empty()
@@ -16,7 +16,7 @@ test "the search finds a difference by itself, whenever there is one" (seed: u32
 fn last_resort(left_source: Str, right_source: Str) -> Text {
   profile = Profile.new(Rules { formatting: ["b"], preserving: ["pre"] })
   documents = (parse_html(left_source), parse_html(right_source))
-  (left, right) = (outline.entries(documents.0), outline.entries(documents.1))
+  (left, right) = (outline.entries(documents.0, profile), outline.entries(documents.1, profile))
   (change, here, there) =
     first_mismatch(canonical_tokens(left, profile), canonical_tokens(right, profile))
   "{change}: {Locator.new(left).locate(here)}; {Locator.new(right).locate(there)}"

@@ -17,6 +17,7 @@ pub data SelectedWord { selector: Selector = Selector {}, name: Text, word: Text
 
 pub type EntryFault =
   | value_without_attribute
+  | picks_everything
   | empty_name
   | empty_word
   | not_a_set(element: Text?, attribute: Text)
@@ -25,6 +26,7 @@ pub EntryFault is Shown {
   fn text(self) -> Text {
     match self {
       :value_without_attribute => "its selector has a value but no attribute"
+      :picks_everything => "its selector has neither a name nor an attribute"
       :empty_name => "its attribute name is empty"
       :empty_word => "its word is empty"
       :not_a_set(none, attribute) => "{attribute} isn't a set on all elements"
@@ -35,6 +37,11 @@ pub EntryFault is Shown {
 
 internal fn Selector.fault(self) -> EntryFault? {
   if @value is not none and @attribute is none { :value_without_attribute } else { none }
+}
+
+// Ignoring or masking every element would leave next to nothing to compare.
+internal fn Selector.fault_as_entry(self) -> EntryFault? {
+  if self == Selector {} { :picks_everything } else { @fault() }
 }
 
 internal fn SelectedAttribute.fault(self) -> EntryFault? {

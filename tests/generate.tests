@@ -100,9 +100,10 @@ fn add_attribute_rules(edit rules: Rules, element: Str?, name: Str, edit rng: Rn
 fn add_entry(edit rules: Rules, edit rng: Rng) {
   selector = random_selector(edit rng)
   attribute = SelectedAttribute { selector, name: one_of(name_patterns, edit rng) }
-  match rng.below(3) {
+  match rng.below(4) {
     0 => rules.ignored_attributes.push(attribute)
     1 => rules.masked_attributes.push(attribute)
+    2 if selector != Selector {} => rules.ignored_elements.push(selector)
     else => if rng.choice(rules.sets) is some(set) {
       rules.ignored_words.push(SelectedWord {
         selector: Selector { ..selector, element: set.element else selector.element },

@@ -105,12 +105,16 @@ fn tag_of(element: Element, rules: Rules) -> Tag {
   tag
 }
 
+pub fn is_ignored(element: Element, rules: Rules) -> Bool {
+  rules.ignored_elements.any(selector => picks(selector, element, rules))
+}
+
 // Returns the text in some nodes, with a "w" for each element that's more than formatting.
 fn contents(nodes: [Node], rules: Rules) -> Text {
   var all = ""
   for node in nodes {
     if node is :text(text) { all.add(text) }
-    if node is :element(element) {
+    if node is :element(element) and not is_ignored(element, rules) {
       all.add(if only_formats(element, rules) { contents(element.children, rules) } else { "w" })
     }
   }
@@ -197,7 +201,10 @@ fn cells(nodes: [Node], outer: Context, rules: Rules) -> List<Cell> {
   var all = List<Cell>()
   for index, node in nodes {
     context = Context { ..outer, path: outer.path + [index] }
-    if node is :element(element) { all.append(element_cells(element, context, rules)) }
+    if node is :element(element) and not is_ignored(element, rules) {
+      all.append(element_cells(element, context, rules))
+    }
+
     if node is :text(text) {
       for (offset, character) in unicode.char_indices(text) {
         all.push(character_cell(character, offset, context, rules))

@@ -189,3 +189,30 @@ test "a refusal says which masked attribute is wrong, and why" {
   expect refusal(masking(""))
     == "masked_attributes[0] is refused, since its attribute name is empty"
 }
+
+fn ignoring_element(take selector: Selector) -> Rules {
+  Rules { ..html_rules(), ignored_elements: [selector] }
+}
+
+const debug_panel = Selector { element: "div", attribute: "class", value: "debug" }
+
+test "an ignored element isn't compared, but locations count it" {
+  page = `<div class="debug open"><p>9 ms</p></div><div>Tea</div>`
+  expect report(ignoring_element(debug_panel), page, "<div>Jam</div>") == [
+    `text "Tea" became "Jam" (left: /div[2]/text()[1], byte 0; right: /div[1]/text()[1], byte 0)`,
+  ]
+}
+
+test "an ignored element counts as a comment, so the spaces beside it stay" {
+  rules = ignoring_element(debug_panel)
+  panel = "<div class=debug>x</div>"
+  expect same(rules, "<pre>a {panel} b</pre>", "<pre>a  b</pre>")
+  expect not same(rules, "<pre>a {panel} b</pre>", "<pre>a b</pre>")
+  expect same(rules, "a{panel}b", "ab") and same(rules, "a {panel}b", "a b")
+  expect same(rules, "<i class=icon>{panel}</i>", "<i class=icon></i>")
+}
+
+test "an ignored element needs a name or an attribute" {
+  expect refusal(ignoring_element(Selector {}))
+    == "ignored_elements[0] is refused, since its selector has neither a name nor an attribute"
+}

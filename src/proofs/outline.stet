@@ -63,7 +63,7 @@ proof fn visit_keeps_reading(
   claim finished(walked(found + [entry], profile), waiting, profile)
     == finished(walked(found, profile), rest + [entry], profile)
 
-  next = visited(closed(walked(found, profile), entry.parent), entry.node, at, profile)
+  next = visited(closed(walked(found, profile), entry.parent), entry, at, profile)
   prove identical(walked(found + [entry], profile), next)
   if entry.node is :element(element) {
     children_are_read(next, rest, element.children, at, waiting, profile)
