@@ -113,5 +113,6 @@ fn sort_key(symbol: Symbol) -> (Int, Str, [(Text, Text)], [Text], [Tag]) {
     :preserved_space(text) => (2, text, [], [], style)
     :start(tag) => (3, tag.name, tag.attributes, tag.masked, style)
     :end(_) => (4, "", [], [], style)
+    :masked => (5, "", [], [], style)
   }
 }

@@ -9,7 +9,7 @@ import ./reading {
 import ./spacing { Role, follows_word, reaches_word }
 import ./style as styles { Style }
 import ./token { Content, Symbol, Token, marks_of, with_content }
-import ./tree { Element }
+import ./tree { Element, Node }
 import ./whitespace { Piece, end_of, is_piece_of }
 
 part proofs/flatten
@@ -37,7 +37,7 @@ spec fn have_true_roles(tokens: [Token], profile: Profile) -> Bool {
 
 spec fn has_true_role(token: Token, profile: Profile) -> Bool {
   match token.symbol.content {
-    :word(_) | :preserved_space(_) => token.role == :word
+    :word(_) | :masked | :preserved_space(_) => token.role == :word
     :space => token.role is :space | :word
     :start(tag) => suits_start(token.role, profile.layout(tag.name))
     :end(layout) => suits_end(token.role, layout)
@@ -152,7 +152,9 @@ fn all_tokens(entries: [Entry], profile: Profile) -> List<Token> {
     scope = scopes.last() else panic("the document's scope is never closed")
     match entry.node {
       _ if entry.fate == :dropped => {}
-      :text(text) => scope.add_text(text, at, edit tokens)
+      _ if entry.fate is :masked(is_first, is_last) =>
+        scope.add_masked(entry.node, at, is_first, is_last, edit tokens)
+      :text(text) => scope.add_text(text, at, 0, edit tokens)
       :element(element) => scopes.push(scope.open(element, at, fillings[at], profile, edit tokens))
       :comment(_) => {}
     }
@@ -162,7 +164,31 @@ fn all_tokens(entries: [Entry], profile: Profile) -> List<Token> {
   tokens
 }
 
-fn Scope.add_text(self, text: Str, entry: Size, edit tokens: List<Token>) {
+// Adds what's left of a node in which masked contents begin or end.
+fn Scope.add_masked(
+  self,
+  node: Node,
+  entry: Size,
+  is_first: Bool,
+  is_last: Bool,
+  edit tokens: List<Token>,
+) {
+  text: Str = if node is :text(written) { written } else { "" }
+  if is_first {
+    start = whitespace.words_start(text)
+    @add_text(text[..start], entry, 0, edit tokens)
+    origin = Origin { entry, point: if node is :text(_) { :byte(start) } else { :start } }
+    tokens.push(Token { symbol: Symbol { content: :masked, style: @style }, role: :word, origin })
+  }
+
+  if is_last {
+    end = whitespace.words_end(text)
+    @add_text(text[end..], entry, end, edit tokens)
+  }
+}
+
+// `offset` is where the text starts in its node.
+fn Scope.add_text(self, text: Str, entry: Size, offset: Size, edit tokens: List<Token>) {
   claim every profile: Profile {
     marks_of(tokens, profile) == with_text(marks_of(old tokens, profile), text, @is_preserving)
       and (have_true_roles(tokens, profile) or not have_true_roles(old tokens, profile))
@@ -178,7 +204,7 @@ fn Scope.add_text(self, text: Str, entry: Size, edit tokens: List<Token>) {
       )
     }
 
-    origin = Origin { entry, point: :byte(piece.offset) }
+    origin = Origin { entry, point: :byte(offset + piece.offset) }
     if piece.is_space and not @is_preserving {
       tokens.push(Token {
         symbol: Symbol { content: :space, style: @space_style },
@@ -321,6 +347,7 @@ fn fillings_of(entries: [Entry], profile: Profile) -> List<Filling> {
   for at, entry in reverse entries {
     adds: Filling = match entry.node {
       _ if entry.fate == :dropped => :nothing
+      _ if entry.fate is :masked(_, _) => :words
       :comment(_) | :text("") => :nothing
       :text(text) if whitespace.is_blank(text) => :spaces
       :element(element) if is_flattened(element, fillings[at], profile) => fillings[at]

@@ -3,7 +3,8 @@
 
 import ./profile { Layout, Profile }
 import ./reading { Mark, with_end, with_node, with_nodes, with_start, with_text }
-import ./tree { Node }
+import ./tree { Element, Node }
+import ./whitespace
 
 part proofs/outline
 
@@ -11,7 +12,13 @@ part proofs/outline
 pub data Entry { node: read Node, parent: Size?, index: Size, fate: Fate }
 
 // A node that isn't kept has an entry, since locations count it, but its children don't.
-pub type Fate = kept | dropped
+pub type Fate =
+  | kept
+  | dropped                                // It's ignored, or is in the middle of masked contents.
+  | masked(is_first: Bool, is_last: Bool)  // Masked contents begin or end in it.
+
+// The first and last children that hold a part of an element's masked contents.
+type Stretch { first: Size, last: Size }
 
 // A point in a node: its start, a byte of its text, or the end of what it holds.
 pub type Point = start | byte(Size) | end
@@ -68,7 +75,7 @@ pub fn entries(document: [Node], profile: Profile) -> List<Entry> {
   claim closed(walked(result, profile), none).marks == with_nodes([], document, profile, false)
 
   var found = List<Entry>(), waiting = List<Entry>()
-  add_waiting(edit waiting, document, none, profile)
+  add_waiting(edit waiting, document, none, none, profile)
   spec whole = with_nodes([], document, profile, false)
   prove finished(walked(found, profile), waiting, profile) == whole by {
     children_are_read(walked(found, profile), [], document, none, waiting, profile)
@@ -80,7 +87,13 @@ pub fn entries(document: [Node], profile: Profile) -> List<Entry> {
 
     spec rest = waiting
     if entry.fate == :kept and entry.node is :element(element) {
-      add_waiting(edit waiting, element.children, found.size, profile)
+      add_waiting(
+        edit waiting,
+        element.children,
+        found.size,
+        masked_stretch(element, profile),
+        profile,
+      )
     }
 
     prove finished(walked(found + [entry], profile), waiting, profile) == whole by {
@@ -93,13 +106,43 @@ pub fn entries(document: [Node], profile: Profile) -> List<Entry> {
   found
 }
 
-fn add_waiting(edit waiting: List<Entry>, nodes: [Node], parent: Size?, profile: Profile) {
+fn add_waiting(
+  edit waiting: List<Entry>,
+  nodes: [Node],
+  parent: Size?,
+  masked: Stretch?,
+  profile: Profile,
+) {
   from nodes
 
   claim are_stacked(old waiting, nodes, parent, waiting)
 
   for index, node in reverse nodes {
-    is_ignored = node is :element(element) and profile.ignores(element)
-    waiting.push(Entry { node, parent, index, fate: if is_ignored { :dropped } else { :kept } })
+    waiting.push(Entry { node, parent, index, fate: fate_of(node, index, masked, profile) })
+  }
+}
+
+fn fate_of(node: Node, index: Size, masked: Stretch?, profile: Profile) -> Fate {
+  if masked is some(Stretch { first, last }) and first <= index <= last {
+    return if first < index < last { :dropped } else { :masked(index == first, index == last) }
+  }
+
+  if node is :element(element) and profile.ignores(element) { :dropped } else { :kept }
+}
+
+fn masked_stretch(element: Element, profile: Profile) -> Stretch? {
+  if not profile.masks(element) { return none }
+
+  Stretch {
+    first: try element.children.find_where(child => is_content(child, profile)),
+    last: try element.children.find_last_where(child => is_content(child, profile)),
+  }
+}
+
+fn is_content(node: Node, profile: Profile) -> Bool {
+  match node {
+    :text(text) => not whitespace.is_blank(text)
+    :element(element) => not profile.ignores(element)
+    :comment(_) => false
   }
 }

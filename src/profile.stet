@@ -37,6 +37,9 @@ pub data Rules {
   masked_attributes: List<SelectedAttribute> = [],
   // These count as comments, with all that they hold.
   ignored_elements: List<Selector> = [],
+  // What one of these holds, from its first word or child element to its last, counts as one word,
+  // which matches only other masked contents.
+  masked_elements: List<Selector> = [],
 }
 
 // An attribute whose value is a set of words. With no `element`, it's a set on all of them.
@@ -96,6 +99,7 @@ pub type Profile {
   ignored_words: List<SelectedWord>,
   masked_attributes: List<SelectedAttribute>,
   ignored_elements: List<Selector>,
+  masked_elements: List<Selector>,
 }
 
 pub fn Profile.new(rules: Rules) -> Profile fails ProfileError {
@@ -122,6 +126,7 @@ pub fn Profile.new(rules: Rules) -> Profile fails ProfileError {
     ignored_words: rules.ignored_words,
     masked_attributes: rules.masked_attributes,
     ignored_elements: rules.ignored_elements,
+    masked_elements: rules.masked_elements,
   }
 
   profile.assign(rules.blocks, :block)
@@ -145,6 +150,7 @@ pub fn Profile.new(rules: Rules) -> Profile fails ProfileError {
   check_entries("ignored_words", rules.ignored_words.map(entry => profile.word_fault(entry)))
   check_entries("masked_attributes", rules.masked_attributes.map(entry => entry.fault()))
   check_entries("ignored_elements", rules.ignored_elements.map(entry => entry.fault_as_entry()))
+  check_entries("masked_elements", rules.masked_elements.map(entry => entry.fault_as_entry()))
   profile
 }
 
@@ -160,6 +166,10 @@ internal fn Profile.is_unordered(self, element: Str) -> Bool { @unordered.has(el
 
 internal fn Profile.ignores(self, element: Element) -> Bool {
   @ignored_elements.any(selector => @picks(selector, element))
+}
+
+internal fn Profile.masks(self, element: Element) -> Bool {
+  @masked_elements.any(selector => @picks(selector, element))
 }
 
 // An attribute such as a class could give a space a background, and preserving a space shows too.

@@ -10,6 +10,9 @@ part proofs/reading
 // element or a fallback.
 pub type Mark = byte(u8) | gap | start(name: Text, layout: Layout) | end(Layout)
 
+// Masked contents are read as this byte, which is never a part of UTF-8 text.
+pub const mask: u8 = 0xff
+
 // `unshown` names the hidden elements and fallbacks that this reader doesn't get. Any other hidden
 // element is read as a block, and any other fallback as an inline element.
 pub spec fn reading(document: [Node], profile: Profile, unshown: [Text]) -> [Mark] {

@@ -6,8 +6,8 @@ import ./edits
 import ./location { Location, Locator }
 import ./outline { Entry, Origin }
 import ./pairing { Pair }
-import ./profile { Profile, Tag }
-import ./token { Item, Token, items_of, symbols }
+import ./profile { Profile, Tag, ellipsis }
+import ./token { Content, Item, Token, items_of, symbols }
 import ./tree { Element, Node }
 
 const document_end = Origin { entry: none, point: :end }
@@ -55,6 +55,7 @@ fn text_at(tokens: [Token], at: Size) -> List<Run> {
   token = tokens.get(at) else return []
   match token.symbol.content {
     :word(text) | :preserved_space(text) => [Run { text, style: token.symbol.style.value }]
+    :masked => [Run { text: ellipsis, style: token.symbol.style.value }]
     :space => [Run { text: " ", style: token.symbol.style.value }]
     :start(_) | :end(_) => []
   }
@@ -117,11 +118,12 @@ fn Report.add_children(edit self, task: Task, profile: Profile) -> List<Pair> {
   for step in script {
     (change, at) = match step {
       :text(start, end) => {
-        before = runs(left[start.left..end.left], profile)
-        after = runs(right[start.right..end.right], profile)
+        (lost, gained) = (left[start.left..end.left], right[start.right..end.right])
+        (before, after) = (runs(lost, profile), runs(gained, profile))
 
         // If a space is preserved on just one side, the real difference is in what encloses it.
-        if before == after { continue }
+        // But masked contents read as a real "…" does, so the words have to match too.
+        if before == after and words_in(lost) == words_in(gained) { continue }
         (Change.text(before, after), start)
       }
       :removed(place) => (Change.removed(tag_of(left[place.left])), place)
@@ -180,11 +182,16 @@ fn masked_on_one_side(left: Tag, right: Tag) -> Set<Text> {
   a.difference(b).union(b.difference(a))
 }
 
+fn words_in(text: [Item]) -> List<Content> {
+  text.filter(item => not item.is_space()).map(item => item.head().content)
+}
+
 fn runs(items: [Item], profile: Profile) -> List<Run> {
   var joined = List<Run>()
   for at, item in items {
     text: Str = match item.head().content {
       :word(characters) | :preserved_space(characters) => characters
+      :masked => ellipsis
       :space => " "
       :start(_) | :end(_) => panic("a text edit holds no elements")
     }

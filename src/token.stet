@@ -3,12 +3,12 @@
 
 import ./outline { Origin }
 import ./profile { Layout, Profile, Tag }
-import ./reading { Mark, with_end, with_gap, with_start, with_text }
+import ./reading { Mark, mask, with_end, with_gap, with_start, with_text }
 import ./spacing { Role }
 import ./style { Style }
 
 // An end tag has its element's layout, so that each symbol can be read without those before it.
-pub type Content = word(Text) | space | preserved_space(Text) | start(Tag) | end(Layout)
+pub type Content = word(Text) | masked | space | preserved_space(Text) | start(Tag) | end(Layout)
 
 // The part of a token that's compared.
 pub data Symbol { content: Content, style: Style }
@@ -29,6 +29,7 @@ pub spec fn marks_of(tokens: [Token], profile: Profile) -> [Mark] {
 pub spec fn with_content(marks: [Mark], content: Content, profile: Profile) -> [Mark] {
   match content {
     :word(text) | :preserved_space(text) => with_text(marks, text, true)
+    :masked => with_text(marks, [mask], true)
     :space => with_gap(marks)
     :start(tag) => with_start(marks, tag.name, profile.layout(tag.name))
     :end(layout) => with_end(marks, layout)

@@ -31,7 +31,9 @@ fn Row.has_element_from(self, at: Size) -> Bool {
 fn Part.tag(self) -> Tag { @cell.opens else panic("expected an element") }
 
 // How a part looks from outside. One element is like any other there.
-fn Part.outside(self) -> Text { @cell.character.map(each => "{each}{@cell.style}") else "*" }
+fn Part.outside(self) -> Text {
+  @cell.character.map(each => "{each}{@cell.style}{@cell.is_masked}") else "*"
+}
 
 fn Part.look(self, rules: Rules) -> Text {
   row = @inside else return @outside()

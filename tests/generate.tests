@@ -9,7 +9,7 @@ const names: List<Text> = ["p", "q", "r", "s"]
 const texts: List<Text> = ["", " ", " ", "\n\t", "a", "é", "a ", " a", " a  é "]
 
 // Every kind of whitespace, and then characters that are easily taken for it, or for each other.
-const characters = " \t\n\r\u{c}\u{b}\u{85}\u{a0}\u{2003}aAà".char_list()
+const characters = " \t\n\r\u{c}\u{b}\u{85}\u{a0}\u{2003}aAà…".char_list()
 
 const attribute_names: List<Text> = ["id", "class", "rel"]
 const name_patterns: List<Text> = ["id", "class", "rel*", "cl*", "*", "i", "*d"]
@@ -100,10 +100,11 @@ fn add_attribute_rules(edit rules: Rules, element: Str?, name: Str, edit rng: Rn
 fn add_entry(edit rules: Rules, edit rng: Rng) {
   selector = random_selector(edit rng)
   attribute = SelectedAttribute { selector, name: one_of(name_patterns, edit rng) }
-  match rng.below(4) {
+  match rng.below(6) {
     0 => rules.ignored_attributes.push(attribute)
     1 => rules.masked_attributes.push(attribute)
     2 if selector != Selector {} => rules.ignored_elements.push(selector)
+    3 | 4 if selector != Selector {} => rules.masked_elements.push(selector)
     else => if rng.choice(rules.sets) is some(set) {
       rules.ignored_words.push(SelectedWord {
         selector: Selector { ..selector, element: set.element else selector.element },

@@ -19,6 +19,7 @@ pub data Cell {
   shape: Text,
   place: Place,
   character: Char? = none,
+  is_masked: Bool = false,
   opens: Tag? = none,
   closes: Bool = false,
   style: Text = "",
@@ -109,13 +110,43 @@ pub fn is_ignored(element: Element, rules: Rules) -> Bool {
   rules.ignored_elements.any(selector => picks(selector, element, rules))
 }
 
-// Returns the text in some nodes, with a "w" for each element that's more than formatting.
-fn contents(nodes: [Node], rules: Rules) -> Text {
+pub fn is_masked(element: Element, rules: Rules) -> Bool {
+  rules.masked_elements.any(selector => picks(selector, element, rules))
+}
+
+// A child's index, and an offset in it.
+type Spot = (Size, Size)
+
+// If an element is masked, returns the spots of its child elements and its words' characters.
+fn masked_spots(parent: Element, rules: Rules) -> List<Spot> {
+  if not is_masked(parent, rules) { return [] }
+
+  var spots = List<Spot>()
+  for index, node in parent.children {
+    if node is :element(element) and not is_ignored(element, rules) { spots.push((index, 0)) }
+    if node is :text(text) {
+      for (offset, character) in unicode.char_indices(text) {
+        if not is_whitespace(character) { spots.push((index, offset)) }
+      }
+    }
+  }
+
+  spots
+}
+
+fn is_among(spot: Spot, spots: [Spot]) -> Bool {
+  spots.any(each => each <= spot) and spots.any(each => each >= spot)
+}
+
+// Returns the text in an element, with a "w" for each element that's more than formatting.
+fn contents(parent: Element, rules: Rules) -> Text {
+  if not masked_spots(parent, rules).is_empty() { return "w" }
+
   var all = ""
-  for node in nodes {
+  for node in parent.children {
     if node is :text(text) { all.add(text) }
     if node is :element(element) and not is_ignored(element, rules) {
-      all.add(if only_formats(element, rules) { contents(element.children, rules) } else { "w" })
+      all.add(if only_formats(element, rules) { contents(element, rules) } else { "w" })
     }
   }
 
@@ -124,7 +155,7 @@ fn contents(nodes: [Node], rules: Rules) -> Text {
 
 fn only_formats(element: Element, rules: Rules) -> Bool {
   rules.formatting.has(element.name)
-    and (tag_of(element, rules).attributes.is_empty() or contents(element.children, rules) != "")
+    and (tag_of(element, rules).attributes.is_empty() or contents(element, rules) != "")
 }
 
 pub fn describe(style: [Tag]) -> Text {
@@ -155,16 +186,22 @@ fn character_cell(character: Char, offset: Size, context: Context, rules: Rules)
   Cell { text: "_{style};", shape, place, character: ' ', style, icon: context.icon }
 }
 
+fn masked_cell(point: Point, context: Context) -> Cell {
+  style = describe(context.style)
+  place = context.place(point)
+  Cell { text: "masked{style};", shape: "w", place, character: '…', is_masked: true, style }
+}
+
 fn element_cells(element: Element, context: Context, rules: Rules) -> List<Cell> {
   name = element.name
   tag = tag_of(element, rules)
   is_preserving = context.is_preserving or rules.preserving.has(name)
-  is_blank = contents(element.children, rules).chars.all(is_whitespace)
+  is_blank = contents(element, rules).chars.all(is_whitespace)
   if only_formats(element, rules) {
     var inner = Context { ..context, is_preserving }
     if is_blank and not tag.attributes.is_empty() { inner.icon = context.path }
     inner.style.push(tag)
-    return cells(element.children, inner, rules)
+    return cells(element.children, inner, rules, masked_spots(element, rules))
   }
 
   var shapes = ("", "")
@@ -186,6 +223,7 @@ fn element_cells(element: Element, context: Context, rules: Rules) -> List<Cell>
       element.children,
       Context { path: context.path, is_preserving, is_unordered: rules.unordered.has(name) },
       rules,
+      masked_spots(element, rules),
     )
   )
   all.push(Cell { text: "</>", shape: shapes.1, place: context.place(:end), closes: true })
@@ -197,16 +235,19 @@ fn element_cells(element: Element, context: Context, rules: Rules) -> List<Cell>
   all
 }
 
-fn cells(nodes: [Node], outer: Context, rules: Rules) -> List<Cell> {
+fn cells(nodes: [Node], outer: Context, rules: Rules, masked: [Spot] = []) -> List<Cell> {
   var all = List<Cell>()
   for index, node in nodes {
     context = Context { ..outer, path: outer.path + [index] }
     if node is :element(element) and not is_ignored(element, rules) {
-      all.append(element_cells(element, context, rules))
+      if masked.first() == (index, 0) { all.push(masked_cell(:start, context)) }
+      if masked.is_empty() { all.append(element_cells(element, context, rules)) }
     }
 
     if node is :text(text) {
       for (offset, character) in unicode.char_indices(text) {
+        if masked.first() == (index, offset) { all.push(masked_cell(:byte(offset), context)) }
+        if is_among((index, offset), masked) { continue }
         all.push(character_cell(character, offset, context, rules))
       }
     }

@@ -216,3 +216,64 @@ test "an ignored element needs a name or an attribute" {
   expect refusal(ignoring_element(Selector {}))
     == "ignored_elements[0] is refused, since its selector has neither a name nor an attribute"
 }
+
+fn masking_element(name: Str) -> Rules {
+  Rules { ..html_rules(), masked_elements: [Selector { element: name }] }
+}
+
+test "masked contents match any others, but not an element that has none" {
+  rules = masking_element("time")
+  sent = "<p>Sent <time>3 min ago</time>.</p>"
+  expect same(rules, sent, "<p>Sent <time><b>just</b> now</time>.</p>")
+  expect not same(rules, sent, "<p>Sent <time id=1>3 min ago</time>.</p>")
+  expect report(rules, sent, "<p>Sent <time></time>.</p>") == [
+    `text "…" was removed (left: /p[1]/time[1]/text()[1], byte 0; right: the end of /p[1]/time[1])`,
+  ]
+}
+
+test "the whitespace around masked contents is still compared" {
+  rules = masking_element("time")
+  expect same(rules, "<p>Sent<time> today</time></p>", "<p>Sent<time> on Monday</time></p>")
+  expect not same(rules, "<p>Sent<time> today</time></p>", "<p>Sent<time>today</time></p>")
+  expect same(rules, "Sent<time><b> today</b></time>", "Sent<time><b></b></time>")
+}
+
+test "formatting and preserving elements are masked too" {
+  expect same(masking_element("b"), "a<b>x <i>y</i></b>", "a<b>z</b>")
+  expect changes(masking_element("b"), "<b>x</b><b>y</b>", "<b>xy</b>")
+    == [`text <b>"…"</b> was removed`]
+  expect report(masking_element("pre"), "<pre> a  b\n</pre>", "<pre> <br>é\t</pre>")
+    == [`text "\n" became "\t" (left: /pre[1]/text()[1], byte 5; right: /pre[1]/text()[2], byte 2)`]
+}
+
+test "masked contents are located where they begin, after what's ignored" {
+  rules = Rules { ..masking_element("p"), ignored_elements: [Selector { element: "img" }] }
+  expect same(rules, "<p> <img> <!-- --></p>", "<p></p>")
+  expect report(rules, "<p><img>  a</p><p> <b>a</b>b</p>", "<p></p><p></p>") == [
+    `text "…" was removed (left: /p[1]/text()[1], byte 2; right: the end of /p[1])`,
+    `text "…" was removed (left: /p[2]/b[1]; right: the end of /p[2])`,
+  ]
+}
+
+test "selectors see ignored attributes and defaults, and masked contents aren't a real …" {
+  rules = Rules {
+    ..ignoring("data-testid"),
+    masked_elements: [Selector { attribute: "data-testid", value: "clock" }],
+    ignored_elements: [Selector { element: "input", attribute: "type", value: "text" }],
+  }
+
+  clock = "<span data-testid=clock>1</span>"
+  expect same(rules, clock, "<span data-testid=clock>2</span>")
+  expect changes(rules, clock, "<span>…</span>") == [`text "…" became "…"`]
+  expect changes(rules, "{clock}a", "<span>…</span>b")
+    == [`text "…" became "…"`, `text "a" became "b"`]
+  expect same(rules, "<p>a<input></p>", "<p>a</p>")
+  expect not same(rules, "<p>a<input type=url></p>", "<p>a</p>")
+}
+
+test "a refusal says which masked element is wrong, and why" {
+  expect refusal(Rules { masked_elements: [Selector { element: "p", value: "x" }] })
+    == "masked_elements[0] is refused, since its selector has a value but no attribute"
+  expect refusal(Rules { masked_elements: [Selector {}] })
+    == "masked_elements[0] is refused, since its selector has neither a name nor an attribute"
+}
