@@ -3,7 +3,7 @@
 
 import diff
 import ./profile { Tag }
-import ./token { Content, Item, Symbol, symbols }
+import ./token { Content, Item, Symbol, Token }
 
 // A position in each of two lists of items.
 pub data Pair { left: Size, right: Size }
@@ -13,7 +13,15 @@ pub data Pair { left: Size, right: Size }
 type Likeness = identical | name_and_contents | tag | name | contents | same_space | space
 
 // Two items have a likeness if their keys for it are equal.
-data Features { head: Content?, body: List<Symbol> = [] }
+data Features { head: Content?, body: List<read Symbol> = [] }
+
+// The symbols are borrowed, since copying them at each level would take most of a search.
+fn body_of(tokens: [Token]) -> List<read Symbol> {
+  var body = List<read Symbol>()
+  body.reserve(tokens.size)
+  for token in tokens { body.push(token.symbol) }
+  body
+}
 
 // Returns pairs that rise on both sides, and that include `anchors`, which have to rise too.
 pub fn in_order(left: [Item], right: [Item], take anchors: List<Pair> = []) -> List<Pair> {
@@ -107,13 +115,13 @@ fn key_of(item: Item, likeness: Likeness) -> Features? {
   :start(tag) = head else return key_of_text(item, likeness)
   name = Content.start(Tag { name: tag.name })
   match likeness {
-    :identical => Features { head: none, body: symbols(item.tokens) }
-    :name_and_contents => Features { head: name, body: symbols(item.contents()) }
+    :identical => Features { head: none, body: body_of(item.tokens) }
+    :name_and_contents => Features { head: name, body: body_of(item.contents()) }
     :tag => Features { head }
     :name => Features { head: name }
     :contents if not item.contents().is_empty() => Features {
       head: none,
-      body: symbols(item.contents()),
+      body: body_of(item.contents()),
     }
     :contents | :same_space | :space => none
   }
@@ -123,7 +131,7 @@ fn key_of(item: Item, likeness: Likeness) -> Features? {
 fn key_of_text(item: Item, likeness: Likeness) -> Features? {
   match (item.is_space(), likeness) {
     (false, :identical) | (true, :space) => Features { head: item.head().content }
-    (true, :same_space) => Features { head: none, body: symbols(item.tokens) }
+    (true, :same_space) => Features { head: none, body: body_of(item.tokens) }
     else => none
   }
 }
