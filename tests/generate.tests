@@ -42,11 +42,18 @@ pub fn trials(seed: u32, most_edits: Int = 2) -> List<Trial> {
   made
 }
 
-// The same trials, under rules that also ignore and mask.
+// Trials under rules that also ignore and mask.
 pub fn selective_trials(seed: u32, most_edits: Int = 2) -> List<Trial> {
   var rng = random.new(~seed), made = trials(seed, most_edits)
   for edit trial in made {
-    for _ in 0..=rng.below(5) { add_entry(edit trial.rules, edit rng) }
+    for _ in 0..=rng.below(8) { add_entry(edit trial.rules, edit rng) }
+
+    // Most edits aren't to values, so some trials differ in nothing else.
+    if rng.below(3) == 0 {
+      change_values(edit trial.left, 1, edit rng)
+      trial.right = trial.left
+      change_values(edit trial.right, 2, edit rng)
+    }
   }
 
   made
@@ -100,11 +107,11 @@ fn add_attribute_rules(edit rules: Rules, element: Str?, name: Str, edit rng: Rn
 fn add_entry(edit rules: Rules, edit rng: Rng) {
   selector = random_selector(edit rng)
   attribute = SelectedAttribute { selector, name: one_of(name_patterns, edit rng) }
-  match rng.below(6) {
+  match rng.below(9) {
     0 => rules.ignored_attributes.push(attribute)
-    1 => rules.masked_attributes.push(attribute)
-    2 if selector != Selector {} => rules.ignored_elements.push(selector)
-    3 | 4 if selector != Selector {} => rules.masked_elements.push(selector)
+    1 | 2 => rules.masked_attributes.push(attribute)
+    3 if selector != Selector {} => rules.ignored_elements.push(selector)
+    4 | 5 if selector != Selector {} => rules.masked_elements.push(selector)
     else => if rng.choice(rules.sets) is some(set) {
       rules.ignored_words.push(SelectedWord {
         selector: Selector { ..selector, element: set.element else selector.element },
@@ -180,6 +187,14 @@ fn random_element(edit rng: Rng, take children: List<Node>) -> Node {
 fn set_attribute(edit element: Element, edit rng: Rng) {
   name = one_of(attribute_names, edit rng)
   element.attributes[name] = one_of(values, edit rng)
+}
+
+// Sets an attribute on about one in every `odds` elements.
+fn change_values(edit nodes: [Node], odds: Int, edit rng: Rng) {
+  for edit node in nodes {
+    if node is :element(_) and rng.below(odds) == 0 { retype(edit node, edit rng) }
+    if edit node is :element(element) { change_values(edit element.children, odds, edit rng) }
+  }
 }
 
 fn mutate(edit nodes: List<Node>, edit rng: Rng) {

@@ -89,7 +89,7 @@ fn remainder(element: Element, name: Str, written: Str, rules: Rules) -> Text {
   value
 }
 
-fn tag_of(element: Element, rules: Rules) -> Tag {
+pub fn tag_of(element: Element, rules: Rules) -> Tag {
   var tag = Tag { name: element.name }
   for name in element.attributes.keys().sorted() {
     if is_listed(element, name, rules.ignored_attributes, rules) { continue }

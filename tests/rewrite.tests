@@ -3,7 +3,7 @@
 
 import equimark { Element, Node, Profile, Rules, compare }
 import random { Rng }
-import ./generate { inside_out, one_of, trials }
+import ./generate { inside_out, one_of, selective_trials, trials }
 import ./helpers { as_html, is_whitespace, words_in }
 import ./model { default_of, is_set }
 
@@ -205,6 +205,19 @@ test "nor do many rewrites, on both sides" (seed: u32) {
     left = disguised(trial.left, trial.rules, edit rng)
     right = disguised(trial.left, trial.rules, edit rng)
     expect_no_difference(left, right, trial.rules)
+  }
+}
+
+// The other rewrites add or move elements, which a selector may pick.
+test "nor does respelling text or attributes, whatever is ignored or masked" (seed: u32) {
+  var rng = random.new(seed)
+  for trial in selective_trials(seed) {
+    var right = copy trial.left
+    for rewrite in [Rewrite.split_text, :respace, :indent_inside, :state_default, :respell_set] {
+      right = rewritten(right, rewrite, trial.rules, edit rng)
+    }
+
+    expect_no_difference(trial.left, right, trial.rules)
   }
 }
 
