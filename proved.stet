@@ -3,8 +3,8 @@
 import ./equimark { Element, Node, Profile, equivalent }
 import ./src/canonical { keeps_order }
 import ./src/reading {
-  Mark, layout_of, node_is_unseen, preserves, reading, sight, text_is_seen, with_end, with_gap,
-  with_node, with_start, with_text,
+  Mark, ignores, layout_of, masks, node_is_unseen, preserves, reading, sight, text_is_seen,
+  with_end, with_gap, with_node, with_start, with_text,
 }
 
 pub proof fn is_reflexive(a: [Node], profile: Profile) { claim equivalent(a, a, profile) }
@@ -27,6 +27,14 @@ spec fn holds_just(node: Node, name: Str, text: Str) -> Bool {
     and held == text
 }
 
+spec fn is_ignored(node: Node, profile: Profile) -> Bool {
+  node is :element(element) and ignores(profile, element)
+}
+
+spec fn is_masked(node: Node, profile: Profile) -> Bool {
+  node is :element(element) and masks(profile, element)
+}
+
 pub proof fn preserved_text_is_exact(
   a: [Node],
   b: [Node],
@@ -37,6 +45,8 @@ pub proof fn preserved_text_is_exact(
 ) {
   require keeps_order(profile), preserves(profile, name)
   require a.size == 1, holds_just(a[0], name, first), b.size == 1, holds_just(b[0], name, second)
+  require not is_ignored(a[0], profile), not is_ignored(b[0], profile)
+  require not is_masked(a[0], profile), not is_masked(b[0], profile)
 
   claim if equivalent(a, b, profile) returns verdict { not verdict or first == second }
 
@@ -47,7 +57,7 @@ pub proof fn preserved_text_is_exact(
 pub proof fn lone_space_counts(a: [Node], b: [Node], name: Str, profile: Profile) {
   require keeps_order(profile)
   require a is [:text("x"), middle, :text("y")] and holds_just(middle, name, " ")
-  require b is [:text("xy")]
+  require b is [:text("xy")], not is_ignored(a[1], profile)
 
   claim if equivalent(a, b, profile) returns verdict { not verdict }
 
@@ -72,6 +82,7 @@ pub proof fn space_inside_fallback_counts(a: [Node], b: [Node], name: Str, profi
   require keeps_order(profile), layout_of(profile, name) == :fallback
   require a is [:text("x"), spaced] and holds_just(spaced, name, " y")
   require b is [:text("x"), joined] and holds_just(joined, name, "y")
+  require not is_ignored(a[1], profile), not is_ignored(b[1], profile)
 
   claim if equivalent(a, b, profile) returns verdict { not verdict }
 
@@ -117,6 +128,7 @@ proof fn bytes_are_seen(marks: [Mark]) {
 
 proof fn reads_as_written(document: [Node], name: Str, text: Str, profile: Profile) {
   require preserves(profile, name), document.size == 1, holds_just(document[0], name, text)
+  require not is_ignored(document[0], profile), not is_masked(document[0], profile)
 
   claim bytes_in(reading(document, profile, [])) == text.bytes
 

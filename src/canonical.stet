@@ -3,7 +3,7 @@
 import ./flatten { flatten }
 import ./outline { Entry }
 import ./profile { Profile, Tag }
-import ./reading { Mark, all_bytes_are_seen, reading, seen, with_text }
+import ./reading { Mark, all_bytes_are_seen, mask, reading, seen, with_text }
 import ./token {
   Item, Symbol, Token, items_of, marks_of, symbols, tokens_in, with_content, with_elements,
 }

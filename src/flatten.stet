@@ -1,6 +1,6 @@
 // Turns a tree into a flat list of styled words, spaces and tags.
 
-import ./outline { Entry, Open, Origin, Walk, closed, visited, walked }
+import ./outline { Entry, Open, Origin, Walk, closed, visited, walked, with_masked }
 import ./profile { Layout, Profile, Tag }
 import ./reading {
   Mark, Sight, gap_is_seen, is_whitespace, seen, sight, text_is_seen, with_gap, with_start,
@@ -173,6 +173,12 @@ fn Scope.add_masked(
   is_last: Bool,
   edit tokens: List<Token>,
 ) {
+  claim every profile: Profile {
+    marks_of(tokens, profile)
+        == with_masked(marks_of(old tokens, profile), node, is_first, is_last, @is_preserving)
+      and (have_true_roles(tokens, profile) or not have_true_roles(old tokens, profile))
+  }
+
   text: Str = if node is :text(written) { written } else { "" }
   if is_first {
     start = whitespace.words_start(text)

@@ -2,7 +2,10 @@
 // deep tree can't overflow the stack.
 
 import ./profile { Layout, Profile }
-import ./reading { Mark, with_end, with_node, with_nodes, with_start, with_text }
+import ./reading {
+  Mark, has_content, ignores, masked_children, with_children, with_end, with_first_masked,
+  with_last_masked, with_node, with_nodes, with_start, with_text,
+}
 import ./tree { Element, Node }
 import ./whitespace
 
@@ -39,7 +42,9 @@ pub spec fn walked(outline: [Entry], profile: Profile) -> Walk {
 }
 
 pub spec fn visited(walk: Walk, entry: Entry, at: Int, profile: Profile) -> Walk {
-  if entry.fate != :kept { return walk }
+  if entry.fate != :kept {
+    return Walk { ..walk, marks: with_entry(walk.marks, entry, profile, walk.is_preserving()) }
+  }
 
   match entry.node {
     :text(text) => Walk { ..walk, marks: with_text(walk.marks, text, walk.is_preserving()) }
@@ -53,6 +58,30 @@ pub spec fn visited(walk: Walk, entry: Entry, at: Int, profile: Profile) -> Walk
       }
     }
   }
+}
+
+pub spec fn with_entry(
+  marks: [Mark],
+  entry: Entry,
+  profile: Profile,
+  is_preserving: Bool,
+) -> [Mark] {
+  match entry.fate {
+    :kept => with_node(marks, entry.node, profile, is_preserving)
+    :dropped => marks
+    :masked(is_first, is_last) => with_masked(marks, entry.node, is_first, is_last, is_preserving)
+  }
+}
+
+pub spec fn with_masked(
+  marks: [Mark],
+  node: Node,
+  is_first: Bool,
+  is_last: Bool,
+  is_preserving: Bool,
+) -> [Mark] {
+  begun = if is_first { with_first_masked(marks, node, is_preserving) } else { marks }
+  if is_last { with_last_masked(begun, node, is_preserving) } else { begun }
 }
 
 // Reads the end tags of the open elements that are inside `parent`.
@@ -78,26 +107,21 @@ pub fn entries(document: [Node], profile: Profile) -> List<Entry> {
   add_waiting(edit waiting, document, none, none, profile)
   spec whole = with_nodes([], document, profile, false)
   prove finished(walked(found, profile), waiting, profile) == whole by {
-    children_are_read(walked(found, profile), [], document, none, waiting, profile)
+    children_are_read(walked(found, profile), [], document, 0, none, none, waiting, profile)
   }
 
   while waiting.pop() is some(entry) {
     invariant every each in waiting { (each.parent else -1) < found.size }
+    invariant every each in waiting { is_dropped_if_ignored(each, profile) }
     invariant finished(walked(found, profile), waiting, profile) == whole
 
     spec rest = waiting
     if entry.fate == :kept and entry.node is :element(element) {
-      add_waiting(
-        edit waiting,
-        element.children,
-        found.size,
-        masked_stretch(element, profile),
-        profile,
-      )
-    }
-
-    prove finished(walked(found + [entry], profile), waiting, profile) == whole by {
-      visit_keeps_reading(found, entry, rest, waiting, found.size, profile)
+      masked = masked_stretch(element, profile)
+      add_waiting(edit waiting, element.children, found.size, masked, profile)
+      proof opening_keeps_reading(found, entry, element, masked, rest, waiting, found.size, profile)
+    } else {
+      proof leaf_keeps_reading(found, entry, rest, profile)
     }
 
     found.push(entry)
@@ -115,7 +139,7 @@ fn add_waiting(
 ) {
   from nodes
 
-  claim are_stacked(old waiting, nodes, parent, waiting)
+  claim are_stacked(old waiting, nodes, 0, parent, masked, waiting, profile)
 
   for index, node in reverse nodes {
     waiting.push(Entry { node, parent, index, fate: fate_of(node, index, masked, profile) })
@@ -131,15 +155,21 @@ fn fate_of(node: Node, index: Size, masked: Stretch?, profile: Profile) -> Fate 
 }
 
 fn masked_stretch(element: Element, profile: Profile) -> Stretch? {
+  claim bounds(result) == masked_children(element, profile)
+  claim if result is some(stretch) { stretch.first <= stretch.last < element.children.size }
+
   if not profile.masks(element) { return none }
 
-  Stretch {
-    first: try element.children.find_where(child => is_content(child, profile)),
-    last: try element.children.find_last_where(child => is_content(child, profile)),
-  }
+  first = element.children.find_where(child => is_content(child, profile))
+  last = element.children.find_last_where(child => is_content(child, profile))
+  prove first == element.children.find_where(child => has_content(child, profile))
+  prove last == element.children.find_last_where(child => has_content(child, profile))
+  Stretch { first: try first, last: try last }
 }
 
 fn is_content(node: Node, profile: Profile) -> Bool {
+  claim result == has_content(node, profile)
+
   match node {
     :text(text) => not whitespace.is_blank(text)
     :element(element) => not profile.ignores(element)

@@ -116,6 +116,14 @@ pub fn Profile.new(rules: Rules) -> Profile fails ProfileError {
     }
   }
 
+  // It ignores or masks an element exactly when one of the entries for that picks it.
+  claim if succeeds {
+    every element: Element {
+      result.ignores(element) == rules.ignored_elements.any(each => result.picks(each, element))
+        and result.masks(element) == rules.masked_elements.any(each => result.picks(each, element))
+    }
+  }
+
   var profile = Profile {
     unseen_on_spaces: Set.of(rules.unseen_on_spaces),
     preserving: Set.of(rules.preserving),

@@ -2,7 +2,7 @@
 // them. Only claims use this. It works on the caller's tree, and shares no step with the code.
 
 import ./profile { Layout, Profile }
-import ./tree { Node }
+import ./tree { Element, Node }
 
 part proofs/reading
 
@@ -35,14 +35,45 @@ pub spec fn with_node(marks: [Mark], node: Node, profile: Profile, is_preserving
   match node {
     :text(text) => with_text(marks, text, is_preserving)
     :comment(_) => marks
-    :element(element) if profile.ignores(element) => marks
+    :element(element) if ignores(profile, element) => marks
     :element(element) => {
       layout = profile.layout(element.name)
       is_exact = is_preserving or preserves(profile, element.name)
       started = with_start(marks, element.name, layout)
-      with_end(with_nodes(started, element.children, profile, is_exact), layout)
+      masked = masked_children(element, profile)
+      with_end(with_children(started, element.children, masked, profile, is_exact), layout)
     }
   }
+}
+
+// Of the masked children, a reader gets one word, and the whitespace before and after it.
+pub spec fn with_children(
+  marks: [Mark],
+  nodes: [Node],
+  masked: (Int, Int)?,
+  profile: Profile,
+  is_preserving: Bool,
+) -> [Mark] {
+  if masked is some((first, last)) and 0 <= first <= last < nodes.size {
+    before = with_nodes(marks, nodes[..first], profile, is_preserving)
+    begun = with_first_masked(before, nodes[first], is_preserving)
+    ended = with_last_masked(begun, nodes[last], is_preserving)
+    return with_nodes(ended, nodes[last + 1..], profile, is_preserving)
+  }
+
+  with_nodes(marks, nodes, profile, is_preserving)
+}
+
+pub spec fn with_first_masked(marks: [Mark], node: Node, is_preserving: Bool) -> [Mark] {
+  text = text_of(node)
+  start = text.find_where(byte => not is_whitespace(byte)) else text.size
+  with_text(marks, text[..start], is_preserving) + [:byte(mask)]
+}
+
+pub spec fn with_last_masked(marks: [Mark], node: Node, is_preserving: Bool) -> [Mark] {
+  text = text_of(node)
+  last = text.find_last_where(byte => not is_whitespace(byte)) else -1
+  with_text(marks, text[last + 1..], is_preserving)
 }
 
 pub spec fn with_text(marks: [Mark], text: [u8], is_preserving: Bool) -> [Mark] {
@@ -102,6 +133,27 @@ pub spec fn Sight.after(self, mark: Mark, unshown: [Text]) -> Sight {
   }
 }
 
+// The first and last children of a masked element that have a word, or are elements that count.
+pub spec fn masked_children(element: Element, profile: Profile) -> (Int, Int)? {
+  if not masks(profile, element) { return none }
+
+  first = try element.children.find_where(child => has_content(child, profile))
+  last = try element.children.find_last_where(child => has_content(child, profile))
+  (first, last)
+}
+
+pub spec fn has_content(node: Node, profile: Profile) -> Bool {
+  if node is :element(element) { return not ignores(profile, element) }
+
+  text_of(node).any(byte => not is_whitespace(byte))
+}
+
+pub spec fn text_of(node: Node) -> [u8] {
+  if node is :text(text) { text.bytes } else { [] }
+}
+
+pub spec fn ignores(profile: Profile, element: Element) -> Bool { profile.ignores(element) }
+pub spec fn masks(profile: Profile, element: Element) -> Bool { profile.masks(element) }
 pub spec fn layout_of(profile: Profile, name: Str) -> Layout { profile.layout(name) }
 pub spec fn preserves(profile: Profile, name: Str) -> Bool { profile.is_preserving(name) }
 

@@ -12,10 +12,16 @@ pub fn is_blank(text: Str) -> Bool { text.bytes.skip(0, spaces) == text.size }
 pub fn words(text: Str) -> List<Str> { text.split_in(spaces).filter(word => not word.is_empty()) }
 
 // Where the first word starts, or the end of a blank text.
-pub fn words_start(text: Str) -> Size { text.bytes.skip(0, spaces) }
+pub fn words_start(text: Str) -> Size {
+  claim result == (text.bytes.find_where(byte => not is_whitespace(byte)) else text.size)
+
+  text.bytes.skip(0, spaces)
+}
 
 // Where the last word ends, or the start of a blank text.
 pub fn words_end(text: Str) -> Size {
+  claim result - 1 == (text.bytes.find_last_where(byte => not is_whitespace(byte)) else -1)
+
   last = text.bytes.find_last_where(byte => not spaces.has(byte)) else return 0
   last + 1
 }

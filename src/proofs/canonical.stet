@@ -37,10 +37,10 @@ proof fn counted_in_text(marks: [Mark], text: [u8], byte: u8) {
 }
 
 spec fn count_in(token: Token, byte: u8) -> Int {
-  if token.symbol.content is :word(text) | :preserved_space(text) {
-    text.bytes.count_of(byte)
-  } else {
-    0
+  match token.symbol.content {
+    :word(text) | :preserved_space(text) => text.bytes.count_of(byte)
+    :masked if byte == mask => 1
+    else => 0
   }
 }
 

@@ -45,7 +45,51 @@ pub proof fn node_is_unseen(
   :element(element) = node else return
   spec started = with_start(marks, element.name, profile.layout(element.name))
   spec is_exact = is_preserving or preserves(profile, element.name)
-  nodes_are_unseen(started, element.children, profile, is_exact, unshown)
+  spec masked = masked_children(element, profile)
+  children_are_unseen(started, element.children, masked, profile, is_exact, unshown)
+}
+
+proof fn children_are_unseen(
+  marks: [Mark],
+  nodes: [Node],
+  masked: (Int, Int)?,
+  profile: Profile,
+  is_preserving: Bool,
+  unshown: [Text],
+) {
+  claim if sight(marks, unshown).depth > 0 {
+    identical(
+      sight(with_children(marks, nodes, masked, profile, is_preserving), unshown),
+      sight(marks, unshown),
+    )
+  }
+
+  if masked is some((first, last)) and 0 <= first <= last < nodes.size {
+    before = with_nodes(marks, nodes[..first], profile, is_preserving)
+    begun = with_first_masked(before, nodes[first], is_preserving)
+    ended = with_last_masked(begun, nodes[last], is_preserving)
+    nodes_are_unseen(marks, nodes[..first], profile, is_preserving, unshown)
+    masked_is_unseen(before, nodes[first], is_preserving, unshown)
+    masked_is_unseen(begun, nodes[last], is_preserving, unshown)
+    nodes_are_unseen(ended, nodes[last + 1..], profile, is_preserving, unshown)
+  } else {
+    nodes_are_unseen(marks, nodes, profile, is_preserving, unshown)
+  }
+}
+
+proof fn masked_is_unseen(marks: [Mark], node: Node, is_preserving: Bool, unshown: [Text]) {
+  spec before = sight(marks, unshown)
+
+  claim if before.depth > 0 {
+    identical(sight(with_first_masked(marks, node, is_preserving), unshown), before)
+      and identical(sight(with_last_masked(marks, node, is_preserving), unshown), before)
+  }
+
+  text = text_of(node)
+  start = text.find_where(byte => not is_whitespace(byte)) else text.size
+  last = text.find_last_where(byte => not is_whitespace(byte)) else -1
+  text_is_seen(marks, text[..start], is_preserving, unshown)
+  text_is_seen(marks, text[last + 1..], is_preserving, unshown)
 }
 
 proof fn nodes_are_unseen(
