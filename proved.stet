@@ -3,7 +3,7 @@
 import ./equimark { Element, Node, Profile, equivalent }
 import ./src/canonical { keeps_order }
 import ./src/reading {
-  Mark, ignores, layout_of, masks, node_is_unseen, preserves, reading, sight, text_is_seen,
+  Mark, ignores, layout_of, mask, masks, node_is_unseen, preserves, reading, sight, text_is_seen,
   with_end, with_gap, with_node, with_start, with_text,
 }
 
@@ -88,6 +88,37 @@ pub proof fn space_inside_fallback_counts(a: [Node], b: [Node], name: Str, profi
 
   prove reading(a, profile, []).size == 4
   prove reading(b, profile, []).size == 3
+}
+
+pub proof fn space_beside_ignored_counts(a: [Node], b: [Node], profile: Profile) {
+  require keeps_order(profile), a.size == 3, is_ignored(a[1], profile)
+  require a is [:text("x "), _, :text("y")] | [:text("x"), _, :text(" y")]
+  require b is [:text("xy")]
+
+  claim if equivalent(a, b, profile) returns verdict { not verdict }
+
+  prove reading(a, profile, []).size == 4
+  prove reading(b, profile, []).size == 3
+}
+
+// An element that loses its only word is noticed, whether it's masked or not.
+pub proof fn lost_contents_count(a: [Node], b: [Node], name: Str, profile: Profile) {
+  require a.size == 1, holds_just(a[0], name, "x"), not is_ignored(a[0], profile)
+  require b.size == 1, holds_just(b[0], name, "")
+
+  claim if equivalent(a, b, profile) returns verdict { not verdict }
+
+  spec word: u8 = if is_masked(a[0], profile) { mask } else { 'x' }
+  prove reading(a, profile, []).count_of(:byte(word)) == 1
+  prove reading(b, profile, []).count_of(:byte(word)) == 0
+  counts_have_to_match(a, b, word, profile)
+}
+
+proof fn counts_have_to_match(a: [Node], b: [Node], byte: u8, profile: Profile) {
+  require reading(a, profile, []).count_of(:byte(byte))
+    != reading(b, profile, []).count_of(:byte(byte))
+
+  claim if equivalent(a, b, profile) returns verdict { not verdict }
 }
 
 proof fn reads_without_middle(
