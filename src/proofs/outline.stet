@@ -86,7 +86,6 @@ proof fn children_are_read(
 
   top = waiting.size - 1
   next = Walk { ..walk, marks: with_entry(walk.marks, waiting[top], profile, walk.is_preserving()) }
-  prove with_rest(next.marks, nodes, start + 1, masked, profile, walk.is_preserving()) == marks
   children_are_read(next, rest, nodes, start + 1, parent, masked, waiting[..top], profile)
 }
 
@@ -121,9 +120,6 @@ proof fn leaf_keeps_reading(found: [Entry], entry: Entry, rest: [Entry], profile
 
   claim finished(walked(found + [entry], profile), rest, profile)
     == finished(walked(found, profile), rest + [entry], profile)
-
-  next = visited(closed(walked(found, profile), entry.parent), entry, found.size, profile)
-  prove identical(walked(found + [entry], profile), next)
 }
 
 spec fn is_dropped_if_ignored(entry: Entry, profile: Profile) -> Bool {

@@ -68,6 +68,8 @@ proof fn children_are_unseen(
     before = with_nodes(marks, nodes[..first], profile, is_preserving)
     begun = with_first_masked(before, nodes[first], is_preserving)
     ended = with_last_masked(begun, nodes[last], is_preserving)
+
+    // Nothing is seen before the masked children, of them, or after them.
     nodes_are_unseen(marks, nodes[..first], profile, is_preserving, unshown)
     masked_is_unseen(before, nodes[first], is_preserving, unshown)
     masked_is_unseen(begun, nodes[last], is_preserving, unshown)
