@@ -1,6 +1,8 @@
 // Compares documents that are far wider and deeper than a template's output, and times each.
 
-import equimark { Profile, compare, html_rules, parse_html }
+import equimark {
+  Profile, Rules, SelectedAttribute, SelectedWord, Selector, compare, html_rules, parse_html,
+}
 
 fn rows(count: Size, row: fn(Int) -> Text) -> Text { List.filled_by(count, at => row(at)).join("") }
 
@@ -8,9 +10,8 @@ fn nested(name: Str, depth: Size, inside: Str) -> Text {
   "<{name}><p>x</p>".repeat(depth) + inside + "</{name}>".repeat(depth)
 }
 
-fn check(title: Str, left: Str, right: Str, expected: Int) {
-  var rules = html_rules()
-  rules.unordered.push("ul")
+fn check(title: Str, left: Str, right: Str, expected: Int, base: Rules = html_rules()) {
+  rules = Rules { ..base, unordered: ["ul"] }
   started = Clock.monotonic()
   found = compare(parse_html(left), parse_html(right), Profile.new(rules)).size
   Console.print(
@@ -19,6 +20,36 @@ fn check(title: Str, left: Str, right: Str, expected: Int) {
   if found != expected {
     panic("{title}: expected {expected} differences, but found {found}")
   }
+}
+
+fn check_selectors(count: Size) {
+  rules = Rules {
+    ..html_rules(),
+    ignored_attributes: [SelectedAttribute { name: "data-*" }],
+    ignored_words: [
+      SelectedWord { selector: Selector { attribute: "class" }, name: "class", word: "css-*" },
+    ],
+    masked_attributes: [
+      SelectedAttribute { selector: Selector { attribute: "class" }, name: "id*" },
+    ],
+    ignored_elements: [Selector { attribute: "class", value: "debug" }],
+    masked_elements: [Selector { element: "time" }],
+  }
+
+  // Each # is something that changes from run to run.
+  noise = "<time><b>#</b> ago</time><p class='a debug'>#</p>"
+  list = rows(count, at => "<li id=# data-# class='a css-#'>Row {at}. {noise}</li>")
+  wide = "<p class='{rows(count, at => "a{at} css-#{at} ")}' {rows(count, at => "id{at}=# ")}/>"
+  for (title, page) in [
+    ("noisy list", "<ul>{list}</ul>"),
+    ("noisy attributes of one element", wide),
+    ("deep and masked", nested("time", count, "#")),
+    ("deep and ignored", "<div class=debug>{nested("div", count, "#")}</div>"),
+  ] {
+    check(title, page.replace("#", "1") + "a", page.replace("#", "2") + "b", 1, rules)
+  }
+
+  check("every masked value blank", wide, wide.replace("=#", "=''"), count, rules)
 }
 
 fn main() {
@@ -48,4 +79,5 @@ fn main() {
   check("deep and equivalent", nested("div", count, "a"), nested("div", count, " a"), 0)
   check("deep and different", nested("div", 2000, "a"), nested("div", 2000, "b"), 1)
   check("deep and unordered", nested("ul", 1000, "a"), nested("ul", 1000, "b"), 1)
+  check_selectors(count)
 }
