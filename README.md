@@ -40,7 +40,7 @@ That's the demo, which `stet run demo/main.stet` runs. It prints:
 |-|-|
 | `compare(left, right, profile)` | Lists the differences, in the left document's order. |
 | `equivalent(left, right, profile)` | Says whether there are none. |
-| `Profile.new(rules)` | Accepts your `Rules`, or fails with a `ProfileError` if they contradict each other. |
+| `Profile.new(rules)` | Accepts your `Rules`, or fails with a `ProfileError` if they contradict each other or an entry is invalid. |
 | `html_rules()` | Returns rules for HTML with a browser's default styles, for you to add to. |
 | `parse_html(source)` | Reads HTML into a document. It fails with a `ParseError` if an end tag is missing or out of place, so write every one. It doesn't check which elements may hold which, so `<p><div></div></p>` is read as it's written. |
 
@@ -70,8 +70,51 @@ Every field of `Rules` is a list, and starts out empty.
 | `unordered` | Elements whose child elements may trade places. Text stays where it is. |
 | `sets` | Attributes that hold a set of words: `SetAttribute { name: "class" }`. |
 | `defaults` | Values that may be left out: `DefaultAttribute { element: "input", name: "type", value: "text" }`. |
+| `ignored_attributes` | Attributes that count as never written: `SelectedAttribute { name: "data-v-*" }`. |
+| `ignored_words` | Words that a set is compared without: `SelectedWord { name: "class", word: "css-*" }`. |
+| `masked_attributes` | Attributes whose value matches any other masked value, unless it's blank or the default: `SelectedAttribute { name: "nonce" }`. |
+| `ignored_elements` | Elements that count as comments, with all that they hold: `Selector { attribute: "class", value: "debug" }`. The spaces beside one stay. |
+| `masked_elements` | Elements whose contents, from the first word or child element to the last, count as one word that matches only other masked contents: `Selector { element: "time" }`. Their own tags, and the whitespace before and after that stretch, are still compared. |
 
 A set or a default with no `element` applies to all of them. An element that's in none of the first five lists is inline: spaces collapse across its tags, but its nesting has to match. So to ignore the indentation of data, list its elements as blocks. NOTES.md has the finer points.
+
+## Leaving out what changes from run to run
+Ignore what may come and go. Mask what has to be there, whatever it says, such as a form's token and a timestamp:
+
+```stet
+import markup/equimark { Profile, SelectedAttribute, Selector, compare, html_rules, parse_html }
+
+fn page(token: Str, saved: Str) -> Text {
+  "<form><input name=csrf value='{token}'> Saved <time>{saved}</time></form>"
+}
+
+fn main() {
+  var rules = html_rules()
+  csrf = Selector { element: "input", attribute: "name", value: "csrf" }
+  rules.masked_attributes.push(SelectedAttribute { selector: csrf, name: "value" })
+  rules.masked_elements.push(Selector { element: "time" })
+  profile = Profile.new(rules)
+
+  expected = parse_html(page("abc", "3 min ago"))
+  for rendered in [page("xyz", "just now"), page("", "on Monday")] {
+    differences = compare(expected, parse_html(rendered), profile)
+    if differences.is_empty() { Console.print("no differences") }
+    for difference in differences { Console.print("{difference}") }
+  }
+}
+```
+
+`stet run demo/masking.stet` runs that. A new token and time match, and a missing token doesn't:
+
+    no differences
+    attribute value went from "…" to "" (left: /form[1]/input[1]; right: /form[1]/input[1])
+
+A `Selector` picks elements by name, by one attribute, or by both, in the trees as you passed them in.
+- An `attribute` with no `value` has to be written, and not be its default.
+- A `value` has to equal the attribute's, or be one of its words if it's a set. An absent attribute has its default.
+- A `SelectedAttribute` or a `SelectedWord` with no `selector` applies to all elements. An ignored or masked element needs an `element` or an `attribute`.
+
+A `*` at the end of a `SelectedAttribute`'s `name`, or of a `word`, stands for any ending. It isn't special anywhere else. Ignoring comes first, and masking applies to what's left.
 
 ## Differences
 A `Difference` prints as above, and has a `change` and two locations, `left` and `right`.
@@ -81,28 +124,31 @@ A `Difference` prints as above, and has a `change` and two locations, `left` and
 | `:text(left, right)` | Words, spaces or their formatting differ. Each side is a list of `Run { text, style }`, and may be empty. |
 | `:removed(tag)`, `:added(tag)` | Only the left, or only the right, has this element. |
 | `:renamed(left, right)` | An element has the same contents under another name. |
-| `:attribute(name, left, right)` | The values as they were written, or none where one is absent. |
+| `:attribute(name, left, right)` | The values as they were written, or none where one is absent or ignored. |
 | `:formatting(left, right)` | The formatting around an element differs. |
 
-A `Location` refers to the tree that you passed in. It has a `path` of child indexes from 0, an `xpath` for people, and a `point` in that node, which is `:start`, `:byte(offset)` or `:end`. `location.node_in(document)` returns the node. Where one side lacks something, its location is where that would go.
+A masked value or masked contents is shown as `…`, though it doesn't match a real `…`. A `Tag` names its masked attributes in `masked`.
+
+A `Location` refers to the tree that you passed in, and counts its ignored elements. It has a `path` of child indexes from 0, an `xpath` for people, and a `point` in that node, which is `:start`, `:byte(offset)` or `:end`. `location.node_in(document)` returns the node. Where one side lacks something, its location is where that would go. Masked contents are located where they begin.
 
 ## Limits
 - A space just inside `<q>` collapses as in any inline element, so `a <q> b</q>` matches `a <q>b</q>`, despite the quotation mark.
-- Changed unordered children with the same tag are paired in the order that they were written. So if two rows trade places and each gets a new price, the report also says that "Tea" became "Scone". The verdict is right, and a distinct attribute on each row avoids it.
+- Changed unordered children with the same tag are paired in the order that they were written. So if two rows trade places and each gets a new price, the report also says that "Tea" became "Scone". The verdict is right, and a distinct attribute on each row avoids it, unless that's ignored or masked.
 - `parse_html` accepts nesting that a browser would change. So `<a href=1><a href=1>x</a>y</a>` matches `<a href=1>xy</a>`, though a browser wouldn't link the y.
 - Under `html_rules`, a space between two templates, two dialogs or two inputs still counts, even if neither of them is shown.
 
 ## What's proved, and what's tested
-Proved, for the trees and the profile that you pass in, and for calls that return:
+Proved, for the trees and the profile that you pass in, and for calls that return. Words, gaps and whitespace here are those that remain to be compared, where an ignored element is nothing and masked contents are one word that no text has:
 - Equivalence is reflexive, symmetric and transitive under any accepted profile.
 - If the profile lists nothing as `unordered`, equivalent documents have the same words, with gaps in the same places, and the same preserved whitespace, character for character and in the same order. A gap is any run of other whitespace and the tags of blocks or inline blocks. So a space between two words is never lost, whatever it sits in, unless one of those tags also separates them.
 - That holds whichever of the hidden elements and fallbacks a reader doesn't get, chosen by name. One that's left out is neither a word nor a gap, whatever it holds. Any other hidden element is read as a block, and any other fallback as an inline element.
 - If it lists anything as `unordered`, less is proved of the verdict: equivalent documents have as many of each byte in their words and preserved whitespace.
 - You get at least one difference exactly when the documents aren't equivalent. If the search for them ever found none, you'd get the first word, space or tag that differs.
-- An accepted profile has exactly the blocks, inline blocks, formatting, fallbacks, and hidden, preserving and unordered elements that your rules list.
+- An accepted profile has exactly the blocks, inline blocks, formatting, fallbacks, and hidden, preserving and unordered elements that your rules list. It ignores or masks an element exactly when a selector in that list picks it. Which elements a selector picks is only tested.
 
 The proofs stop there. These are only tested, by examples and on random inputs:
 - That other changes are noticed, against a slow model under random profiles. That covers names, attributes, styles, the number of icons, which element holds a text or a gap, a space beside an image or an inline block, and which side of a hidden element a space is on. Under a profile that has `unordered` elements, it also covers the gaps and the order of text.
+- That ignoring and masking hide nothing else. The verdict is checked against the slow model, and against that of documents scrubbed by hand. That covers selectors, ignored attributes and words, masked values, and the order and repeats of entries.
 - That what the profile allows makes no difference. Documents are reindented, their formatting is split, joined and renested, their attributes are respelled, and their unordered children are shuffled.
 - What the differences say and where they point. Each report is checked against both documents, so that nothing is missing, misplaced or left over. Changes are also planted in rewritten documents, and have to be all that's reported.
 - That the search finds a difference by itself whenever there is one.
@@ -112,4 +158,4 @@ The proofs stop there. These are only tested, by examples and on random inputs:
 
 `html_rules` is tested on each element of HTML, and on random pages that lose a space. Nothing has been compared with a browser.
 
-There's no limit on size or depth. Two documents of 2 MB take about half a second, or one to two seconds if they differ 30 levels down. Finding differences, sorting unordered children and nesting unlike formatting take time in proportion to size times depth.
+There's no limit on size or depth. Two documents of 2 MB take about half a second, even if they differ 30 levels down. Finding differences, sorting unordered children and nesting unlike formatting take time in proportion to size times depth.
