@@ -1,9 +1,5 @@
 # Notes
 
-## Open questions
-- Should an ignored word be left out of a set's default too? It is, so if the default is `a b` and `a` is ignored, `class="a b"`, `class=b` and no class all match. Deleting the word from the trees alone would make a default that's written out differ from one that's left out, against rule 4.
-- May a selector's value be a whole set? It may, in any order. So `[class="a b"]` picks `class="b a"` but not `class="a b c"`, and under `html_rules`, `[class=""]` picks the elements with no class.
-
 ## Rules that must always hold
 Rules 2, 3, 4 and 7 are about what remains to be compared, after ignoring and masking.
 
@@ -14,7 +10,7 @@ Rules 2, 3, 4 and 7 are about what remains to be compared, after ignoring and ma
 5. I get at least one difference exactly when the documents aren't equivalent.
 6. Each difference points to the right place in both of the trees that I passed in.
 7. Indenting a head that holds only hidden elements never breaks my test, and a real change to one of those elements always does.
-8. Ignoring and masking hide nothing else. The verdict is the one I'd get without them, had I deleted what's ignored, and put one word that's used nowhere else in place of each masked thing.
+8. Ignoring and masking hide nothing else. The verdict is the one I'd get without them, had I deleted what's ignored, from the defaults too, and put one word that's used nowhere else in place of each masked thing.
 9. Selectors see the trees as I passed them in, and neither the order of entries nor their repeats matter.
 
 ## Other rules
@@ -37,6 +33,8 @@ Rules 2, 3, 4 and 7 are about what remains to be compared, after ignoring and ma
 - An element's own default overrides one for all elements. An empty attribute differs from an absent one, unless its default is empty.
 - A profile is refused if an element is in two of `blocks`, `inline_blocks`, `formatting`, `hidden` and `fallbacks`, is both formatting and unordered, or is unseen on spaces without being formatting, or if an attribute has two different defaults for the same elements.
 - It's also refused if a selector has a value but no attribute, if that of an ignored or masked element has neither a name nor an attribute, if an entry's own attribute name or word is empty, or if an ignored word's attribute isn't a set on all elements or on the one that its selector names. An empty name inside a selector is accepted, and compared as any other is.
+- A selector's value may be a whole set, in any order. So `[class="a b"]` picks `class="b a"` but not `class="a b c"`, and under `html_rules`, `[class=""]` picks the elements with no class.
+- An ignored word is left out of its set's default too. So if the default is `a b` and `a` is ignored, `class="a b"`, `class=b` and no class all match.
 - Ignoring comes before masking. So a set whose words are all ignored is blank and isn't masked, and an element that holds only whitespace, comments and ignored elements has nothing masked.
 - An ignored block leaves no gap, so `a<div class=debug></div>b` then matches `ab`.
 - Any child element can begin or end masked contents, even empty formatting, and the spaces inside it are masked with it.
