@@ -1,7 +1,10 @@
 # Notes
 
+## Open questions
+- Should rules for a name that stands for another still be checked, though no element follows them? They are. So if `x-bold` stands for `b`, listing `x-bold` in `unseen_on_spaces` but not in `formatting` is refused, as it is without the alias.
+
 ## Rules that must always hold
-Rules 2, 3, 4 and 7 are about what remains to be compared, after ignoring and masking.
+Rules 2, 3, 4 and 7 are about what remains to be compared, after ignoring and masking. In all of these notes, an element whose name stands for another is preserving, hidden and so on if that other name is, whatever its own is.
 
 1. It doesn't matter which document I pass first, and two documents that match a third match each other.
 2. Whitespace in a preserving element is compared character for character.
@@ -12,6 +15,8 @@ Rules 2, 3, 4 and 7 are about what remains to be compared, after ignoring and ma
 7. Indenting a head that holds only hidden elements never breaks my test, and a real change to one of those elements always does.
 8. Ignoring and masking hide nothing else. The verdict is the one I'd get without them, had I deleted what's ignored, from the defaults too, and put one word that's used nowhere else in place of each masked thing.
 9. Selectors see the trees as I passed them in, and neither the order of entries nor their repeats matter.
+10. An alias hides no change to a word, and never makes two names match unless one stands for the other or both stand for the same.
+11. Neither the order of aliases nor their repeats matter.
 
 ## Other rules
 - Whitespace is the space, tab, line feed, form feed and carriage return. A no-break space is part of a word.
@@ -42,6 +47,12 @@ Rules 2, 3, 4 and 7 are about what remains to be compared, after ignoring and ma
 - Masked contents that begin with a child element are located at that element's start.
 - A tag in a report, such as a removed element's or a link's around some text, has no ignored attributes or words, just as it has no defaults.
 - The two sides of a difference can read alike, as when one `…` is masked and the other is real, or when a word is ignored on one side only.
+- An element whose name stands for another is compared as though it had that second name, under the rules for it alone. So if `pre` stands for `div`, its spaces collapse.
+- A selector that gives the second name picks that element too, and one that gives the first picks only those written with it. So if `x-time` stands for `time` and only `x-time` is masked, `<x-time>1</x-time>` differs from `<time>1</time>`.
+- Whichever name a selector gives, it goes by the second name's sets and defaults. So an ignored word's attribute has to be a set on the second name, which is the one that its refusal gives.
+- A difference shows the second name, and its locations keep and count the names as written.
+- An alias is refused if either name is empty, if its name stands for itself or for a different name in an earlier entry, or if it stands for a name that stands for another.
+- `parse_html` knows no aliases. So an element that stands for `br` has to be closed, and one that stands for `script` holds markup.
 - Text is reported by whole words, and changes with only a space between them are one difference. A report isn't always the shortest possible.
 - Changed unordered children that have the same tag are paired in the order that they were written.
 - `<q>` is an ordinary inline element, so its quotation marks don't keep a space.
