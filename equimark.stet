@@ -20,6 +20,7 @@ pub type Element = tree.Element
 pub type ParseError = reader.ParseError
 
 pub type Rules = profiles.Rules
+pub type Alias = profiles.Alias
 pub type SetAttribute = profiles.SetAttribute
 pub type DefaultAttribute = profiles.DefaultAttribute
 pub type Selector = selector.Selector

@@ -250,15 +250,16 @@ fn Scope.open(
   profile: Profile,
   edit tokens: List<Token>,
 ) -> Scope {
-  claim result.entry == entry and result.layout == profile.layout(element.name)
-  claim result.is_preserving == (@is_preserving or profile.is_preserving(element.name))
-  claim marks_of(tokens, profile)
-    == with_start(marks_of(old tokens, profile), element.name, result.layout)
+  spec name = profile.meant_name(element.name)
+
+  claim result.entry == entry and result.layout == profile.layout(name)
+  claim result.is_preserving == (@is_preserving or profile.is_preserving(name))
+  claim marks_of(tokens, profile) == with_start(marks_of(old tokens, profile), name, result.layout)
   claim if have_true_roles(old tokens, profile) { have_true_roles(tokens, profile) }
 
   tag = profile.tag(element)
-  layout = profile.layout(element.name)
-  is_preserving = @is_preserving or profile.is_preserving(element.name)
+  layout = profile.layout(tag.name)
+  is_preserving = @is_preserving or profile.is_preserving(tag.name)
   if is_flattened(element, filling, profile) {
     style = styles.inside(@style, tag)
     space_style = if profile.shows_on_spaces(tag) {
@@ -281,6 +282,8 @@ fn Scope.open(
     }
   }
 
+  is_unordered = profile.is_unordered(tag.name)
+
   // An element that may be moved can't let its spaces depend on its neighbors.
   (role, end_role) = tag_roles(layout, filling != :words or @is_unordered)
 
@@ -291,7 +294,7 @@ fn Scope.open(
     origin: Origin { entry, point: :start },
   })
 
-  Scope { entry, layout, is_preserving, is_unordered: profile.is_unordered(element.name), end_role }
+  Scope { entry, layout, is_preserving, is_unordered, end_role }
 }
 
 fn close_up_to(parent: Size?, edit scopes: List<Scope>, edit tokens: List<Token>) {
@@ -344,7 +347,7 @@ table tag_roles(layout: Layout, stands_alone: Bool) -> (Role, Role) {
 
 // An empty formatting element with attributes is likely an icon or an anchor, so it has to stay.
 fn is_flattened(element: Element, filling: Filling, profile: Profile) -> Bool {
-  profile.layout(element.name) == :formatting
+  profile.layout(profile.meant_name(element.name)) == :formatting
     and (filling != :nothing or profile.tag(element).attributes.is_empty())
 }
 

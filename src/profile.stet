@@ -40,7 +40,12 @@ pub data Rules {
   // What one of these holds, from its first word or child element to its last, counts as one word,
   // which matches only other masked contents.
   masked_elements: List<Selector> = [],
+  aliases: List<Alias> = [],
 }
+
+// An element that's written with `name` is compared as though it had the name `stands_for`, and
+// follows the rules for that name in place of any for its own.
+pub data Alias { name: Text, stands_for: Text }
 
 // An attribute whose value is a set of words. With no `element`, it's a set on all of them.
 pub data SetAttribute { element: Text? = none, name: Text }
@@ -74,8 +79,9 @@ pub ProfileError is Shown {
 
 pub type Layout = block | inline_block | inline | formatting | hidden | fallback
 
-// An element's name and the attributes that count, which are sorted by name. Sets are sorted too,
-// and defaults are left out, so two tags mean the same exactly when they're equal.
+// The name that an element is compared by, and the attributes that count, which are sorted by name.
+// Sets are sorted too, and defaults are left out, so two tags mean the same exactly when they're
+// equal.
 pub data Tag {
   name: Text,
   attributes: List<(Text, Text)> = [],
@@ -100,6 +106,7 @@ pub type Profile {
   masked_attributes: List<SelectedAttribute>,
   ignored_elements: List<Selector>,
   masked_elements: List<Selector>,
+  aliases: Map<Text, Text>,
 }
 
 pub fn Profile.new(rules: Rules) -> Profile fails ProfileError {
@@ -135,6 +142,7 @@ pub fn Profile.new(rules: Rules) -> Profile fails ProfileError {
     masked_attributes: rules.masked_attributes,
     ignored_elements: rules.ignored_elements,
     masked_elements: rules.masked_elements,
+    aliases: first_meanings(rules.aliases),
   }
 
   profile.assign(rules.blocks, :block)
@@ -162,11 +170,21 @@ pub fn Profile.new(rules: Rules) -> Profile fails ProfileError {
   profile
 }
 
+// What each name stands for in its first entry.
+fn first_meanings(aliases: [Alias]) -> Map<Text, Text> {
+  var meanings = Map<Text, Text>()
+  for alias in aliases { _ = meanings.get_or_insert(alias.name, alias.stands_for) }
+  meanings
+}
+
 fn check_entries(list: Str, faults: [EntryFault?]) fails ProfileError {
   for index, found in faults {
     if found is some(fault) { fail :invalid_entry(list, index, fault) }
   }
 }
+
+// The name that an element is compared by. The methods that look a rule up by name take this one.
+internal fn Profile.meant_name(self, written: Str) -> Str { @aliases.get(written) else written }
 
 internal fn Profile.layout(self, element: Str) -> Layout { @layouts.get(element) else :inline }
 internal fn Profile.is_preserving(self, element: Str) -> Bool { @preserving.has(element) }
@@ -186,6 +204,7 @@ internal fn Profile.shows_on_spaces(self, tag: Tag) -> Bool {
 }
 
 internal fn Profile.tag(self, element: Element) -> Tag {
+  meant = @meant_name(element.name)
   ignored = @names_for(element, @ignored_attributes)
   ignored_words = @ignored_words.filter(entry => @picks(entry.selector, element))
   maskable = @names_for(element, @masked_attributes)
@@ -193,13 +212,13 @@ internal fn Profile.tag(self, element: Element) -> Tag {
   for name, written in element.attributes {
     if matches_any(name, ignored) { continue }
 
-    is_set = @is_set(element.name, name)
+    is_set = @is_set(meant, name)
     omitted = words_for(name, ignored_words)
     value = normalized(written, is_set, omitted)
 
     // The default loses those words too, or writing it out would differ from leaving it out.
-    is_default = @default_value(element.name, name) is some(usual)
-      and normalized(usual, is_set, omitted) == value
+    is_default =
+      @default_value(meant, name) is some(usual) and normalized(usual, is_set, omitted) == value
     if is_default { continue }
 
     if matches_any(name, maskable) and not whitespace.is_blank(value) {
@@ -212,7 +231,7 @@ internal fn Profile.tag(self, element: Element) -> Tag {
 
   attributes.sort()
   masked.sort()
-  Tag { name: element.name, attributes, masked }
+  Tag { name: meant, attributes, masked }
 }
 
 // An element's attributes as a report gives them.

@@ -144,9 +144,9 @@ fn Report.add_start_tags(edit self, left: Item, right: Item, profile: Profile) {
   left_element = @left.element(entry_of(left))
   right_element = @right.element(entry_of(right))
   var changes = List<Change>()
-  is_renamed = left_element.name != right_element.name
+  is_renamed = tag_of(left).name != tag_of(right).name
   if is_renamed {
-    changes.push(:renamed(left_element.name, right_element.name))
+    changes.push(:renamed(tag_of(left).name, tag_of(right).name))
   }
 
   if tag_of(left) != tag_of(right) {

@@ -2,25 +2,9 @@
 
 import equimark {
   DefaultAttribute, Profile, Rules, SelectedAttribute, SelectedWord, Selector, SetAttribute,
-  compare, equivalent, html_rules, parse_html,
+  html_rules,
 }
-
-fn same(rules: Rules, left: Str, right: Str) -> Bool {
-  equivalent(parse_html(left), parse_html(right), Profile.new(rules))
-}
-
-fn report(rules: Rules, left: Str, right: Str) -> List<Text> {
-  compare(parse_html(left), parse_html(right), Profile.new(rules)).map(each => "{each}")
-}
-
-fn changes(rules: Rules, left: Str, right: Str) -> List<Text> {
-  compare(parse_html(left), parse_html(right), Profile.new(rules)).map(each => "{each.change}")
-}
-
-fn refusal(rules: Rules) -> Text? {
-  _ = Profile.new(rules) catch fault { return "{fault}" }
-  none
-}
+import ./under_rules { changes, refusal, report, same }
 
 fn ignoring(name: Str, take selector: Selector = Selector {}) -> Rules {
   Rules { ..html_rules(), ignored_attributes: [SelectedAttribute { selector, name }] }

@@ -1,0 +1,74 @@
+// Examples of names that stand for others, under the HTML rules.
+
+import equimark { Alias, Rules, SetAttribute, html_rules }
+import ./under_rules { changes, report, same }
+
+fn aliasing(pairs: [(Str, Str)]) -> Rules {
+  Rules { ..html_rules(), aliases: pairs.map(((name, stands_for)) => Alias { name, stands_for }) }
+}
+
+test "there are no aliases to start with" {
+  expect Rules {}.aliases == [] and html_rules().aliases == []
+  expect not same(html_rules(), "<strong>a</strong>", "<b>a</b>")
+}
+
+test "formatting is joined and nested with what stands for it" {
+  rules = aliasing([("strong", "b")])
+  expect same(rules, "<p><strong>a</strong> <b>b</b></p>", "<p><b>a b</b></p>")
+  expect same(rules, "<b><strong>a</strong></b>", "<strong>a</strong>")
+  expect not same(rules, "<strong>a</strong>", "<i>a</i>")
+}
+
+test "a difference gives the second name, and its locations keep the written ones" {
+  rules = aliasing([("strong", "b")])
+  (left, right) = ("/p[1]/strong[1]/text()[1], byte 0", "/p[1]/b[2]/text()[1], byte 0")
+  expect report(
+    rules,
+    "<p><b>Pie</b> or <strong>Tea</strong></p>",
+    "<p><b>Pie</b> or <b>Jam</b></p>",
+  ) == [`text <b>"Tea"</b> became <b>"Jam"</b>` + " (left: {left}; right: {right})"]
+}
+
+test "so does every other kind of difference" {
+  rules = aliasing([("x-card", "div"), ("strong", "b")])
+  expect report(rules, "<x-card>a</x-card>", "<p>a</p>")
+    == ["<div> became <p> (left: /x-card[1]; right: /p[1])"]
+  expect changes(rules, "<x-card/>", "") == ["<div> was removed"]
+  expect changes(rules, "", "<x-card/>") == ["<div> was added"]
+  expect changes(rules, "<strong><img></strong>", "<img>") == ["formatting went from <b> to plain"]
+}
+
+test "several names may stand for one, and their attributes are still compared" {
+  rules = aliasing([("x-card", "div"), ("section", "div")])
+  expect same(rules, "a <x-card> b </x-card> c", "a<section>b</section>c")
+  expect report(rules, "<x-card id=1>a</x-card>", "<div id=2>a</div>")
+    == [`attribute id went from "1" to "2" (left: /x-card[1]; right: /div[1])`]
+}
+
+test "the second name's defaults replace the first's" {
+  submit = "<x-button type=submit> Go </x-button>"
+  expect same(aliasing([("x-button", "button")]), submit, "<button>Go</button>")
+  rules = aliasing([("button", "a")])
+  expect same(rules, "<a>Go</a>", "<button>Go</button>")
+  expect not same(rules, "<a>Go</a>", "<button type=submit>Go</button>")
+}
+
+test "only the second name makes an element unordered" {
+  rules = aliasing([("menu", "ul")])
+  (left, right) = ("<menu><li>Tea</li><li>Jam</li></menu>", "<ul><li>Jam</li><li>Tea</li></ul>")
+  expect same(Rules { ..rules, unordered: ["ul"] }, left, right)
+  expect not same(Rules { ..rules, unordered: ["menu"] }, left, right)
+}
+
+test "only the second name makes an element preserving" {
+  rules = aliasing([("x-code", "listing"), ("pre", "div")])
+  expect not same(rules, "<x-code>a  b</x-code>", "<x-code>a b</x-code>")
+  expect same(rules, "<pre>a  b</pre>", "<pre>a b</pre>")
+}
+
+test "only the second name makes an attribute a set" {
+  element = each("td", "x-cell")
+  var rules = aliasing([("x-cell", "td")])
+  rules.sets.push(SetAttribute { element, name: "headers" })
+  expect same(rules, "<x-cell headers='a b' />", "<x-cell headers='b a' />") == (element == "td")
+}
