@@ -244,12 +244,13 @@ internal fn Profile.reported_attributes(self, element: Element) -> Map<Text, Tex
 }
 
 fn Profile.picks(self, selector: Selector, element: Element) -> Bool {
-  if selector.element is some(name) and name != element.name { return false }
+  meant = @meant_name(element.name)
+  if selector.element is some(name) and name != element.name and name != meant { return false }
 
   attribute = selector.attribute else return true
   written: Str? = element.attributes.get(attribute)
-  usual = @default_value(element.name, attribute)
-  is_set = @is_set(element.name, attribute)
+  usual = @default_value(meant, attribute)
+  is_set = @is_set(meant, attribute)
   value = normalized(written else usual else return false, is_set)
   wanted = selector.value else return usual.map(each => normalized(each, is_set)) != value
   normalized(wanted, is_set) == value or (is_set and whitespace.words(value).has(wanted))
@@ -298,7 +299,7 @@ fn Profile.is_contradicted(self, rule: DefaultAttribute) -> Bool {
 }
 
 fn Profile.word_fault(self, entry: SelectedWord) -> EntryFault? {
-  element = entry.selector.element
+  element: Str? = if entry.selector.element is some(name) { @meant_name(name) } else { none }
   if entry.name.is_empty() { return :empty_name }
   if entry.word.is_empty() { return :empty_word }
   if not @is_set(element, entry.name) { return :not_a_set(element, entry.name) }

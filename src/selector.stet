@@ -2,6 +2,7 @@
 
 // Picks elements by name, by one attribute, or by both. With neither, it picks all of them.
 pub data Selector {
+  // The name that an element is written with, or the one that it stands for.
   element: Text? = none,
   // With no `value`, this has to be written, and not be its default.
   attribute: Text? = none,

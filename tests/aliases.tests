@@ -1,7 +1,9 @@
 // Examples of names that stand for others, under the HTML rules.
 
-import equimark { Alias, Rules, SetAttribute, html_rules }
-import ./under_rules { changes, report, same }
+import equimark {
+  Alias, Rules, SelectedAttribute, SelectedWord, Selector, SetAttribute, html_rules,
+}
+import ./under_rules { changes, refusal, report, same }
 
 fn aliasing(pairs: [(Str, Str)]) -> Rules {
   Rules { ..html_rules(), aliases: pairs.map(((name, stands_for)) => Alias { name, stands_for }) }
@@ -71,4 +73,44 @@ test "only the second name makes an attribute a set" {
   var rules = aliasing([("x-cell", "td")])
   rules.sets.push(SetAttribute { element, name: "headers" })
   expect same(rules, "<x-cell headers='a b' />", "<x-cell headers='b a' />") == (element == "td")
+}
+
+test "a selector with the second name picks both, and one with the first picks only that" {
+  var rules = aliasing([("x-time", "time"), ("x-date", "time")])
+  rules.masked_elements = [Selector { element: "time" }]
+  expect same(rules, "<x-time>1</x-time>", "<time>2</time>")
+
+  rules.masked_elements = [Selector { element: "x-time" }]
+  expect same(rules, "<x-time>1</x-time>", "<x-time>2</x-time>")
+  expect not same(rules, "<time>1</time>", each("<time>2</time>", "<x-time>1</x-time>"))
+  expect not same(rules, "<x-date>1</x-date>", "<x-date>2</x-date>")
+}
+
+test "a selector with either name goes by the second's defaults" {
+  var rules = aliasing([("button", "input")])
+  element = each("button", "input")
+  rules.ignored_elements = [Selector { element, attribute: "type", value: "text" }]
+  expect same(rules, "<button/>", "")
+
+  rules.ignored_elements = [Selector { element, attribute: "type", value: "submit" }]
+  expect not same(rules, "<button/>", "")
+}
+
+test "an attribute that's ignored under one name only is reported, with no renaming" {
+  var rules = aliasing([("x-card", "div")])
+  selector = Selector { element: "x-card" }
+  rules.ignored_attributes.push(SelectedAttribute { selector, name: "id" })
+  expect changes(rules, "<x-card id=1 />", "<div id=1 />")
+    == [`attribute id went from unset to "1"`]
+}
+
+test "an ignored word has to be of a set on the second name" {
+  var rules = aliasing([("x-cell", "td")])
+  selector = Selector { element: each("x-cell", "td") }
+  rules.ignored_words.push(SelectedWord { selector, name: "headers", word: "x" })
+  rules.sets = [SetAttribute { element: "td", name: "headers" }]
+  expect same(rules, "<x-cell headers='x y' />", "<td headers=y />")
+
+  rules.sets = [SetAttribute { element: "x-cell", name: "headers" }]
+  expect refusal(rules) == "ignored_words[0] is refused, since headers isn't a set on <td>"
 }
