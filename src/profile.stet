@@ -162,6 +162,7 @@ pub fn Profile.new(rules: Rules) -> Profile fails ProfileError {
     if profile.is_contradicted(rule) { fail :conflicting_defaults(rule.element, rule.name) }
   }
 
+  check_entries("aliases", rules.aliases.map(alias => profile.alias_fault(alias)))
   check_entries("ignored_attributes", rules.ignored_attributes.map(entry => entry.fault()))
   check_entries("ignored_words", rules.ignored_words.map(entry => profile.word_fault(entry)))
   check_entries("masked_attributes", rules.masked_attributes.map(entry => entry.fault()))
@@ -296,6 +297,19 @@ fn Profile.is_contradicted(self, rule: DefaultAttribute) -> Bool {
   @defaults[rule.name].any(
     other => other.element == rule.element and normalized(other.value, is_set) != value
   )
+}
+
+fn Profile.alias_fault(self, alias: Alias) -> EntryFault? {
+  Alias { name, stands_for } = alias
+  if name.is_empty() { return :empty_element_name }
+  if stands_for.is_empty() { return :stands_for_nothing(name) }
+  if stands_for == name { return :stands_for_itself(name) }
+
+  first = @meant_name(name)
+  if first != stands_for { return :stands_for_two(name, first, stands_for) }
+
+  further = @meant_name(stands_for)
+  if further != stands_for { :stands_for_alias(name, stands_for, further) } else { none }
 }
 
 fn Profile.word_fault(self, entry: SelectedWord) -> EntryFault? {

@@ -1,4 +1,4 @@
-// The entries that say what to ignore or mask.
+// The entries that say what to ignore or mask, and why one of those or an alias is refused.
 
 // Picks elements by name, by one attribute, or by both. With neither, it picks all of them.
 pub data Selector {
@@ -22,6 +22,11 @@ pub type EntryFault =
   | empty_name
   | empty_word
   | not_a_set(element: Text?, attribute: Text)
+  | empty_element_name
+  | stands_for_nothing(name: Text)
+  | stands_for_itself(name: Text)
+  | stands_for_two(name: Text, first: Text, second: Text)
+  | stands_for_alias(name: Text, alias: Text, further: Text)
 
 pub EntryFault is Shown {
   fn text(self) -> Text {
@@ -32,6 +37,12 @@ pub EntryFault is Shown {
       :empty_word => "its word is empty"
       :not_a_set(none, attribute) => "{attribute} isn't a set on all elements"
       :not_a_set(some(element), attribute) => "{attribute} isn't a set on <{element}>"
+      :empty_element_name => "its element name is empty"
+      :stands_for_nothing(name) => "<{name}> stands for an empty name"
+      :stands_for_itself(name) => "<{name}> stands for itself"
+      :stands_for_two(name, first, second) => "<{name}> stands for both <{first}> and <{second}>"
+      :stands_for_alias(name, alias, further) =>
+        "<{name}> stands for <{alias}>, which stands for <{further}>"
     }
   }
 }

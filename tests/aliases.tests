@@ -114,3 +114,30 @@ test "an ignored word has to be of a set on the second name" {
   rules.sets = [SetAttribute { element: "x-cell", name: "headers" }]
   expect refusal(rules) == "ignored_words[0] is refused, since headers isn't a set on <td>"
 }
+
+test "a refusal says which alias is wrong, and why" {
+  chain = "<x-bold> stands for <strong>, which stands for <b>"
+  for (rules, index, reason) in [
+    (aliasing([("", "b")]), 0, "its element name is empty"),
+    (aliasing([("b", "")]), 0, "<b> stands for an empty name"),
+    (aliasing([("b", "b")]), 0, "<b> stands for itself"),
+    (aliasing([("strong", "b"), ("b", "b")]), 1, "<b> stands for itself"),
+    (aliasing([("strong", "b"), ("strong", "i")]), 1, "<strong> stands for both <b> and <i>"),
+    (aliasing([("x-bold", "strong"), ("strong", "b")]), 0, chain),
+    (aliasing([("strong", "b"), ("x-bold", "strong")]), 1, chain),
+    (aliasing([("i", "em"), ("em", "i")]), 0, "<i> stands for <em>, which stands for <i>"),
+  ] {
+    expect refusal(rules) == "aliases[{index}] is refused, since {reason}"
+  }
+}
+
+test "an alias may be repeated" {
+  expect same(aliasing([("strong", "b"), ("strong", "b")]), "<strong>a</strong>", "<b>a</b>")
+}
+
+test "rules for the first name are still checked, but not against those for the second" {
+  var rules = Rules { ..aliasing([("section", "b")]), unordered: ["section"] }
+  expect refusal(rules) is none
+  rules.unseen_on_spaces.push("section")
+  expect refusal(rules) == "<section> is in unseen_on_spaces, but not in formatting"
+}

@@ -1,6 +1,6 @@
 // A profile is refused exactly when NOTES.md says, and for a reason that's true.
 
-import equimark { DefaultAttribute, Profile, ProfileError, Rules, SetAttribute }
+import equimark { Alias, DefaultAttribute, EntryFault, Profile, ProfileError, Rules, SetAttribute }
 import random { Rng }
 import ./generate { one_of }
 import ./model { value_of }
@@ -68,5 +68,43 @@ test "rules are refused for a fault that they have, and are otherwise accepted" 
     }
 
     expect faults(rules) == []
+  }
+}
+
+fn alias_faults(alias: Alias, all: [Alias]) -> List<EntryFault> {
+  Alias { name, stands_for } = alias
+  var found = List<EntryFault>()
+  if name == "" { found.push(:empty_element_name) }
+  if stands_for == "" { found.push(:stands_for_nothing(name)) }
+  if name == stands_for { found.push(:stands_for_itself(name)) }
+  for other in all.filter(each => each.stands_for != stands_for) {
+    if other.name == name {
+      found.push(:stands_for_two(name, other.stands_for, stands_for))
+    }
+
+    if other.name == stands_for {
+      found.push(:stands_for_alias(name, stands_for, other.stands_for))
+    }
+  }
+
+  found
+}
+
+test "so are aliases" (seed: u32) {
+  names: List<Text> = ["", "p", "q", "r", "s", "t"]
+  var rng = random.new(seed)
+  for _ in 0..40 {
+    var aliases = List<Alias>()
+    for _ in 0..=rng.below(4) {
+      aliases.push(Alias { name: one_of(names, edit rng), stands_for: one_of(names, edit rng) })
+    }
+
+    _ = Profile.new(Rules { aliases }) catch refusal {
+      expect refusal is :invalid_entry("aliases", index, fault)
+        and alias_faults(aliases[index], aliases).has(fault)
+      continue
+    }
+
+    expect aliases.flat_map(alias => alias_faults(alias, aliases)) == []
   }
 }
