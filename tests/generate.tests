@@ -1,9 +1,11 @@
 // Random documents, and small edits that may or may not change what they mean.
 
 import equimark {
-  DefaultAttribute, Element, Node, Rules, SelectedAttribute, SelectedWord, Selector, SetAttribute,
+  Alias, DefaultAttribute, Element, Node, Rules, SelectedAttribute, SelectedWord, Selector,
+  SetAttribute,
 }
 import random { Rng }
+import ./helpers { meant }
 
 const names: List<Text> = ["p", "q", "r", "s"]
 const texts: List<Text> = ["", " ", " ", "\n\t", "a", "é", "a ", " a", " a  é "]
@@ -59,8 +61,33 @@ pub fn selective_trials(seed: u32, most_edits: Int = 2) -> List<Trial> {
   made
 }
 
+// The same trials with some aliases, which the right documents use differently from the left.
+pub fn with_aliases(take made: List<Trial>, seed: u32) -> List<Trial> {
+  var rng = random.new(seed +% 1)
+  for edit trial in made {
+    add_aliases(edit trial.rules, edit rng)
+    trial.right = with_synonyms(trial.right, trial.rules, edit rng)
+  }
+
+  made
+}
+
 pub fn all_trials(seed: u32, most_edits: Int = 2) -> List<Trial> {
-  trials(seed, most_edits) + selective_trials(seed, most_edits)
+  unaliased = trials(seed, most_edits) + selective_trials(seed, most_edits)
+  unaliased + with_aliases(unaliased, seed)
+}
+
+// Gives each element any name that means what its own does.
+pub fn with_synonyms(take nodes: List<Node>, rules: Rules, edit rng: Rng) -> List<Node> {
+  for edit node in nodes {
+    if edit node is :element(element) {
+      synonyms = names.filter(name => meant(name, rules) == meant(element.name, rules))
+      element.name = one_of(synonyms, edit rng)
+      element.children = with_synonyms(element.children, rules, edit rng)
+    }
+  }
+
+  nodes
 }
 
 pub fn one_of<T: Copy>(choices: [T], edit rng: Rng) -> T { choices[rng.below(choices.size)] }
@@ -118,6 +145,20 @@ fn add_entry(edit rules: Rules, edit rng: Rng) {
         name: set.name,
         word: one_of(word_patterns, edit rng),
       })
+    }
+  }
+}
+
+fn add_aliases(edit rules: Rules, edit rng: Rng) {
+  shuffled = rng.sample(names, names.size)
+  count = 1 + rng.below(names.size - 1)
+  for name in shuffled[..count] {
+    stands_for = one_of(shuffled[count..], edit rng)
+    rules.aliases.push(Alias { name, stands_for })
+
+    // An ignored word has to stay a word of a set.
+    for entry in rules.ignored_words.filter(each => each.selector.element == name) {
+      rules.sets.push(SetAttribute { element: stands_for, name: entry.name })
     }
   }
 }

@@ -19,6 +19,10 @@ pub fn same(left: Str, right: Str) -> Bool {
   equivalent(parse_html(left), parse_html(right), sample_profile())
 }
 
+pub fn meant(name: Str, rules: Rules) -> Text {
+  rules.aliases.first_where(alias => alias.name == name)?.stands_for else name
+}
+
 pub fn is_whitespace(character: Char) -> Bool { character is ' ' | '\t' | '\n' | '\u{c}' | '\r' }
 
 pub fn words_in(text: Str) -> List<Text> {

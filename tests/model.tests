@@ -5,7 +5,7 @@ import equimark {
 }
 import unicode
 import ./generate { all_trials, trials }
-import ./helpers { is_whitespace, words_in }
+import ./helpers { is_whitespace, meant, words_in }
 
 pub data Place { path: List<Size>, point: Point }
 
@@ -58,16 +58,16 @@ pub fn value_of(element: Str, name: Str, written: Str, rules: Rules) -> Text {
 }
 
 fn picks(selector: Selector, element: Element, rules: Rules) -> Bool {
-  if (selector.element else element.name) != element.name { return false }
+  kind = meant(element.name, rules)
+  if not [element.name, kind].has(selector.element else kind) { return false }
 
   name = selector.attribute else return true
-  usual =
-    default_of(element.name, name, rules).map(each => value_of(element.name, name, each, rules))
-  written = element.attributes.get(name).map(each => value_of(element.name, name, each, rules))
+  usual = default_of(kind, name, rules).map(each => value_of(kind, name, each, rules))
+  written = element.attributes.get(name).map(each => value_of(kind, name, each, rules))
   wanted = selector.value else return written is not none and written != usual
   value = written else usual else return false
-  value == value_of(element.name, name, wanted, rules)
-    or (is_set(element.name, name, rules) and words_in(value).has(wanted))
+  value == value_of(kind, name, wanted, rules)
+    or (is_set(kind, name, rules) and words_in(value).has(wanted))
 }
 
 fn fits(pattern: Str, text: Str) -> Bool {
@@ -79,7 +79,7 @@ pub fn is_listed(element: Element, name: Str, entries: [SelectedAttribute], rule
 }
 
 fn remainder(element: Element, name: Str, written: Str, rules: Rules) -> Text {
-  var value = value_of(element.name, name, written, rules)
+  var value = value_of(meant(element.name, rules), name, written, rules)
   for entry in rules.ignored_words {
     if entry.name == name and picks(entry.selector, element, rules) {
       value = words_in(value).filter(word => not fits(entry.word, word)).join(" ")
@@ -90,12 +90,12 @@ fn remainder(element: Element, name: Str, written: Str, rules: Rules) -> Text {
 }
 
 pub fn tag_of(element: Element, rules: Rules) -> Tag {
-  var tag = Tag { name: element.name }
+  var tag = Tag { name: meant(element.name, rules) }
   for name in element.attributes.keys().sorted() {
     if is_listed(element, name, rules.ignored_attributes, rules) { continue }
 
     value = remainder(element, name, element.attributes[name], rules)
-    usual = default_of(element.name, name, rules)
+    usual = default_of(tag.name, name, rules)
     if usual.map(written => remainder(element, name, written, rules)) != value {
       is_masked = words_in(value) != [] and is_listed(element, name, rules.masked_attributes, rules)
       tag.attributes.push((name, if is_masked { "…" } else { value }))
@@ -154,7 +154,7 @@ fn contents(parent: Element, rules: Rules) -> Text {
 }
 
 fn only_formats(element: Element, rules: Rules) -> Bool {
-  rules.formatting.has(element.name)
+  rules.formatting.has(meant(element.name, rules))
     and (tag_of(element, rules).attributes.is_empty() or contents(element, rules) != "")
 }
 
@@ -193,7 +193,7 @@ fn masked_cell(point: Point, context: Context) -> Cell {
 }
 
 fn element_cells(element: Element, context: Context, rules: Rules) -> List<Cell> {
-  name = element.name
+  name = meant(element.name, rules)
   tag = tag_of(element, rules)
   is_preserving = context.is_preserving or rules.preserving.has(name)
   is_blank = contents(element, rules).chars.all(is_whitespace)

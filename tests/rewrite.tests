@@ -3,7 +3,9 @@
 
 import equimark { Element, Node, Profile, Rules, compare }
 import random { Rng }
-import ./generate { inside_out, one_of, selective_trials, trials }
+import ./generate {
+  Trial, inside_out, one_of, selective_trials, trials, with_aliases, with_synonyms,
+}
 import ./helpers { as_html, is_whitespace, words_in }
 import ./model { default_of, is_set }
 
@@ -218,6 +220,13 @@ test "nor does respelling text or attributes, whatever is ignored or masked" (se
     }
 
     expect_no_difference(trial.left, right, trial.rules)
+  }
+}
+
+test "nor does writing one name for another that means the same" (seed: u32) {
+  var rng = random.new(seed)
+  for Trial { rules, left, .. } in with_aliases(trials(seed), seed) {
+    expect_no_difference(left, with_synonyms(left, rules, edit rng), rules)
   }
 }
 
