@@ -1,9 +1,11 @@
 // What must never happen, checked on the original trees under random profiles.
 
-import equimark { Change, Location, Node, Profile, Rules, Run, compare, equivalent }
+import equimark {
+  Alias, Change, Location, Node, Profile, Rules, Run, compare, equivalent, parse_html,
+}
 import random { Rng }
-import ./generate { trials }
-import ./helpers { is_whitespace, words_in }
+import ./generate { trials, with_aliases }
+import ./helpers { is_whitespace, meant, words_in }
 
 fn spelled_out(character: Char) -> Text {
   if is_whitespace(character) { "[{Int(character)}]" } else { "{character}" }
@@ -18,9 +20,9 @@ fn visible_text(nodes: [Node], rules: Rules, unshown: [Text], is_preserving: Boo
       :text(text) if is_preserving => all.add(text.chars.map(spelled_out).join(""))
       :text(text) => all.add(text)
       :comment(_) => {}
-      :element(element) if unshown.has(element.name) => {}
+      :element(element) if unshown.has(meant(element.name, rules)) => {}
       :element(element) => {
-        name = element.name
+        name = meant(element.name, rules)
         is_exact = is_preserving or rules.preserving.has(name)
         inside = visible_text(element.children, rules, unshown, is_exact)
         all.add(
@@ -44,12 +46,29 @@ fn subsets(names: [Text]) -> List<List<Text>> {
 }
 
 test "equivalent documents have the same words and the same preserved whitespace" (seed: u32) {
-  for trial in trials(seed) {
+  for trial in trials(seed) + with_aliases(trials(seed), seed) {
     rules = Rules { ..trial.rules, unordered: [] }
     if equivalent(trial.left, trial.right, Profile.new(rules)) {
       for unshown in subsets(rules.hidden + rules.fallbacks) {
         expect words_in(visible_text(trial.left, rules, unshown))
           == words_in(visible_text(trial.right, rules, unshown))
+      }
+    }
+  }
+}
+
+test "two names match only if one stands for the other, or both for the same" (seed: u32) {
+  names = ["p", "q", "r", "s"]
+  for trial in with_aliases(trials(seed), seed) {
+    aliases = trial.rules.aliases
+    profile = Profile.new(trial.rules)
+    for a in names {
+      for b in names {
+        are_linked = aliases.has(Alias { name: a, stands_for: b })
+          or aliases.has(Alias { name: b, stands_for: a })
+          or aliases.any(each => each.name == a and aliases.has(Alias { ..each, name: b }))
+        expect equivalent(parse_html("<{a}>x</{a}>"), parse_html("<{b}>x</{b}>"), profile)
+          == (a == b or are_linked)
       }
     }
   }

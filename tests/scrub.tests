@@ -1,9 +1,9 @@
-// Ignoring and masking hide nothing else. Documents that are scrubbed by hand get the same verdict
-// with no entries at all.
+// Ignoring, masking and aliases hide nothing else. Documents that are scrubbed and renamed by hand
+// get the same verdict with no entries at all.
 
-import equimark { Element, Node, Profile, Rules, compare, equivalent }
-import ./generate { Trial, selective_trials }
-import ./helpers { words_in }
+import equimark { Difference, Element, Node, Profile, Rules, compare, equivalent }
+import ./generate { Trial, all_trials, selective_trials, trials, with_aliases }
+import ./helpers { meant, words_in }
 import ./model { is_ignored, is_masked, tag_of }
 
 // No generated document has this word.
@@ -22,7 +22,7 @@ fn scrubbed_element(element: Element, rules: Rules) -> Element {
   var attributes = Map.of_pairs(tag.attributes), children = scrubbed(element.children, rules)
   for name in tag.masked { attributes[name] = unused }
   if is_masked(element, rules) { children = [:text(as_one_word(children))] }
-  Element { name: element.name, attributes, children }
+  Element { name: tag.name, attributes, children }
 }
 
 fn as_one_word(nodes: [Node]) -> Text {
@@ -46,6 +46,7 @@ fn without_entries(rules: Rules) -> Rules {
     masked_attributes: [],
     ignored_elements: [],
     masked_elements: [],
+    aliases: [],
   }
 }
 
@@ -54,17 +55,45 @@ fn verdict(trial: Trial, rules: Rules) -> Bool {
 }
 
 test "the verdict is that of documents scrubbed by hand" (seed: u32) {
-  for trial in selective_trials(seed) {
+  for trial in all_trials(seed) {
     (left, right) = (scrubbed(trial.left, trial.rules), scrubbed(trial.right, trial.rules))
     expect verdict(trial, trial.rules)
       == equivalent(left, right, Profile.new(without_entries(trial.rules)))
   }
 }
 
+fn renamed(take nodes: List<Node>, rules: Rules) -> List<Node> {
+  for edit node in nodes {
+    if edit node is :element(element) {
+      element.name = meant(element.name, rules)
+      element.children = renamed(element.children, rules)
+    }
+  }
+
+  nodes
+}
+
+fn without_xpaths(take report: List<Difference>) -> List<Difference> {
+  for edit found in report {
+    found.left.xpath = ""
+    found.right.xpath = ""
+  }
+
+  report
+}
+
+test "but for its XPaths, the report is that of documents renamed by hand" (seed: u32) {
+  for Trial { rules, left, right } in with_aliases(trials(seed, most_edits: 8), seed) {
+    unaliased = Profile.new(without_entries(rules))
+    by_hand = compare(renamed(left, rules), renamed(right, rules), unaliased)
+    expect without_xpaths(compare(left, right, Profile.new(rules))) == without_xpaths(by_hand)
+  }
+}
+
 fn back_and_forth<T: Copy>(entries: [T]) -> List<T> { entries.reversed() + entries }
 
 test "neither the order of entries nor their repeats change a report" (seed: u32) {
-  for Trial { rules, left, right } in selective_trials(seed, most_edits: 8) {
+  for Trial { rules, left, right } in all_trials(seed, most_edits: 8) {
     repeated = Rules {
       ..rules,
       ignored_attributes: back_and_forth(rules.ignored_attributes),
@@ -72,6 +101,7 @@ test "neither the order of entries nor their repeats change a report" (seed: u32
       masked_attributes: back_and_forth(rules.masked_attributes),
       ignored_elements: back_and_forth(rules.ignored_elements),
       masked_elements: back_and_forth(rules.masked_elements),
+      aliases: back_and_forth(rules.aliases),
     }
 
     expect compare(left, right, Profile.new(repeated)) == compare(left, right, Profile.new(rules))
@@ -95,4 +125,12 @@ test "each list changes the verdict of some trials" {
   }
 
   expect changed.filter(count => count < 10) == []
+}
+
+test "aliases change the verdict of some trials, in both directions" {
+  drawn = with_aliases(List.filled_by(25, seed => trials(u32(seed))).flat_map(each => each), 0)
+  verdicts =
+    drawn.map(trial => (verdict(trial, without_entries(trial.rules)), verdict(trial, trial.rules)))
+  expect verdicts.count(pair => pair == (false, true)) >= 10
+  expect verdicts.count(pair => pair == (true, false)) >= 1
 }
