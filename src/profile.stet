@@ -245,16 +245,21 @@ internal fn Profile.reported_attributes(self, element: Element) -> Map<Text, Tex
 }
 
 fn Profile.picks(self, selector: Selector, element: Element) -> Bool {
-  meant = @meant_name(element.name)
-  if selector.element is some(name) and name != element.name and name != meant { return false }
+  if selector.element is some(name) and not @goes_by(element, name) { return false }
 
   attribute = selector.attribute else return true
+  meant = @meant_name(element.name)
   written: Str? = element.attributes.get(attribute)
   usual = @default_value(meant, attribute)
   is_set = @is_set(meant, attribute)
   value = normalized(written else usual else return false, is_set)
   wanted = selector.value else return usual.map(each => normalized(each, is_set)) != value
   normalized(wanted, is_set) == value or (is_set and whitespace.words(value).has(wanted))
+}
+
+// This runs for each selector on each element, so it skips the lookup if there are no aliases.
+fn Profile.goes_by(self, element: Element, name: Str) -> Bool {
+  name == element.name or (not @aliases.is_empty() and name == @meant_name(element.name))
 }
 
 // The attribute names in the entries that pick an element.
