@@ -3,8 +3,8 @@
 import ./equimark { Element, Node, Profile, equivalent }
 import ./src/canonical { keeps_order }
 import ./src/reading {
-  Mark, ignores, layout_of, mask, masks, node_is_unseen, preserves, reading, sight, text_is_seen,
-  with_end, with_gap, with_node, with_start, with_text,
+  Mark, ignores, layout_of, mask, masks, meant, node_is_unseen, preserves, reading, sight,
+  text_is_seen, with_end, with_gap, with_node, with_start, with_text,
 }
 
 pub proof fn is_reflexive(a: [Node], profile: Profile) { claim equivalent(a, a, profile) }
@@ -73,7 +73,7 @@ pub proof fn space_beside_unshown_counts(a: [Node], b: [Node], middle: Element, 
 
   claim if equivalent(a, b, profile) returns verdict { not verdict }
 
-  spec unshown = [middle.name]
+  spec unshown: List<Text> = [meant(profile, middle.name)]
   reads_without_middle(a, middle, unshown, profile)
   reads_without_middle(b, middle, unshown, profile)
 }
@@ -127,7 +127,8 @@ proof fn reads_without_middle(
   unshown: [Text],
   profile: Profile,
 ) {
-  require unshown.has(middle.name), layout_of(profile, middle.name) is :hidden | :fallback
+  require unshown.has(meant(profile, middle.name)),
+    layout_of(profile, middle.name) is :hidden | :fallback
   require document.size == 3, identical(document[1], :element(middle))
 
   claim if document is [:text(first), _, :text(last)] {
@@ -165,7 +166,7 @@ proof fn reads_as_written(document: [Node], name: Str, text: Str, profile: Profi
 
   :element(element) = document[0] else return
   spec layout = layout_of(profile, name)
-  spec started = with_start([], element.name, layout)
+  spec started = with_start([], meant(profile, element.name), layout)
   spec marks = with_end(with_text(started, text, true), layout)
   preserved_bytes(started, text)
   prove with_node([], document[0], profile, false) == marks

@@ -50,11 +50,12 @@ pub spec fn visited(walk: Walk, entry: Entry, at: Int, profile: Profile) -> Walk
     :text(text) => Walk { ..walk, marks: with_text(walk.marks, text, walk.is_preserving()) }
     :comment(_) => walk
     :element(element) => {
-      layout = profile.layout(element.name)
-      is_preserving = walk.is_preserving() or profile.is_preserving(element.name)
+      name = profile.meant_name(element.name)
+      layout = profile.layout(name)
+      is_preserving = walk.is_preserving() or profile.is_preserving(name)
       Walk {
         open: walk.open + [Open { entry: at, layout, is_preserving }],
-        marks: with_start(walk.marks, element.name, layout),
+        marks: with_start(walk.marks, name, layout),
       }
     }
   }

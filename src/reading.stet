@@ -13,8 +13,8 @@ pub type Mark = byte(u8) | gap | start(name: Text, layout: Layout) | end(Layout)
 // Masked contents are read as this byte, which is never a part of UTF-8 text.
 pub const mask: u8 = 0xff
 
-// `unshown` names the hidden elements and fallbacks that this reader doesn't get. Any other hidden
-// element is read as a block, and any other fallback as an inline element.
+// `unshown` has the meant names of the hidden elements and fallbacks that this reader doesn't get.
+// Any other hidden element is read as a block, and any other fallback as an inline element.
 pub spec fn reading(document: [Node], profile: Profile, unshown: [Text]) -> [Mark] {
   seen(with_nodes([], document, profile, false), unshown)
 }
@@ -37,9 +37,9 @@ pub spec fn with_node(marks: [Mark], node: Node, profile: Profile, is_preserving
     :comment(_) => marks
     :element(element) if ignores(profile, element) => marks
     :element(element) => {
-      layout = profile.layout(element.name)
+      layout = layout_of(profile, element.name)
       is_exact = is_preserving or preserves(profile, element.name)
-      started = with_start(marks, element.name, layout)
+      started = with_start(marks, meant(profile, element.name), layout)
       masked = masked_children(element, profile)
       with_end(with_children(started, element.children, masked, profile, is_exact), layout)
     }
@@ -154,7 +154,16 @@ pub spec fn text_of(node: Node) -> [u8] {
 
 pub spec fn ignores(profile: Profile, element: Element) -> Bool { profile.ignores(element) }
 pub spec fn masks(profile: Profile, element: Element) -> Bool { profile.masks(element) }
-pub spec fn layout_of(profile: Profile, name: Str) -> Layout { profile.layout(name) }
-pub spec fn preserves(profile: Profile, name: Str) -> Bool { profile.is_preserving(name) }
+
+// These take a name as it's written.
+pub spec fn meant(profile: Profile, name: Str) -> Str { profile.meant_name(name) }
+
+pub spec fn layout_of(profile: Profile, name: Str) -> Layout {
+  profile.layout(meant(profile, name))
+}
+
+pub spec fn preserves(profile: Profile, name: Str) -> Bool {
+  profile.is_preserving(meant(profile, name))
+}
 
 pub spec fn is_whitespace(byte: u8) -> Bool { byte is ' ' | '\t' | '\n' | '\u{c}' | '\r' }

@@ -36,14 +36,14 @@ pub proof fn node_is_unseen(
 
   claim if before.depth > 0 { identical(after, before) }
   claim if node is :element(element)
-      and unshown.has(element.name)
-      and profile.layout(element.name) is :hidden | :fallback {
+      and unshown.has(meant(profile, element.name))
+      and layout_of(profile, element.name) is :hidden | :fallback {
     after.marks == before.marks and after.depth == before.depth
   }
 
   if node is :text(text) { text_is_seen(marks, text, is_preserving, unshown) }
   :element(element) = node else return
-  spec started = with_start(marks, element.name, profile.layout(element.name))
+  spec started = with_start(marks, meant(profile, element.name), layout_of(profile, element.name))
   spec is_exact = is_preserving or preserves(profile, element.name)
   spec masked = masked_children(element, profile)
   children_are_unseen(started, element.children, masked, profile, is_exact, unshown)
