@@ -1,10 +1,10 @@
 // The spec's laws of equivalence.
 
-import ./equimark { Element, Node, Profile, equivalent }
+import ./equimark { Alias, Element, Node, Profile, Rules, equivalent }
 import ./src/canonical { keeps_order }
 import ./src/reading {
-  Mark, ignores, layout_of, mask, masks, meant, node_is_unseen, preserves, reading, sight,
-  text_is_seen, with_end, with_gap, with_node, with_start, with_text,
+  Mark, ignores, is_whitespace, layout_of, mask, masks, meant, node_is_unseen, preserves, reading,
+  sight, text_is_seen, with_end, with_gap, with_node, with_start, with_text,
 }
 
 pub proof fn is_reflexive(a: [Node], profile: Profile) { claim equivalent(a, a, profile) }
@@ -15,6 +15,30 @@ pub proof fn is_symmetric(a: [Node], b: [Node], profile: Profile) {
 
 pub proof fn is_transitive(a: [Node], b: [Node], c: [Node], profile: Profile) {
   claim if equivalent(a, b, profile) and equivalent(b, c, profile) { equivalent(a, c, profile) }
+}
+
+spec fn are_linked(a: Str, b: Str, aliases: [Alias]) -> Bool {
+  any one in aliases {
+    (one.name == a and one.stands_for == b)
+      or (one.name == b and one.stands_for == a)
+      or (one.name == a
+        and any other in aliases { other.name == b and other.stands_for == one.stands_for })
+  }
+}
+
+pub proof fn only_linked_names_are_merged(rules: Rules, a: Text, b: Text) {
+  claim if Profile.new(rules) returns profile {
+    (meant(profile, a) == meant(profile, b)) == (a == b or are_linked(a, b, rules.aliases))
+  }
+}
+
+pub proof fn aliases_are_a_set(first: Rules, second: Rules, name: Text) {
+  require every alias in first.aliases { second.aliases.has(alias) }
+  require every alias in second.aliases { first.aliases.has(alias) }
+
+  claim if Profile.new(first) returns a and Profile.new(second) returns b {
+    meant(a, name) == meant(b, name)
+  }
 }
 
 // `equivalent` claims that documents read the same. The next laws follow from that, and don't
@@ -52,6 +76,31 @@ pub proof fn preserved_text_is_exact(
 
   reads_as_written(a, name, first, profile)
   reads_as_written(b, name, second, profile)
+}
+
+spec fn is_word(text: [u8]) -> Bool {
+  every byte in text { not is_whitespace(byte) }
+}
+
+// A changed word is noticed, whatever the names around it stand for.
+pub proof fn alias_hides_no_word(
+  a: [Node],
+  b: [Node],
+  names: (Str, Str),
+  first: Str,
+  second: Str,
+  profile: Profile,
+) {
+  require keeps_order(profile), is_word(first), is_word(second)
+  require a.size == 1, holds_just(a[0], names.0, first)
+  require b.size == 1, holds_just(b[0], names.1, second)
+  require not is_ignored(a[0], profile), not is_ignored(b[0], profile)
+  require not is_masked(a[0], profile), not is_masked(b[0], profile)
+
+  claim if equivalent(a, b, profile) returns verdict { not verdict or first == second }
+
+  reads_as_written(a, names.0, first, profile)
+  reads_as_written(b, names.1, second, profile)
 }
 
 pub proof fn lone_space_counts(a: [Node], b: [Node], name: Str, profile: Profile) {
@@ -148,8 +197,10 @@ spec fn bytes_in(marks: [Mark]) -> [u8] {
   marks.flat_map(mark => if mark is :byte(byte) { [byte] } else { [] })
 }
 
-proof fn preserved_bytes(marks: [Mark], text: [u8]) {
-  claim bytes_in(with_text(marks, text, true)) == bytes_in(marks) + text
+proof fn bytes_are_kept(marks: [Mark], text: [u8], is_preserving: Bool) {
+  claim if is_preserving or is_word(text) {
+    bytes_in(with_text(marks, text, is_preserving)) == bytes_in(marks) + text
+  }
 }
 
 proof fn bytes_are_seen(marks: [Mark]) {
@@ -159,7 +210,8 @@ proof fn bytes_are_seen(marks: [Mark]) {
 }
 
 proof fn reads_as_written(document: [Node], name: Str, text: Str, profile: Profile) {
-  require preserves(profile, name), document.size == 1, holds_just(document[0], name, text)
+  require preserves(profile, name) or is_word(text)
+  require document.size == 1, holds_just(document[0], name, text)
   require not is_ignored(document[0], profile), not is_masked(document[0], profile)
 
   claim bytes_in(reading(document, profile, [])) == text.bytes
@@ -167,8 +219,8 @@ proof fn reads_as_written(document: [Node], name: Str, text: Str, profile: Profi
   :element(element) = document[0] else return
   spec layout = layout_of(profile, name)
   spec started = with_start([], meant(profile, element.name), layout)
-  spec marks = with_end(with_text(started, text, true), layout)
-  preserved_bytes(started, text)
+  spec marks = with_end(with_text(started, text, preserves(profile, name)), layout)
+  bytes_are_kept(started, text, preserves(profile, name))
   prove with_node([], document[0], profile, false) == marks
   prove bytes_in(marks) == text.bytes
   bytes_are_seen(marks)

@@ -131,6 +131,27 @@ pub fn Profile.new(rules: Rules) -> Profile fails ProfileError {
     }
   }
 
+  // Each name stands for what its entries say, or for itself if it has none.
+  claim if succeeds {
+    every alias in rules.aliases { result.meant_name(alias.name) == alias.stands_for }
+  }
+
+  claim if succeeds {
+    every name: Text {
+      result.meant_name(name) == name or rules.aliases.any(alias => alias.name == name)
+    }
+  }
+
+  // No alias has an empty name, stands for itself, or stands for a name that stands for another.
+  claim if succeeds {
+    every alias in rules.aliases {
+      alias.name != ""
+        and alias.stands_for != ""
+        and alias.stands_for != alias.name
+        and result.meant_name(alias.stands_for) == alias.stands_for
+    }
+  }
+
   var profile = Profile {
     unseen_on_spaces: Set.of(rules.unseen_on_spaces),
     preserving: Set.of(rules.preserving),
@@ -173,6 +194,8 @@ pub fn Profile.new(rules: Rules) -> Profile fails ProfileError {
 
 // What each name stands for in its first entry.
 fn first_meanings(aliases: [Alias]) -> Map<Text, Text> {
+  claim every name: Text { result.has(name) == aliases.any(alias => alias.name == name) }
+
   var meanings = Map<Text, Text>()
   for alias in aliases { _ = meanings.get_or_insert(alias.name, alias.stands_for) }
   meanings
@@ -205,6 +228,8 @@ internal fn Profile.shows_on_spaces(self, tag: Tag) -> Bool {
 }
 
 internal fn Profile.tag(self, element: Element) -> Tag {
+  claim result.name == @meant_name(element.name)
+
   meant = @meant_name(element.name)
   ignored = @names_for(element, @ignored_attributes)
   ignored_words = @ignored_words.filter(entry => @picks(entry.selector, element))
