@@ -56,6 +56,7 @@ pub fn canonical_tokens(entries: [Entry], profile: Profile) -> List<Token> {
     if tokens[at].symbol.content is :end(_) {
       start = starts.pop() else panic("the tags of a tree are balanced")
       if tokens[start].symbol.content is :start(tag) and profile.is_unordered(tag.name) {
+        // Reordering one element's tokens only reorders the document's.
         spec earlier = tokens
         sort_elements(edit tokens[start + 1..at])
         proof reordered_in_part(tokens, earlier, start + 1, at)

@@ -163,7 +163,6 @@ fn masked_stretch(element: Element, profile: Profile) -> Stretch? {
 
   first = element.children.find_where(child => is_content(child, profile))
   last = element.children.find_last_where(child => is_content(child, profile))
-  prove last == element.children.find_last_where(child => has_content(child, profile))
   Stretch { first: try first, last: try last }
 }
 

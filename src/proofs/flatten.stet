@@ -53,6 +53,7 @@ proof fn piece_is_read(marks: [Mark], text: [u8], piece: Piece, is_preserving: B
       with_text(before, piece.text, true)
     }
 
+  // The piece is read after the text before it, as one gap or as a word.
   text_reads_in_parts(marks, text[..piece.offset], piece.text, is_preserving)
   whitespace_is_one_gap(before, piece.text)
   word_is_kept(before, piece.text)
