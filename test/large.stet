@@ -1,7 +1,7 @@
 // Compares documents that are far wider and deeper than a template's output, and times each.
 
 import equimark {
-  Profile, Rules, SelectedAttribute, SelectedWord, Selector, compare, html_rules, parse_html,
+  Alias, Profile, Rules, SelectedAttribute, SelectedWord, Selector, compare, html_rules, parse_html,
 }
 
 fn rows(count: Size, row: fn(Int) -> Text) -> Text { List.filled_by(count, at => row(at)).join("") }
@@ -52,6 +52,16 @@ fn check_selectors(count: Size) {
   check("every masked value blank", wide, wide.replace("=#", "=''"), count, rules)
 }
 
+fn check_aliases(count: Size) {
+  aliases = List.filled_by(count, at => Alias { name: "x-{at}", stands_for: "li" })
+  rules = Rules { ..html_rules(), aliases: aliases + [Alias { name: "menu", stands_for: "ul" }] }
+  menu = "<menu>{rows(count, at => "<x-{at}> Row {at} </x-{at}>\n")}</menu>"
+  list = "<ul>{rows(count, at => "<li>Row {count - 1 - at}</li>")}</ul>"
+  check("an alias for each row", menu, list, 0, rules)
+  check("one aliased row changed", menu.replace(" 777 ", " x "), list, 1, rules)
+  check("deep and aliased", nested("x-0", count, "a"), nested("li", count, " a"), 0, rules)
+}
+
 fn main() {
   count = 50_000
   forward = rows(count, at => "<li class='a b'>Row <b><i>{at}</i></b></li>\n")
@@ -80,4 +90,5 @@ fn main() {
   check("deep and different", nested("div", 2000, "a"), nested("div", 2000, "b"), 1)
   check("deep and unordered", nested("ul", 1000, "a"), nested("ul", 1000, "b"), 1)
   check_selectors(count)
+  check_aliases(count)
 }
