@@ -4,7 +4,7 @@
 - Should rules for a name that stands for another still be checked, though no element follows them? They are. So if `x-bold` stands for `b`, listing `x-bold` in `unseen_on_spaces` but not in `formatting` is refused, as it is without the alias.
 
 ## Rules that must always hold
-Rules 2, 3, 4 and 7 are about what remains to be compared, after ignoring and masking. In all of these notes, an element whose name stands for another is preserving, hidden and so on if that other name is, whatever its own is.
+Rules 2, 3, 4, 7 and 10 are about what remains to be compared, after ignoring and masking. In all of these notes, an element whose name stands for another is preserving, hidden and so on if that other name is, whatever its own is.
 
 1. It doesn't matter which document I pass first, and two documents that match a third match each other.
 2. Whitespace in a preserving element is compared character for character.

@@ -75,6 +75,7 @@ Every field of `Rules` is a list, and starts out empty.
 | `masked_attributes` | Attributes whose value matches any other masked value, unless it's blank or the default: `SelectedAttribute { name: "nonce" }`. |
 | `ignored_elements` | Elements that count as comments, with all that they hold: `Selector { attribute: "class", value: "debug" }`. The spaces beside one stay. |
 | `masked_elements` | Elements whose contents, from the first word or child element to the last, count as one word that matches only other masked contents: `Selector { element: "time" }`. Their own tags, and the whitespace before and after that stretch, are still compared. |
+| `aliases` | Element names that stand for others: `Alias { name: "strong", stands_for: "b" }`. |
 
 A set or a default with no `element` applies to all of them. An element that's in none of the first five lists is inline: spaces collapse across its tags, but its nesting has to match. So to ignore the indentation of data, list its elements as blocks. NOTES.md has the finer points.
 
@@ -116,6 +117,27 @@ A `Selector` picks elements by name, by one attribute, or by both, in the trees 
 
 A `*` at the end of a `SelectedAttribute`'s `name`, or of a `word`, stands for any ending. It isn't special anywhere else. Ignoring comes first, and masking applies to what's left.
 
+## Letting one name stand for another
+If your editor writes `<strong>` where your templates write `<b>`, or a component renders `<x-card>` for a `<div>`, add aliases:
+
+```stet
+import markup/equimark { Alias, Profile, html_rules }
+
+fn profile() -> Profile {
+  var rules = html_rules()
+  rules.aliases.push(Alias { name: "strong", stands_for: "b" })
+  rules.aliases.push(Alias { name: "x-card", stands_for: "div" })
+  Profile.new(rules)
+}
+```
+
+In both documents, an `<x-card>` is then compared as though it were a `<div>`.
+- It follows your rules for `div` in place of any for `x-card`, so it's a block. Its attributes and contents are still compared.
+- A selector for `div` picks it too. A selector for `x-card` picks only the elements that are written that way.
+- A difference calls it `div`, and its location calls it `x-card`.
+
+Several names may stand for one, and neither the order of aliases nor their repeats matter. `Profile.new` refuses an empty name, and a name that stands for itself, for two different names, or for one that stands for another.
+
 ## Differences
 A `Difference` prints as above, and has a `change` and two locations, `left` and `right`.
 
@@ -138,18 +160,20 @@ A `Location` refers to the tree that you passed in, and counts its ignored eleme
 - Under `html_rules`, a space between two templates, two dialogs or two inputs still counts, even if neither of them is shown.
 
 ## What's proved, and what's tested
-Proved, for the trees and the profile that you pass in, and for calls that return. Words, gaps and whitespace here are those that remain to be compared, where an ignored element is nothing and masked contents are one word that no text has:
+Proved, for the trees and the profile that you pass in, and for calls that return. Words, gaps and whitespace here are those that remain to be compared, where an ignored element is nothing and masked contents are one word that no text has. An element whose name stands for another counts as having that other name:
 - Equivalence is reflexive, symmetric and transitive under any accepted profile.
 - If the profile lists nothing as `unordered`, equivalent documents have the same words, with gaps in the same places, and the same preserved whitespace, character for character and in the same order. A gap is any run of other whitespace and the tags of blocks or inline blocks. So a space between two words is never lost, whatever it sits in, unless one of those tags also separates them.
 - That holds whichever of the hidden elements and fallbacks a reader doesn't get, chosen by name. One that's left out is neither a word nor a gap, whatever it holds. Any other hidden element is read as a block, and any other fallback as an inline element.
 - If it lists anything as `unordered`, less is proved of the verdict: equivalent documents have as many of each byte in their words and preserved whitespace.
 - You get at least one difference exactly when the documents aren't equivalent. If the search for them ever found none, you'd get the first word, space or tag that differs.
 - An accepted profile has exactly the blocks, inline blocks, formatting, fallbacks, and hidden, preserving and unordered elements that your rules list. It ignores or masks an element exactly when a selector in that list picks it. Which elements a selector picks is only tested.
+- An accepted profile takes two names for the same exactly when one stands for the other or both stand for the same. What a name stands for doesn't depend on the order of aliases or their repeats. That elements with different names then differ is only tested.
 
 The proofs stop there. These are only tested, by examples and on random inputs:
 - That other changes are noticed, against a slow model under random profiles. That covers names, attributes, styles, the number of icons, which element holds a text or a gap, a space beside an image or an inline block, and which side of a hidden element a space is on. Under a profile that has `unordered` elements, it also covers the gaps and the order of text.
 - That ignoring and masking hide nothing else. The verdict is checked against the slow model, and against that of documents scrubbed by hand. That covers selectors, ignored attributes and words, masked values, and the order and repeats of entries.
-- That what the profile allows makes no difference. Documents are reindented, their formatting is split, joined and renested, their attributes are respelled, and their unordered children are shuffled.
+- That aliases give the verdict of documents renamed by hand, and the same report whatever their order and repeats. Where nothing is ignored or masked, the report is that of the renamed documents too, but for its XPaths.
+- That what the profile allows makes no difference. Documents are reindented, their formatting is split, joined and renested, their attributes are respelled, their names are swapped for aliases, and their unordered children are shuffled.
 - What the differences say and where they point. Each report is checked against both documents, so that nothing is missing, misplaced or left over. Changes are also planted in rewritten documents, and have to be all that's reported.
 - That the search finds a difference by itself whenever there is one.
 - That indenting a head of hidden elements makes no difference, and that changing one of them does.
