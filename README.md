@@ -160,26 +160,35 @@ A `Location` refers to the tree that you passed in, and counts its ignored eleme
 - Under `html_rules`, a space between two templates, two dialogs or two inputs still counts, even if neither of them is shown.
 
 ## What's proved, and what's tested
-Proved, for the trees and the profile that you pass in, and for calls that return. Words, gaps and whitespace here are those that remain to be compared, where an ignored element is nothing and masked contents are one word that no text has. An element whose name stands for another counts as having that other name:
-- Equivalence is reflexive, symmetric and transitive under any accepted profile.
-- If the profile lists nothing as `unordered`, equivalent documents have the same words, with gaps in the same places, and the same preserved whitespace, character for character and in the same order. A gap is any run of other whitespace and the tags of blocks or inline blocks. So a space between two words is never lost, whatever it sits in, unless one of those tags also separates them.
-- That holds whichever of the hidden elements and fallbacks a reader doesn't get, chosen by name. One that's left out is neither a word nor a gap, whatever it holds. Any other hidden element is read as a block, and any other fallback as an inline element.
-- If it lists anything as `unordered`, less is proved of the verdict: equivalent documents have as many of each byte in their words and preserved whitespace.
-- You get at least one difference exactly when the documents aren't equivalent. If the search for them ever found none, you'd get the first word, space or tag that differs.
-- An accepted profile has exactly the blocks, inline blocks, formatting, fallbacks, and hidden, preserving and unordered elements that your rules list. It ignores or masks an element exactly when a selector in that list picks it. Which elements a selector picks is only tested.
-- An accepted profile takes two names for the same exactly when one stands for the other or both stand for the same. What a name stands for doesn't depend on the order of aliases or their repeats. That elements with different names then differ is only tested.
+The proofs are about the trees and the profile that you pass in, and about calls that return. They don't cover `parse_html` or the choices in `html_rules`.
+
+Proved under any accepted profile:
+- A document matches itself, it doesn't matter which one you pass first, and two that match a third match each other.
+- You get at least one difference exactly when the documents aren't equivalent.
+- The profile lists the same blocks, inline blocks, formatting, fallbacks, and hidden, preserving and unordered elements as your rules do.
+- It ignores or masks an element exactly when a selector in that list picks it. Which elements a selector picks is only tested.
+- It treats two different names as one exactly when one stands for the other or both stand for the same, whatever the order or repeats of the aliases. That elements with other names then differ is only tested.
+
+Proved only if the profile lists nothing as `unordered`:
+- Equivalent documents have the same words and the same preserved whitespace, character for character and in the same order.
+- Words that are apart in one are apart in the other, even if the space sits alone inside a formatting element. The tag of a block or an inline block also keeps words apart, so a space beside one isn't covered.
+- Both hold whether hidden elements and fallbacks are shown or not, which may vary by name. A shown hidden element counts as a block, and a shown fallback as an inline element. One that isn't shown counts as nothing.
+
+With even one name in `unordered`, those three shrink to this: equivalent documents have as many of each byte in their words and preserved whitespace.
+
+In all of that, an ignored element counts as nothing, masked contents count as one word that no text has, and an element goes by the name that its own stands for.
 
 The proofs stop there. These are only tested, by examples and on random inputs:
-- That other changes are noticed, against a slow model under random profiles. That covers names, attributes, styles, the number of icons, which element holds a text or a gap, a space beside an image or an inline block, and which side of a hidden element a space is on. Under a profile that has `unordered` elements, it also covers the gaps and the order of text.
+- That other changes are noticed, against a slow model under random profiles. That covers names, attributes, styles, the number of icons, which element holds a text or a gap, a space beside an image or an inline block, and which side of a hidden element a space is on. Under a profile that has `unordered` elements, it also covers the gaps and the order of text. But a change of order inside a link or other formatting can be missed if that's an unordered element's child (bug 1 in REVIEWS.md).
 - That ignoring and masking hide nothing else. The verdict is checked against the slow model, and against that of documents scrubbed by hand. That covers selectors, ignored attributes and words, masked values, and the order and repeats of entries.
 - That aliases give the verdict of documents renamed by hand, and the same report whatever their order and repeats. Where nothing is ignored or masked, the report is that of the renamed documents too, but for its XPaths.
-- That what the profile allows makes no difference. Documents are reindented, their formatting is split, joined and renested, their attributes are respelled, their names are swapped for aliases, and their unordered children are shuffled.
+- That what the profile allows makes no difference. Documents are reindented, their formatting is split, joined and renested, their attributes are respelled, their names are swapped for aliases, and their unordered children are shuffled. The shuffling leaves out links and other formatting, which can't trade places if they hold text of their own (bug 2 in REVIEWS.md).
 - What the differences say and where they point. Each report is checked against both documents, so that nothing is missing, misplaced or left over. Changes are also planted in rewritten documents, and have to be all that's reported.
-- That the search finds a difference by itself whenever there is one.
+- That the search for differences finds one whenever there is one. If it didn't, you'd get just the first word, space or tag that differs.
 - That indenting a head of hidden elements makes no difference, and that changing one of them does.
 - Which rules are refused, that `parse_html` reads back a tree that was written out, with SVG and MathML in it, and when it says that a source ends inside a tag.
 - That no call panics. Indexes and a few internal assumptions, such as that a tree's tags are balanced, are checked at run time.
 
 `html_rules` is tested on each element of HTML, and on random pages that lose a space. Nothing has been compared with a browser.
 
-There's no limit on size or depth. Two documents of 2 MB take about half a second, even if they differ 30 levels down. Finding differences, sorting unordered children and nesting unlike formatting take time in proportion to size times depth.
+There's no limit on size or depth. Two documents of 2 MB take about half a second, or one to three seconds if they differ 30 levels down. Finding differences, sorting unordered children and nesting unlike formatting take time in proportion to size times depth.
