@@ -43,3 +43,32 @@ In these, a harmless change fails:
 And in these the verdict is right, but the report misleads:
 - Unordered rows that both move and change are paired as written, so "Tea 1" became "Scone 3".
 - If an unordered element loses a child, unchanged text after it can be reported as both added and removed.
+
+## 2027-01-08, at 75db176
+This looked where the review above didn't. The code hasn't changed since, so its two bugs stand. Tried through callers that aren't committed:
+- 212 real pages, with their tags balanced, reindented and their attributes shuffled, with and without unordered elements. Each matched its original, and a changed letter gave just one difference, in the right text node.
+- 90,000 random documents that were indented beside their blocks or had their formatting renested, which found the bug below.
+- About 130 cases by hand, on icons, rules that meet, SVG and MathML, raw text and odd tags. Also trees built by hand with split and empty texts, and 64 tasks sharing a profile.
+- Reports with thousands of changes, long lists of selectors, huge attributes, and 2 MB of each kind of token, with no panic.
+
+### Bugs
+1. **Indentation breaks a test if a link or a span holds only an icon, and the icon holds a space.** It's under plain `html_rules`.
+   - Left: `<li><a href=/> <i class=icon> </i> </a></li>`
+   - Right: `<li><a href=/><i class=icon> </i></a></li>`
+   - They should match. The icon and its space are the same in both, and the other two spaces are at the edges of the `li`, where NOTES.md says that a space is dropped. Its exceptions are for formatting that "holds only whitespace" and an inline element "with no words or elements in it", but this link holds an element.
+   - `equivalent` returned false, and `compare` said that three spaces became one. They also differ with a `span` or a `label` in place of the link.
+   - They do match if the icon is empty, is written as a `span`, or has a word after it in the link.
+
+### For the owner to decide
+Each was tried, and none is counted as a bug. In these, a broken page passes:
+- `parse_html` reads some slips as comments, which are ignored. So `<p>Hi <?= $name ?></p>` matches `<p>Hi</p>`, and `<p>a</p><!-- x -> <p>b</p>` matches `<p>a</p>`. Outside SVG and MathML, `<item><![CDATA[Price 10]]></item>` matches the same with 99.
+- With `href` masked, two links in a row count as one. So `<a href=/a>Yes</a><a href=/b>No</a>` matches `<a href=/a>YesNo</a>`.
+- Formatting with different names nests in any order, whatever its attributes. So `<b style=color:red><i style=color:blue>a</i></b>` matches the same tags nested the other way, though one is blue and the other red.
+
+In these, a harmless change fails:
+- Making an element unordered can fail a test that passed. `<div><label> Name </label></div>` matches `<div><label>Name</label></div>` until `div` is unordered. An unordered head does the same to an indented `<noscript>`.
+- Ignoring the word `noopener` in `rel` doesn't make `<a href=x rel=noopener>a</a>` match `<a href=x>a</a>`, since `html_rules` gives `rel` no empty default, as it does `class`.
+
+And in these the verdict is right, but the report misleads or is slow:
+- If rows or words repeat, and about 500 or more of them change, much of what didn't change is reported too. Take 2,000 rows that each hold a random number under 100, and change the first and last. Cutting out 400 rows in a run gave the right 402 differences, but cutting out 600 gave 1,254. As words in one text, those three changes gave 108.
+- Time grows with the number of selectors, which README.md doesn't say. A page of 2 MB took 0.3 s to compare, 3 s with 100 classes in `ignored_elements`, and 32 s with 1,000.
