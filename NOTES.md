@@ -1,8 +1,5 @@
 # Notes
 
-## Open questions
-- Should rules for a name that stands for another still be checked, though no element follows them? They are. So if `x-bold` stands for `b`, listing `x-bold` in `unseen_on_spaces` but not in `formatting` is refused, as it is without the alias.
-
 ## Rules that must always hold
 Rules 2, 3, 4, 7 and 10 are about what remains to be compared, after ignoring and masking. In all of these notes, an element whose name stands for another is preserving, hidden and so on if that other name is, whatever its own is.
 
@@ -52,6 +49,7 @@ Rules 2, 3, 4, 7 and 10 are about what remains to be compared, after ignoring an
 - Whichever name a selector gives, it goes by the second name's sets and defaults. So an ignored word's attribute has to be a set on the second name, which is the one that its refusal gives.
 - A difference shows the second name, and its locations keep and count the names as written.
 - An alias is refused if either name is empty, if its name stands for itself or for a different name in an earlier entry, or if it stands for a name that stands for another.
+- The rules for a name that stands for another are still checked for contradictions, though no element follows them. So if `x-bold` stands for `b`, listing `x-bold` in `unseen_on_spaces` but not in `formatting` is refused, as it is without the alias.
 - `parse_html` knows no aliases. So an element that stands for `br` has to be closed, and one that stands for `script` holds markup.
 - Text is reported by whole words, and changes with only a space between them are one difference. A report isn't always the shortest possible.
 - Changed unordered children that have the same tag are paired in the order that they were written.
