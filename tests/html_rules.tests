@@ -111,6 +111,30 @@ test "preserved whitespace is exact in a hidden element and around it" {
   expect not same_html("<pre>a <meta> b</pre>", "<pre>a <meta>b</pre>")
 }
 
+fn reading_error(source: Str) -> Text? {
+  _ = parse_html(source) catch fault { return "{fault}" }
+  none
+}
+
+test "a self-closed element that a browser would fill with the rest of the page is refused" {
+  for (source, name) in [
+    ("<script src=a /><p>a</p>", "script"),
+    ("<p><textarea/>a</p>", "textarea"),
+    ("<title/>", "title"),
+    ("<svg><foreignObject><style/></foreignObject></svg>", "style"),
+  ] {
+    expect reading_error(source) is some(message) and message.contains("<{name}")
+  }
+}
+
+test "an element of SVG that's self-closed is empty, and so is any other" {
+  expect same_html(
+    "<svg><title/><script href=a /></svg>",
+    "<svg><title></title><script href=a></script></svg>",
+  )
+  expect same_html("<div/><br/>", "<div></div><br>")
+}
+
 test "the limits that README.md gives hold" {
   expect same_html("a <q> b</q>", "a <q>b</q>")
   expect same_html("<a href=1><a href=1>x</a>y</a>", "<a href=1>xy</a>")
