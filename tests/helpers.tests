@@ -19,6 +19,11 @@ pub fn same(left: Str, right: Str) -> Bool {
   equivalent(parse_html(left), parse_html(right), sample_profile())
 }
 
+pub fn reading_error(source: Str) -> Text? {
+  _ = parse_html(source) catch fault { return "{fault}" }
+  none
+}
+
 pub fn meant(name: Str, rules: Rules) -> Text {
   rules.aliases.first_where(alias => alias.name == name)?.stands_for else name
 }

@@ -1,7 +1,8 @@
 import equimark { Element, Node, Profile, Rules, compare, equivalent, html_rules, parse_html }
+import html
 import random { Rng }
 import ./generate { one_of }
-import ./helpers { as_html, words_in }
+import ./helpers { as_html, reading_error, words_in }
 
 fn same_html(left: Str, right: Str) -> Bool {
   equivalent(parse_html(left), parse_html(right), Profile.new(html_rules()))
@@ -111,11 +112,6 @@ test "preserved whitespace is exact in a hidden element and around it" {
   expect not same_html("<pre>a <meta> b</pre>", "<pre>a <meta>b</pre>")
 }
 
-fn reading_error(source: Str) -> Text? {
-  _ = parse_html(source) catch fault { return "{fault}" }
-  none
-}
-
 test "a self-closed element that a browser would fill with the rest of the page is refused" {
   for (source, name) in [
     ("<script src=a /><p>a</p>", "script"),
@@ -200,6 +196,28 @@ test "the rules name no element that these tests leave out" {
     + rules.preserving
     + rules.unordered
   expect named.filter(name => not elements.has(name)) == []
+}
+
+// The tokenizer finds the tags that a browser would.
+test "a self-closed element is refused exactly when a browser would take the next tag for text" {
+  place = each(
+    "_",
+    "<svg/>_",
+    "<svg>_</svg>",
+    "<svg><g/></svg>_",
+    "<svg><title>_</title></svg>",
+    "<svg><foreignObject/>_</svg>",
+    "<math>_</math>",
+    "<math><mi>_</mi></math>",
+  )
+  for name in elements {
+    source = place.replace("_", "<{name}/><next/>")
+    if html.tokenizer(source).any(token => token is :start(tag) and tag.name == "next") {
+      expect parse_html(source) succeeds
+    } else {
+      expect reading_error(source) is some(message) and message.starts_with("<{name}/>")
+    }
+  }
 }
 
 test "each element treats whitespace as it should" {

@@ -3,16 +3,18 @@
 import equimark { Element, Node, parse_html }
 import random { Rng }
 import ./generate { one_of }
-import ./helpers { is_whitespace, words_in }
+import ./helpers { is_whitespace, reading_error, words_in }
 
 const ordinary = words_in("p b pre li table h1 my-tag")
 const void = words_in("area base br col embed hr img input link meta source track wbr")
-const raw = words_in("script style")  // These hold text, in which "&amp;" is five characters.
+
+// These hold text, in which "&amp;" is five characters.
+const raw = words_in("script style iframe noembed noframes xmp")
 const text_only = words_in("textarea title")
 
 // In SVG and MathML, no element is void or raw, and text may be written as CDATA.
 const foreign_roots = words_in("svg math")
-const foreign = words_in("g text link source script style")
+const foreign = words_in("g text link source script style textarea iframe plaintext")
 const holding_html = words_in("foreignobject mtext annotation-xml")
 
 const fragments = "a|A|é|🙂| |\t|\n|\r|\u{c}|\u{a0}|\u{feff}|<|>|&|&amp;|\"|'|=|/|<b>|</p>"
@@ -111,6 +113,8 @@ type Writer {
   end_tags: List<(Size, Size)> = [],  // The ranges in `source` of those that can't be left out.
   in_tags: List<Size> = [],           // Some positions that are inside a tag.
   between_nodes: List<Size> = [],     // Some that aren't.
+  // The elements of HTML that hold only text, and where each one's attributes end.
+  text_holders: List<(Text, Size)> = [],
 }
 
 fn Writer.add_one_of(edit self, choices: [Str]) { @source.add(one_of(choices, edit @rng)) }
@@ -159,12 +163,17 @@ fn Writer.add_element(edit self, element: Element, syntax: Syntax) {
   @add_name(element.name)
   for name, value in element.attributes { @add_attribute(name, value) }
   @in_tags.push(@source.size)
-  if element.children.is_empty() and @rng.below(2) == 0 { return @add_one_of(["/>", " />"]) }
+  inside = syntax_inside(element.name, syntax)
+  if inside is :raw | :text_only {
+    @text_holders.push((element.name, @source.size))
+  } else if element.children.is_empty() and @rng.below(2) == 0 {
+    return @add_one_of(["/>", " />"])
+  }
 
   @add_one_of([">", " >"])
   if syntax == :html and void.has(element.name) { return }
 
-  @add_nodes(element.children, syntax_inside(element.name, syntax))
+  @add_nodes(element.children, inside)
   start = @source.size
   @source.add("</")
   @add_name(element.name)
@@ -201,6 +210,18 @@ test "a tree reads back as it was written, and is refused if an end tag is lost"
     for (start, end) in writer.end_tags {
       broken = writer.source[..start] + writer.source[end..]
       expect parse_html(broken) fails :unclosed(_) | :unexpected_end(_, _)
+    }
+  }
+}
+
+test "wherever an element that holds only text is, it can't be self-closed" (seed: u32) {
+  var rng = random.new(seed)
+  for _ in 0..20 {
+    var writer = Writer { rng: random.new(rng.next()) }
+    writer.add_nodes(random_nodes(edit rng, 3))
+    for (name, at) in writer.text_holders {
+      broken = writer.source[..at] + "/>" + writer.source[at..]
+      expect reading_error(broken) is some(message) and message.starts_with("<{name}/>")
     }
   }
 }
