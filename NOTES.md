@@ -19,7 +19,7 @@ Rules 2, 3, 4, 7 and 10 are about what remains to be compared, after ignoring an
 - Whitespace is the space, tab, line feed, form feed and carriage return. A no-break space is part of a word.
 - Names, values and text are compared exactly, with no folding of case or Unicode forms.
 - The start and end of a document are the edges of a block.
-- Of several spaces in a row, the first one counts, in its own place and style. So `<u>a </u>b` differs from `<u>a</u> b`, and `a <title/>b` from `a<title/> b`.
+- Of several spaces in a row, the first one counts, in its own place and style. So `<u>a </u>b` differs from `<u>a</u> b`, and `a <meta>b` from `a<meta> b`.
 - A space keeps its formatting, unless the profile lists that element in `unseen_on_spaces`. That goes for preserved whitespace too, but formatting that's itself `preserving` always shows.
 - A space beside a block is dropped, since the block's edge separates the words and is itself compared.
 - Text isn't one of an unordered element's children. The child elements may trade places, and the text between them stays where it is.
@@ -57,4 +57,4 @@ Rules 2, 3, 4, 7 and 10 are about what remains to be compared, after ignoring an
 - `html_rules` lists as inline blocks the elements whose contents a browser keeps off the line, such as `svg`, `video` and `dialog`. So a space beside one counts, and a space just inside its tags doesn't.
 - The hidden elements of `html_rules` are `area`, `base`, `link`, `meta`, `param`, `script`, `source`, `style`, `title` and `track`, and its fallbacks are `canvas`, `noscript`, `object` and `template`.
 - `parse_html` only checks that the tags balance, and accepts nesting that a browser would change.
-- `parse_html` lowercases names, reads CR LF or a lone CR as LF, keeps the line break after `<pre>`, takes any `<x/>` as an empty element, even `<script/>`, and reads a doctype as a comment. As in a browser, CDATA is text in SVG and MathML and a comment elsewhere, no element of theirs is void, a NUL in ordinary text is dropped, `</>` is ignored, and a comment that's never closed runs to the end.
+- `parse_html` lowercases names, reads CR LF or a lone CR as LF, keeps the line break after `<pre>`, and reads a doctype as a comment. As in a browser, CDATA is text in SVG and MathML and a comment elsewhere, no element of theirs is void, a NUL in ordinary text is dropped, `</>` is ignored, and a comment that's never closed runs to the end.

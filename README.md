@@ -42,7 +42,7 @@ That's the demo, which `stet run demo/main.stet` runs. It prints:
 | `equivalent(left, right, profile)` | Says whether there are none. |
 | `Profile.new(rules)` | Accepts your `Rules`, or fails with a `ProfileError` if they contradict each other or an entry is invalid. |
 | `html_rules()` | Returns rules for HTML with a browser's default styles, for you to add to. |
-| `parse_html(source)` | Reads HTML into a document. It fails with a `ParseError` if an end tag is missing or out of place, so write every one. It doesn't check which elements may hold which, so `<p><div></div></p>` is read as it's written. |
+| `parse_html(source)` | Reads HTML into a document. It fails with a `ParseError` if an end tag is missing or out of place, so write every one. It also fails on a self-closed `script`, `style`, `textarea`, `title`, `iframe`, `noembed`, `noframes`, `xmp` or `plaintext`, unless that's an element of SVG or MathML. It doesn't check which elements may hold which, so `<p><div></div></p>` is read as it's written. |
 
 A document is a list of nodes. For XML or any other markup, build it yourself:
 
@@ -157,6 +157,7 @@ A `Location` refers to the tree that you passed in, and counts its ignored eleme
 - A space just inside `<q>` collapses as in any inline element, so `a <q> b</q>` matches `a <q>b</q>`, despite the quotation mark.
 - Changed unordered children with the same tag are paired in the order that they were written. So if two rows trade places and each gets a new price, the report also says that "Tea" became "Scone". The verdict is right, and a distinct attribute on each row avoids it, unless that's ignored or masked.
 - `parse_html` accepts nesting that a browser would change. So `<a href=1><a href=1>x</a>y</a>` matches `<a href=1>xy</a>`, though a browser wouldn't link the y.
+- `parse_html` takes any self-closed element that it accepts for an empty one. So `<div/>a` matches `<div></div>a`, though a browser would put the a inside the first `div`.
 - Under `html_rules`, a space between two templates, two dialogs or two inputs still counts, even if neither of them is shown.
 
 ## What's proved, and what's tested
@@ -186,7 +187,7 @@ The proofs stop there. These are only tested, by examples and on random inputs:
 - What the differences say and where they point. Each report is checked against both documents, so that nothing is missing, misplaced or left over. Changes are also planted in rewritten documents, and have to be all that's reported.
 - That the search for differences finds one whenever there is one. If it didn't, you'd get just the first word, space or tag that differs.
 - That indenting a head of hidden elements makes no difference, and that changing one of them does.
-- Which rules are refused, that `parse_html` reads back a tree that was written out, with SVG and MathML in it, and when it says that a source ends inside a tag.
+- Which rules are refused, that `parse_html` reads back a tree that was written out, with SVG and MathML in it, which self-closed elements it refuses, and when it says that a source ends inside a tag.
 - That no call panics. Indexes and a few internal assumptions, such as that a tree's tags are balanced, are checked at run time.
 
 `html_rules` is tested on each element of HTML, and on random pages that lose a space. Nothing has been compared with a browser.

@@ -15,7 +15,7 @@ test "void and self-closing elements need no end tag" {
   expect parse_html("<icon/>a") == parse_html("<icon></icon>a")
 }
 
-test "markup goes on after a self-closing element that could only have held text" {
+test "an element that holds only text can't be self-closed, unless it's of SVG or MathML" {
   name = each(
     "iframe",
     "noembed",
@@ -27,16 +27,16 @@ test "markup goes on after a self-closing element that could only have held text
     "title",
     "xmp",
   )
-  rest = each("<p>a &amp; b</p>", "\u{feff}\u{feff}a", "")
-  expect parse_html("<{name}/>{rest}")[1..] == parse_html("<br>{rest}")[1..]
-  expect parse_html("\n<{name}/>\n</p>") fails :unexpected_end("p", 3)
-  expect parse_html("<{name}/><p") fails :unfinished_tag
+  expect parse_html("a\n<{name.upper_ascii()} id=x />\n<p>a</p>") fails :self_closed(_, 2)
+
+  root = each("svg", "math")
+  expect parse_html("<{root}><{name}/></{root}><p>a</p>")
+    == parse_html("<{root}><{name}></{name}></{root}><p>a</p>")
 }
 
 test "SVG is still SVG after a self-closing element of HTML inside it" {
-  chart = "<svg><foreignObject>_</foreignObject><text><![CDATA[10]]></text></svg>"
-  expect parse_html(chart.replace("_", "<iframe/>"))
-    == parse_html(chart.replace("_", "<iframe></iframe>"))
+  chart = "<svg><foreignObject>_</foreignObject><text><![CDATA[10]]></text><style/></svg>"
+  expect parse_html(chart.replace("_", "<div/>")) == parse_html(chart.replace("_", "<div></div>"))
 }
 
 test "no element of SVG is void" {

@@ -134,6 +134,7 @@ test "an element of SVG that's self-closed is empty, and so is any other" {
 test "the limits that README.md gives hold" {
   expect same_html("a <q> b</q>", "a <q>b</q>")
   expect same_html("<a href=1><a href=1>x</a>y</a>", "<a href=1>xy</a>")
+  expect same_html("<div/>a", "<div></div>a")
 
   element = each("<template>a</template>", "<dialog>a</dialog>", "<input type=hidden>")
   expect not same_html("{element} {element}", "{element}{element}")
