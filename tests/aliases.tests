@@ -62,10 +62,21 @@ test "only the second name makes an element unordered" {
   expect not same(Rules { ..rules, unordered: ["menu"] }, left, right)
 }
 
-test "only the second name makes an element preserving" {
-  rules = aliasing([("x-code", "listing"), ("pre", "div")])
-  expect not same(rules, "<x-code>a  b</x-code>", "<x-code>a b</x-code>")
-  expect same(rules, "<pre>a  b</pre>", "<pre>a b</pre>")
+test "an element is preserving if the second name is" {
+  rules = aliasing([("xmp", "pre"), ("x-code", "pre")])
+  expect same(rules, "<xmp>a  b</xmp>", "<pre>a  b</pre>")
+  expect not same(rules, "<x-code>a  b</x-code>", each("<x-code>a b</x-code>", "<pre>a b</pre>"))
+}
+
+test "a preserving name can't stand for one that isn't" {
+  (name, other) = each(("pre", "div"), ("textarea", "x-field"), ("x-code", "span"))
+  var rules = aliasing([("strong", "b"), (name, other)])
+  rules.preserving.push("x-code")
+  expect refusal(rules)
+    == "aliases[1] is refused, since <{name}> is preserving, but stands for <{other}>, which isn't"
+
+  rules.preserving.retain(listed => listed != name)
+  expect same(rules, "<{name}>a  b</{name}>", "<{other}>a b</{other}>")
 }
 
 test "only the second name makes an attribute a set" {
