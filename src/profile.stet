@@ -108,6 +108,10 @@ pub type Profile {
   masked_elements: List<Selector>,
   aliases: Map<Text, Text>,
 }
+  // Rules are looked up by the name that an element stands for, which can't lose its whitespace.
+  claim every name: Text {
+    not @preserving.has(name) or @preserving.has(@aliases.get(name) else name)
+  }
 
 pub fn Profile.new(rules: Rules) -> Profile fails ProfileError {
   // An accepted profile ignores none of the rules about elements, and adds none.

@@ -163,7 +163,7 @@ pub spec fn layout_of(profile: Profile, name: Str) -> Layout {
 }
 
 pub spec fn preserves(profile: Profile, name: Str) -> Bool {
-  profile.is_preserving(meant(profile, name))
+  profile.is_preserving(name) or profile.is_preserving(meant(profile, name))
 }
 
 pub spec fn is_whitespace(byte: u8) -> Bool { byte is ' ' | '\t' | '\n' | '\u{c}' | '\r' }

@@ -23,7 +23,7 @@ fn visible_text(nodes: [Node], rules: Rules, unshown: [Text], is_preserving: Boo
       :element(element) if unshown.has(meant(element.name, rules)) => {}
       :element(element) => {
         name = meant(element.name, rules)
-        is_exact = is_preserving or rules.preserving.has(name)
+        is_exact = is_preserving or rules.preserving.has(name) or rules.preserving.has(element.name)
         inside = visible_text(element.children, rules, unshown, is_exact)
         all.add(
           if rules.blocks.has(name) or rules.inline_blocks.has(name) or rules.hidden.has(name) {
