@@ -1,10 +1,10 @@
 # Notes
 
 ## Rules that must always hold
-Rules 2, 3, 4, 7 and 10 are about what remains to be compared, after ignoring and masking. In all of these notes, an element whose name stands for another is preserving, hidden and so on if that other name is, whatever its own is.
+Rules 2, 3, 4, 7 and 10 are about what remains to be compared, after ignoring and masking. In all of these notes, an element whose name stands for another is a block, hidden and so on if that other name is, whatever its own is.
 
 1. It doesn't matter which document I pass first, and two documents that match a third match each other.
-2. Whitespace in a preserving element is compared character for character.
+2. Whitespace in a preserving element is compared character for character, whether it's preserving by the name that it's written with or by the name that it stands for.
 3. A space that separates two words is never discarded, even when it sits alone inside a formatting element, whether the fallbacks are shown or not, and whatever hidden element is beside it.
 4. My test doesn't break over anything that my profile says is the same, and it does break over any other change.
 5. I get at least one difference exactly when the documents aren't equivalent.
@@ -44,11 +44,11 @@ Rules 2, 3, 4, 7 and 10 are about what remains to be compared, after ignoring an
 - Masked contents that begin with a child element are located at that element's start.
 - A tag in a report, such as a removed element's or a link's around some text, has no ignored attributes or words, just as it has no defaults.
 - The two sides of a difference can read alike, as when one `…` is masked and the other is real, or when a word is ignored on one side only.
-- An element whose name stands for another is compared as though it had that second name, under the rules for it alone. So if `pre` stands for `div`, its spaces collapse.
+- An element whose name stands for another is compared as though it had that second name, under the rules for it alone. So if `section` stands for `span`, it's inline.
 - A selector that gives the second name picks that element too, and one that gives the first picks only those written with it. So if `x-time` stands for `time` and only `x-time` is masked, `<x-time>1</x-time>` differs from `<time>1</time>`.
 - Whichever name a selector gives, it goes by the second name's sets and defaults. So an ignored word's attribute has to be a set on the second name, which is the one that its refusal gives.
 - A difference shows the second name, and its locations keep and count the names as written.
-- An alias is refused if either name is empty, if its name stands for itself or for a different name in an earlier entry, or if it stands for a name that stands for another.
+- An alias is refused if either name is empty, if its name stands for itself or for a different name in an earlier entry, if it stands for a name that stands for another, or if its name is preserving and the one that it stands for isn't.
 - The rules for a name that stands for another are still checked for contradictions, though no element follows them. So if `x-bold` stands for `b`, listing `x-bold` in `unseen_on_spaces` but not in `formatting` is refused, as it is without the alias.
 - `parse_html` knows no aliases. So an element that stands for `br` has to be closed, and one that stands for `script` holds markup.
 - Text is reported by whole words, and changes with only a space between them are one difference. A report isn't always the shortest possible.

@@ -136,7 +136,7 @@ In both documents, an `<x-card>` is then compared as though it were a `<div>`.
 - A selector for `div` picks it too. A selector for `x-card` picks only the elements that are written that way.
 - A difference calls it `div`, and its location calls it `x-card`.
 
-Several names may stand for one, and neither the order of aliases nor their repeats matter. `Profile.new` refuses an empty name, and a name that stands for itself, for two different names, or for one that stands for another.
+Several names may stand for one, and neither the order of aliases nor their repeats matter. `Profile.new` refuses an empty name, and a name that stands for itself, for two different names, or for one that stands for another. It also refuses a preserving name that stands for one that isn't, since its whitespace would collapse. So to let `pre` stand for `div`, take `pre` off `preserving`.
 
 ## Differences
 A `Difference` prints as above, and has a `change` and two locations, `left` and `right`.
@@ -177,7 +177,7 @@ Proved only if the profile lists nothing as `unordered`:
 
 With even one name in `unordered`, those three shrink to this: equivalent documents have as many of each byte in their words and preserved whitespace.
 
-In all of that, an ignored element counts as nothing, masked contents count as one word that no text has, and an element goes by the name that its own stands for.
+In all of that, an ignored element counts as nothing, masked contents count as one word that no text has, and an element goes by the name that its own stands for. Its whitespace counts as preserved if either name is preserving.
 
 The proofs stop there. These are only tested, by examples and on random inputs:
 - That other changes are noticed, against a slow model under random profiles. That covers names, attributes, styles, the number of icons, which element holds a text or a gap, a space beside an image or an inline block, and which side of a hidden element a space is on. Under a profile that has `unordered` elements, it also covers the gaps and the order of text. But a change of order inside a link or other formatting can be missed if that's an unordered element's child (bug 1 in REVIEWS.md).

@@ -44,7 +44,8 @@ pub data Rules {
 }
 
 // An element that's written with `name` is compared as though it had the name `stands_for`, and
-// follows the rules for that name in place of any for its own.
+// follows the rules for that name in place of any for its own. If `name` is preserving,
+// `stands_for` has to be too.
 pub data Alias { name: Text, stands_for: Text }
 
 // An attribute whose value is a set of words. With no `element`, it's a set on all of them.
@@ -97,7 +98,7 @@ pub const ellipsis = "…"
 pub type Profile {
   layouts: Map<Text, Layout> = Map(),
   unseen_on_spaces: Set<Text>,
-  preserving: Set<Text>,
+  preserving: Set<Text> = Set(),
   unordered: Set<Text>,
   sets: Map<Text, List<SetAttribute>>,
   defaults: Map<Text, List<DefaultAttribute>>,
@@ -158,7 +159,6 @@ pub fn Profile.new(rules: Rules) -> Profile fails ProfileError {
 
   var profile = Profile {
     unseen_on_spaces: Set.of(rules.unseen_on_spaces),
-    preserving: Set.of(rules.preserving),
     unordered: Set.of(rules.unordered),
     sets: rules.sets.group_by(rule => rule.name),
     defaults: rules.defaults.group_by(rule => rule.name),
@@ -193,7 +193,28 @@ pub fn Profile.new(rules: Rules) -> Profile fails ProfileError {
   check_entries("masked_attributes", rules.masked_attributes.map(entry => entry.fault()))
   check_entries("ignored_elements", rules.ignored_elements.map(entry => entry.fault_as_entry()))
   check_entries("masked_elements", rules.masked_elements.map(entry => entry.fault_as_entry()))
+  profile.preserving = preserving_names(rules)
   profile
+}
+
+// An element only follows the rules for the name that it stands for, so that has to preserve too.
+fn preserving_names(rules: Rules) -> Set<Text> fails ProfileError {
+  claim if succeeds {
+    every name: Text { result.has(name) == rules.preserving.has(name) }
+  }
+
+  claim if succeeds {
+    every alias in rules.aliases { not result.has(alias.name) or result.has(alias.stands_for) }
+  }
+
+  names = Set.of(rules.preserving)
+  for index, alias in rules.aliases {
+    if names.has(alias.name) and not names.has(alias.stands_for) {
+      fail :invalid_entry("aliases", index, :loses_whitespace(alias.name, alias.stands_for))
+    }
+  }
+
+  names
 }
 
 // What each name stands for in its first entry.

@@ -27,6 +27,7 @@ pub type EntryFault =
   | stands_for_itself(name: Text)
   | stands_for_two(name: Text, first: Text, second: Text)
   | stands_for_alias(name: Text, alias: Text, further: Text)
+  | loses_whitespace(name: Text, stands_for: Text)
 
 pub EntryFault is Shown {
   fn text(self) -> Text {
@@ -43,6 +44,8 @@ pub EntryFault is Shown {
       :stands_for_two(name, first, second) => "<{name}> stands for both <{first}> and <{second}>"
       :stands_for_alias(name, alias, further) =>
         "<{name}> stands for <{alias}>, which stands for <{further}>"
+      :loses_whitespace(name, stands_for) =>
+        "<{name}> is preserving, but stands for <{stands_for}>, which isn't"
     }
   }
 }

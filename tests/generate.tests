@@ -156,6 +156,9 @@ fn add_aliases(edit rules: Rules, edit rng: Rng) {
     stands_for = one_of(shuffled[count..], edit rng)
     rules.aliases.push(Alias { name, stands_for })
 
+    // A preserving name can't stand for one that isn't.
+    if rules.preserving.has(name) { rules.preserving.push_unique(stands_for) }
+
     // An ignored word has to stay a word of a set.
     for entry in rules.ignored_words.filter(each => each.selector.element == name) {
       rules.sets.push(SetAttribute { element: stands_for, name: entry.name })

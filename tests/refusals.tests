@@ -71,13 +71,17 @@ test "rules are refused for a fault that they have, and are otherwise accepted" 
   }
 }
 
-fn alias_faults(alias: Alias, all: [Alias]) -> List<EntryFault> {
+fn alias_faults(alias: Alias, rules: Rules) -> List<EntryFault> {
   Alias { name, stands_for } = alias
   var found = List<EntryFault>()
   if name == "" { found.push(:empty_element_name) }
   if stands_for == "" { found.push(:stands_for_nothing(name)) }
   if name == stands_for { found.push(:stands_for_itself(name)) }
-  for other in all.filter(each => each.stands_for != stands_for) {
+  if rules.preserving.has(name) and not rules.preserving.has(stands_for) {
+    found.push(:loses_whitespace(name, stands_for))
+  }
+
+  for other in rules.aliases.filter(each => each.stands_for != stands_for) {
     if other.name == name {
       found.push(:stands_for_two(name, other.stands_for, stands_for))
     }
@@ -99,12 +103,13 @@ test "so are aliases" (seed: u32) {
       aliases.push(Alias { name: one_of(names, edit rng), stands_for: one_of(names, edit rng) })
     }
 
-    _ = Profile.new(Rules { aliases }) catch refusal {
+    rules = Rules { aliases, preserving: some_names(edit rng) }
+    _ = Profile.new(rules) catch refusal {
       expect refusal is :invalid_entry("aliases", index, fault)
-        and alias_faults(aliases[index], aliases).has(fault)
+        and alias_faults(aliases[index], rules).has(fault)
       continue
     }
 
-    expect aliases.flat_map(alias => alias_faults(alias, aliases)) == []
+    expect aliases.flat_map(alias => alias_faults(alias, rules)) == []
   }
 }
