@@ -42,6 +42,24 @@ test "what an icon or a template holds can't hide a space beside it" {
   expect not same_html("a <template><p>x</p></template> b", "a<template><p>x</p></template>b")
 }
 
+test "an element that holds an icon may be indented, even if the icon holds a space" {
+  (tag, name) = each(("a href=/", "a"), ("span", "span"), ("label", "label"), ("canvas", "canvas"))
+  icon = each("<i class=icon> </i>", "<i class=icon></i>", "<b><i class=icon> </i></b>")
+  expect same_html("<li><{tag}> {icon} </{name}></li>", "<li><{tag}>{icon}</{name}></li>")
+}
+
+test "the icon, its space, its link and the spaces between words are still compared" {
+  link = "<a href=/> <i class=icon> </i> </a>"
+  other = each(
+    link.replace("icon", "other"),
+    link.replace("href=/", "href=/x"),
+    link.replace("> </i>", "></i>"),
+    "<a href=/> </a>",
+  )
+  expect not same_html("<li>{link}</li>", "<li>{other}</li>")
+  expect not same_html("<p>a{link}b</p>", "<p>a<a href=/><i class=icon> </i></a>b</p>")
+}
+
 test "an obsolete element preserves whitespace if a browser does" {
   expect not same_html("<xmp>a  b</xmp>", "<xmp>a b</xmp>")
 }
