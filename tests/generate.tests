@@ -210,6 +210,7 @@ fn random_nodes(edit rng: Rng, depth: Int) -> List<Node> {
 // Tags that are directly nested can be renested, and siblings that nearly match are hard to sort.
 fn random_elements(edit rng: Rng, depth: Int) -> List<Node> {
   var children = random_nodes(edit rng, depth - 1)
+  if rng.below(6) == 0 { children = [random_icon(edit rng)] }
   if rng.below(5) == 0 { children = [random_element(edit rng, children)] }
   element = random_element(edit rng, children)
   if depth > 2 or rng.below(3) > 0 { return [element] }
@@ -226,6 +227,13 @@ fn random_element(edit rng: Rng, take children: List<Node>) -> Node {
   }
 
   :element(element)
+}
+
+// It's only an icon if the rules make it formatting.
+fn random_icon(edit rng: Rng) -> Node {
+  var icon = Element { name: one_of(names, edit rng), children: [:text(" ")] }
+  set_attribute(edit icon, edit rng)
+  :element(icon)
 }
 
 fn set_attribute(edit element: Element, edit rng: Rng) {

@@ -32,7 +32,7 @@ data Context {
   style: List<Tag> = [],
   is_preserving: Bool = false,
   is_unordered: Bool = false,
-  icon: List<Size>? = none,  // The path of the innermost one.
+  icon: List<Size>? = none,  // The path of the one that it's in.
 }
 
 fn Context.place(self, point: Point) -> Place { Place { path: @path, point } }
@@ -138,7 +138,7 @@ fn is_among(spot: Spot, spots: [Spot]) -> Bool {
   spots.any(each => each <= spot) and spots.any(each => each >= spot)
 }
 
-// Returns the text in an element, with a "w" for each element that's more than formatting.
+// Returns the text in an element, with a "w" for each element that's more than bare formatting.
 fn contents(parent: Element, rules: Rules) -> Text {
   if not masked_spots(parent, rules).is_empty() { return "w" }
 
@@ -146,7 +146,9 @@ fn contents(parent: Element, rules: Rules) -> Text {
   for node in parent.children {
     if node is :text(text) { all.add(text) }
     if node is :element(element) and not is_ignored(element, rules) {
-      all.add(if only_formats(element, rules) { contents(element, rules) } else { "w" })
+      tag = tag_of(element, rules)
+      is_bare = rules.formatting.has(tag.name) and tag.attributes.is_empty()
+      all.add(if is_bare { contents(element, rules) } else { "w" })
     }
   }
 

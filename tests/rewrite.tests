@@ -7,7 +7,7 @@ import ./generate {
   Trial, inside_out, one_of, selective_trials, trials, with_aliases, with_synonyms,
 }
 import ./helpers { as_html, is_whitespace, words_in }
-import ./model { default_of, is_set }
+import ./model { default_of, is_set, tag_of }
 
 type Rewrite =
   | split_text
@@ -15,6 +15,7 @@ type Rewrite =
   | format_space
   | indent_around
   | indent_inside
+  | indent_deeper
   | repeat_space_after_hidden
   | move_attributes
   | state_default
@@ -109,6 +110,10 @@ fn Rewriter.element(
       element.children.insert(0, :text(@gap()))
       element.children.push(:text(@gap()))
     }
+    :indent_deeper if is_block_inside and not is_preserving => {
+      @indent_edge(edit element, true)
+      @indent_edge(edit element, false)
+    }
     :repeat_space_after_hidden
       if @rules.hidden.has(name) and is_after_space and not is_preserving =>
         return [:element(element), :text(@gap())]
@@ -142,6 +147,19 @@ fn Rewriter.element(
   [:element(element)]
 }
 
+// The edge of a line goes on into each element that's there, unless that's blank or may be moved.
+fn Rewriter.indent_edge(edit self, edit parent: Element, is_start: Bool) {
+  if @rules.preserving.has(parent.name) or @rules.unordered.has(parent.name) { return }
+
+  edge = if is_start { 0 } else { parent.children.size - 1 }
+  if edit parent.children.get(edge) is some(:element(child))
+      and child.children.any(node => is_content(node, @rules)) {
+    @indent_edge(edit child, is_start)
+  }
+
+  parent.children.insert(if is_start { 0 } else { parent.children.size }, :text(@gap()))
+}
+
 fn Rewriter.respelled(edit self, set: Str) -> Text {
   var members = words_in(set)
   if @rng.choice(members) is some(member) { members.push(member) }
@@ -161,6 +179,14 @@ fn has_word(node: Node) -> Bool {
     :element(element) => element.children.any(has_word)
     :comment(_) => false
   }
+}
+
+// A word or an element. Formatting with no attributes only counts for what it holds.
+fn is_content(node: Node, rules: Rules) -> Bool {
+  :element(element) = node else return has_word(node)
+  not rules.formatting.has(element.name)
+    or not tag_of(element, rules).attributes.is_empty()
+    or element.children.any(child => is_content(child, rules))
 }
 
 // A block or a hidden element only trades places with another kind if no space can be beside it,
