@@ -28,6 +28,7 @@ Rules 2, 3, 4, 7 and 10 are about what remains to be compared, after ignoring an
 - Comments are ignored.
 - An inline element with no words or elements in it, such as `<img>`, counts as a word. Spaces don't collapse across its tags, or across those of an unordered element's inline child.
 - Nor do they collapse across the tags of a fallback that's blank, or is an unordered element's child. So `<canvas> </canvas>` differs from `<canvas></canvas>`.
+- An element that holds an icon isn't blank, even if the icon holds a space. Here an icon is any formatting with attributes that's empty or holds only whitespace.
 - An element that holds a hidden one isn't empty. Spaces pass over a hidden element even if it's an unordered element's child.
 - Formatting only trades places with other formatting, so `<b><p>a</p></b>` differs from `<p><b>a</b></p>`.
 - Formatting inside the very same formatting adds nothing, unless an element that isn't formatting is between them. Two tags with one name and different attributes keep their order, since the inner one overrides the outer.

@@ -14,7 +14,7 @@ import ./whitespace { Piece, end_of, is_piece_of }
 
 part proofs/flatten
 
-// The most that a node holds. An element that isn't flattened counts as a word.
+// The most that a node holds. An element counts as a word, unless it's bare formatting.
 type Filling = nothing | spaces | words
 
 // What applies inside an open element.
@@ -25,7 +25,7 @@ type Scope {
   space_style: Style = styles.plain(),
   is_preserving: Bool = false,
   is_unordered: Bool = false,
-  icon: Size? = none,      // The innermost formatting that has attributes and holds only spaces.
+  icon: Size? = none,      // The formatting that has attributes and holds only spaces.
   end_role: Role? = none,  // A flattened element has no end tag.
 }
   claim suits_end(@end_role else :inline_tag, @layout)
@@ -260,7 +260,9 @@ fn Scope.open(
   tag = profile.tag(element)
   layout = profile.layout(tag.name)
   is_preserving = @is_preserving or profile.is_preserving(tag.name)
-  if is_flattened(element, filling, profile) {
+
+  // An empty formatting element with attributes is likely an icon or an anchor, so it has to stay.
+  if layout == :formatting and (filling != :nothing or tag.attributes.is_empty()) {
     style = styles.inside(@style, tag)
     space_style = if profile.shows_on_spaces(tag) {
       styles.inside(@space_style, tag)
@@ -345,10 +347,10 @@ table tag_roles(layout: Layout, stands_alone: Bool) -> (Role, Role) {
   :inline or :formatting | false => (:inline_tag, :inline_tag)
 }
 
-// An empty formatting element with attributes is likely an icon or an anchor, so it has to stay.
-fn is_flattened(element: Element, filling: Filling, profile: Profile) -> Bool {
+// Formatting with attributes always leaves a trace, even if it's an icon that holds only a space.
+fn is_bare_formatting(element: Element, profile: Profile) -> Bool {
   profile.layout(profile.meant_name(element.name)) == :formatting
-    and (filling != :nothing or profile.tag(element).attributes.is_empty())
+    and profile.tag(element).attributes.is_empty()
 }
 
 fn fillings_of(entries: [Entry], profile: Profile) -> List<Filling> {
@@ -359,7 +361,8 @@ fn fillings_of(entries: [Entry], profile: Profile) -> List<Filling> {
       _ if entry.fate is :masked(_, _) => :words
       :comment(_) | :text("") => :nothing
       :text(text) if whitespace.is_blank(text) => :spaces
-      :element(element) if is_flattened(element, fillings[at], profile) => fillings[at]
+      :element(element) if fillings[at] != :words and is_bare_formatting(element, profile) =>
+        fillings[at]
       :text(_) | :element(_) => :words
     }
 
