@@ -1,7 +1,7 @@
 // Examples of formatting that's written directly in an unordered element, under the HTML rules.
 
 import equimark { Rules, html_rules }
-import ./under_rules { same }
+import ./under_rules { report, same }
 
 const rules = Rules { ..html_rules(), unordered: ["nav", "div"] }
 
@@ -19,4 +19,63 @@ test "nothing moves from one child to another" {
     "<div><b>Tea: <span>2</span></b> <b>Jam: <span>9</span></b></div>",
     "<div><b>Tea: <span>9</span></b> <b>Jam: <span>2</span></b></div>",
   )
+}
+
+const menu = "<nav><a href=/a>Home</a> <a href=/b>Shop</a></nav>"
+
+test "links and other formatting trade places whole" {
+  expect same(rules, menu, "<nav> <a href=/b>Shop</a> <a href=/a>Home</a> </nav>")
+  expect not same(rules, menu, "<nav><a href=/b>Home</a> <a href=/a>Shop</a></nav>")
+  expect not same(rules, menu, "<nav><a href=/b>Shop</a><a href=/a>Home</a></nav>")
+  expect same(
+    rules,
+    "<div><b>Tea: <span>2</span></b> <b>Jam: <span>9</span></b></div>",
+    "<div><b>Jam: <span>9</span></b> <b>Tea: <span>2</span></b></div>",
+  )
+}
+
+test "they trade places with any other child, even if they only hold an element" {
+  first = each("<a href=/a>Home</a>", "<a href=/a><img></a>", "<a href=/a><i class=x> </i></a>")
+  second = each("<span>x</span>", "<i class=y></i>", "<b><i class=y> </i></b>", "<u><p>x</p></u>")
+  expect same(rules, "<nav>{first} or {second}</nav>", "<nav>{second} or {first}</nav>")
+}
+
+test "within a child, formatting splits, joins and nests in any order" {
+  expect same(
+    rules,
+    "<nav><a href=/a><b>Home</b></a> <i>x</i></nav>",
+    each(
+      "<nav><i>x</i> <b><a href=/a>Home</a></b></nav>",
+      "<nav><i>x</i> <b><a href=/a>Ho</a><a href=/a>me</a></b></nav>",
+    ),
+  )
+}
+
+test "two children aren't joined" {
+  expect same(rules, "<nav><b>a</b><b>b</b></nav>", "<nav><b>b</b><b>a</b></nav>")
+  expect not same(rules, "<nav><b>a</b><b>b</b></nav>", "<nav><b>ab</b></nav>")
+}
+
+test "the spaces just inside a child's tags count, and those further in collapse" {
+  expect not same(
+    rules,
+    each("<nav><b> a</b></nav>", "<nav><b>a </b></nav>"),
+    "<nav><b>a</b></nav>",
+  )
+  expect same(rules, "<nav><b>a <span> b</span></b></nav>", "<nav><b>a <span>b</span></b></nav>")
+}
+
+test "formatting that holds only whitespace isn't a child" {
+  spaced = each("<nav>a<b> </b>b</nav>", "<nav>a<b><i></i> </b> b</nav>")
+  expect same(rules, spaced, "<nav>a b</nav>")
+  expect not same(rules, spaced, "<nav>ab</nav>")
+  (x, y) = ("<i class=x> </i>", "<i class=y> </i>")
+  expect not same(rules, "<nav>{x}{y}</nav>", "<nav>{y}{x}</nav>")
+}
+
+test "a link that moves and changes has one difference" {
+  (left, right) = ("/nav[1]/a[2]/text()[1], byte 0", "/nav[1]/a[1]/text()[1], byte 0")
+  change = `text <a href="/b">"Shop"</a> became <a href="/b">"Shops"</a>`
+  expect report(rules, menu, "<nav><a href=/b>Shops</a> <a href=/a>Home</a></nav>")
+    == ["{change} (left: {left}; right: {right})"]
 }
