@@ -153,7 +153,8 @@ fn Audit.in_any_order(edit self, left: Row, right: Row) {
 
 fn Audit.elements(edit self, left: Part, right: Part) {
   (some(left_row), some(right_row)) = (left.inside, right.inside) else return
-  @start_tags(left, right)
+  expect left.cell.opens_formatting == right.cell.opens_formatting
+  if not left.cell.opens_formatting { @start_tags(left, right) }
   if [left, right].any(part => @trial.rules.unordered.has(part.tag().name)) {
     @in_any_order(left_row, right_row)
   } else {

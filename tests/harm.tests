@@ -103,6 +103,62 @@ test "losing an element that has attributes is noticed, even beside its twins" (
   }
 }
 
+// Gives each text and element a word of its own, and lists the paths that lead to them.
+fn label(edit nodes: [Node], parent: [Size], edit paths: List<List<Size>>) {
+  for at, edit node in nodes {
+    if node is :comment(_) { continue }
+
+    path = parent + [at]
+    paths.push(path)
+    if edit node is :text(text) { text.add("{path}") }
+    if edit node is :element(element) {
+      label(edit element.children, path, edit paths)
+      element.children.push(:text("{path}"))
+    }
+  }
+}
+
+fn node_at(nodes: [Node], path: [Size]) -> Node {
+  Location { path, point: :start, xpath: "" }.node_in(nodes) else panic("the path leads to a node")
+}
+
+fn put(edit nodes: [Node], path: [Size], take node: Node) {
+  if path.size > 1 and edit nodes[path[0]] is :element(element) {
+    return put(edit element.children, path[1..], node)
+  }
+
+  nodes[path[0]] = node
+}
+
+fn may_trade_places(document: [Node], a: [Size], b: [Size], rules: Rules) -> Bool {
+  parent = a[..a.size - 1]
+  parent == b[..b.size - 1]
+    and not parent.is_empty()
+    and node_at(document, parent) is :element(element)
+    and rules.unordered.has(meant(element.name, rules))
+    and node_at(document, a) is :element(_)
+    and node_at(document, b) is :element(_)
+}
+
+test "swapping two nodes is noticed, unless they're children of one unordered element" (seed: u32) {
+  var rng = random.new(seed)
+  for trial in trials(seed) + with_aliases(trials(seed), seed) {
+    profile = Profile.new(trial.rules)
+    var document = copy trial.left, paths = List<List<Size>>()
+    label(edit document, [], edit paths)
+    for _ in 0..5 {
+      [a, b] = rng.sample(paths, min(paths.size, 2)) else continue
+      if a.first_items(b.size) == b.first_items(a.size) { continue }  // One holds the other.
+
+      var swapped = copy document
+      put(edit swapped, a, node_at(document, b))
+      put(edit swapped, b, node_at(document, a))
+      expect may_trade_places(document, a, b, trial.rules)
+        or not equivalent(document, swapped, profile)
+    }
+  }
+}
+
 fn is_in(document: [Node], location: Location) -> Bool {
   match (location.node_in(document), location.point) {
     (none, :end) => location.path.is_empty()

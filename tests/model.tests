@@ -21,6 +21,7 @@ pub data Cell {
   character: Char? = none,
   is_masked: Bool = false,
   opens: Tag? = none,
+  opens_formatting: Bool = false,  // It only has tags if it's an unordered element's child.
   closes: Bool = false,
   style: Text = "",
   icon: List<Size>? = none,
@@ -200,10 +201,22 @@ fn element_cells(element: Element, context: Context, rules: Rules) -> List<Cell>
   is_preserving = context.is_preserving or rules.preserving.has(name)
   is_blank = contents(element, rules).chars.all(is_whitespace)
   if only_formats(element, rules) {
-    var inner = Context { ..context, is_preserving }
+    var inner = Context { ..context, is_preserving, is_unordered: false }
     if is_blank and not tag.attributes.is_empty() { inner.icon = context.path }
     inner.style.push(tag)
-    return cells(element.children, inner, rules, masked_spots(element, rules))
+    held = cells(element.children, inner, rules, masked_spots(element, rules))
+    if is_blank or not context.is_unordered { return held }
+
+    start = Cell {
+      text: "<>",
+      shape: "w",
+      place: context.place(:start),
+      opens: tag,
+      opens_formatting: true,
+    }
+
+    end = Cell { text: "</>", shape: "w", place: context.place(:end), closes: true }
+    return [start] + held + [end]
   }
 
   var shapes = ("", "")

@@ -51,17 +51,11 @@ fn Planter.plant(edit self, edit sides: Sides, is_unordered: Bool) {
 }
 
 fn Planter.plant_inside(edit self, take element: Element, edit sides: Sides, is_movable: Bool) {
-  is_formatting = @rules.formatting.has(element.name)
   earlier = @expected.size
-  inside = @planted(
-    element.children,
-    if is_formatting { is_movable } else { @rules.unordered.has(element.name) },
-  )
+  inside = @planted(element.children, @rules.unordered.has(element.name))
 
   // If two unordered children have both changed, only their tags can say which is which.
-  if is_movable and not is_formatting and @expected.size > earlier {
-    element.attributes["key"] = "{earlier}"
-  }
+  if is_movable and @expected.size > earlier { element.attributes["key"] = "{earlier}" }
 
   sides.left.push(:element(Element { ..element, children: inside.left }))
   sides.right.push(:element(Element { ..element, children: inside.right }))

@@ -32,7 +32,7 @@ type Rewriter { rewrite: Rewrite, rules: read Rules, rng: Rng }
 
 fn rewritten(document: [Node], rewrite: Rewrite, rules: Rules, edit rng: Rng) -> List<Node> {
   var rewriter = Rewriter { rewrite, rules, rng: random.new(rng.next()) }
-  rewriter.nodes(document, false)
+  rewriter.nodes(document, false, false)
 }
 
 // Makes every kind of rewrite, in a random order.
@@ -44,7 +44,7 @@ pub fn disguised(take document: List<Node>, rules: Rules, edit rng: Rng) -> List
   document
 }
 
-fn Rewriter.nodes(edit self, nodes: [Node], is_preserving: Bool) -> List<Node> {
+fn Rewriter.nodes(edit self, nodes: [Node], is_preserving: Bool, is_unordered: Bool) -> List<Node> {
   var made = List<Node>()
   for node in nodes {
     is_chosen = @rng.below(3) > 0
@@ -55,11 +55,13 @@ fn Rewriter.nodes(edit self, nodes: [Node], is_preserving: Bool) -> List<Node> {
     match node {
       :text(text) if is_chosen => made.append(@text(text, is_preserving))
       :element(written) => {
-        children = @nodes(written.children, is_preserving or @rules.preserving.has(written.name))
+        is_exact = is_preserving or @rules.preserving.has(written.name)
+        children = @nodes(written.children, is_exact, @rules.unordered.has(written.name))
         element = Element { ..written, children }
         is_after_space = made.last() is some(:text(text)) and text.ends_with(" ")
+        stays_whole = @rewrite == :split_formatting and is_unordered and @is_movable(element)
         made.append(
-          if is_chosen {
+          if is_chosen and not stays_whole {
             @element(element, is_preserving, is_after_space)
           } else {
             [:element(element)]
@@ -204,7 +206,12 @@ fn Rewriter.shuffle(edit self, edit children: [Node], is_on_own_lines: Bool) {
 
 fn Rewriter.movable_name(self, node: Node) -> Text? {
   :element(element) = node else return none
-  if @rules.formatting.has(element.name) { none } else { element.name }
+  if @is_movable(element) { element.name } else { none }
+}
+
+fn Rewriter.is_movable(self, element: Element) -> Bool {
+  not @rules.formatting.has(element.name)
+    or element.children.any(child => is_content(child, @rules))
 }
 
 fn expect_no_difference(left: [Node], right: [Node], rules: Rules) {
