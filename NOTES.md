@@ -1,7 +1,7 @@
 # Notes
 
 ## Rules that must always hold
-Rules 2, 3, 4, 7 and 10 are about what remains to be compared, after ignoring and masking. In all of these notes, an element whose name stands for another is a block, hidden and so on if that other name is, whatever its own is.
+Rules 2, 3, 4, 7, 10 and 12 are about what remains to be compared, after ignoring and masking. In all of these notes, an element whose name stands for another is a block, hidden and so on if that other name is, whatever its own is.
 
 1. It doesn't matter which document I pass first, and two documents that match a third match each other.
 2. Whitespace in a preserving element is compared character for character, whether it's preserving by the name that it's written with or by the name that it stands for.
@@ -14,6 +14,7 @@ Rules 2, 3, 4, 7 and 10 are about what remains to be compared, after ignoring an
 9. Selectors see the trees as I passed them in, and neither the order of entries nor their repeats matter.
 10. An alias hides no change to a word, and never makes two names match unless one stands for the other or both stand for the same.
 11. Neither the order of aliases nor their repeats matter.
+12. Only an unordered element's own children trade places, each as a whole, and any other change of order breaks my test.
 
 ## Other rules
 - Whitespace is the space, tab, line feed, form feed and carriage return. A no-break space is part of a word.
@@ -23,6 +24,7 @@ Rules 2, 3, 4, 7 and 10 are about what remains to be compared, after ignoring an
 - A space keeps its formatting, unless the profile lists that element in `unseen_on_spaces`. That goes for preserved whitespace too, but formatting that's itself `preserving` always shows.
 - A space beside a block is dropped, since the block's edge separates the words and is itself compared.
 - Text isn't one of an unordered element's children. The child elements may trade places, and the text between them stays where it is.
+- Formatting that's written directly in an unordered element is one of its inline children if it holds a word or an element. An icon is an element there, even if it holds a space, but formatting with no attributes only counts for what it holds. Other formatting is treated as it is anywhere else, so an empty icon trades places, and one that holds a space stays where it is, as text does.
 - A block or a hidden element may not trade places if that changes which spaces count, or where they are, even just outside the unordered element. So in an unordered inline `<t>`, `<t><p/><x>a</x></t> b` differs from `<t><x>a</x><p/></t> b`. If they matched, `a b` would match `ab` by rule 1, so rule 3 wins over rule 4 there. A block that moves away does take its gap with it, so `<t><x>a</x> <br> <x>b</x></t>` matches `<t><x>a</x><x>b</x><br></t>`.
 - A hidden child has a place among the others, so one that trades places with it can end up on the other side of a space. In an unordered inline `<t>`, `a<t><meta> <x>b</x></t>c` matches `a<t><x>b</x> <meta></t>c`.
 - Comments are ignored.
@@ -54,6 +56,7 @@ Rules 2, 3, 4, 7 and 10 are about what remains to be compared, after ignoring an
 - `parse_html` knows no aliases. So an element that stands for `br` has to be closed, and one that stands for `script` holds markup.
 - Text is reported by whole words, and changes with only a space between them are one difference. A report isn't always the shortest possible.
 - Changed unordered children that have the same tag are paired in the order that they were written.
+- A child that's formatting is only paired with another such child, and a change to its tags is reported as one to the style of what it holds. If it has no partner, it's reported as removed or added, by its outermost tag. So in an unordered element, `<b>a</b>` against `a` is a removed `<b>` and an added text.
 - `<q>` is an ordinary inline element, so its quotation marks don't keep a space.
 - `html_rules` lists as inline blocks the elements whose contents a browser keeps off the line, such as `svg`, `video` and `dialog`. So a space beside one counts, and a space just inside its tags doesn't.
 - The hidden elements of `html_rules` are `area`, `base`, `link`, `meta`, `param`, `script`, `source`, `style`, `title` and `track`, and its fallbacks are `canvas`, `noscript`, `object` and `template`.

@@ -67,7 +67,7 @@ Every field of `Rules` is a list, and starts out empty.
 | `fallbacks` | Elements whose contents may or may not be shown on the line, such as `noscript`. They're inline blocks to a space outside them, and inline elements to a space inside them. |
 | `unseen_on_spaces` | Formatting that doesn't show on a space, so that `<b>a</b> <b>b</b>` matches `<b>a b</b>`. |
 | `preserving` | Elements in which all whitespace is compared exactly, at any depth. |
-| `unordered` | Elements whose child elements may trade places. Text stays where it is. |
+| `unordered` | Elements whose child elements may trade places, each as a whole. Text stays where it is. A link or other formatting is a child too if it holds a word or an element. What it holds keeps its order, and within it formatting may still be split, joined and nested in any order, its outermost tag included. |
 | `sets` | Attributes that hold a set of words: `SetAttribute { name: "class" }`. |
 | `defaults` | Values that may be left out: `DefaultAttribute { element: "input", name: "type", value: "text" }`. |
 | `ignored_attributes` | Attributes that count as never written: `SelectedAttribute { name: "data-v-*" }`. |
@@ -155,6 +155,7 @@ A `Location` refers to the tree that you passed in, and counts its ignored eleme
 
 ## Limits
 - A space just inside `<q>` collapses as in any inline element, so `a <q> b</q>` matches `a <q>b</q>`, despite the quotation mark.
+- Making an element unordered can fail a test that passed, in two ways. Two of its children aren't joined, even if they're formatting, so in an unordered `nav`, `<b>a</b><b>b</b>` differs from `<b>ab</b>`. And the spaces just inside the tags of an inline child count, so `<a href=/> Home </a>` differs from `<a href=/>Home</a>` there.
 - Changed unordered children with the same tag are paired in the order that they were written. So if two rows trade places and each gets a new price, the report also says that "Tea" became "Scone". The verdict is right, and a distinct attribute on each row avoids it, unless that's ignored or masked.
 - `parse_html` accepts nesting that a browser would change. So `<a href=1><a href=1>x</a>y</a>` matches `<a href=1>xy</a>`, though a browser wouldn't link the y.
 - `parse_html` takes any self-closed element that it accepts for an empty one. So `<div/>a` matches `<div></div>a`, though a browser would put the a inside the first `div`.
@@ -180,10 +181,11 @@ With even one name in `unordered`, those three shrink to this: equivalent docume
 In all of that, an ignored element counts as nothing, masked contents count as one word that no text has, and an element goes by the name that its own stands for. Its whitespace counts as preserved if either name is preserving.
 
 The proofs stop there. These are only tested, by examples and on random inputs:
-- That other changes are noticed, against a slow model under random profiles. That covers names, attributes, styles, the number of icons, which element holds a text or a gap, a space beside an image or an inline block, and which side of a hidden element a space is on. Under a profile that has `unordered` elements, it also covers the gaps and the order of text. But a change of order inside a link or other formatting can be missed if that's an unordered element's child (bug 1 in REVIEWS.md).
+- That other changes are noticed, against a slow model under random profiles. That covers names, attributes, styles, the number of icons, which element holds a text or a gap, a space beside an image or an inline block, and which side of a hidden element a space is on. Under a profile that has `unordered` elements, it also covers the gaps and the order of text.
+- That only an unordered element's own children trade places. Any other two nodes of a random document are swapped, and that has to be noticed.
 - That ignoring and masking hide nothing else. The verdict is checked against the slow model, and against that of documents scrubbed by hand. That covers selectors, ignored attributes and words, masked values, and the order and repeats of entries.
 - That aliases give the verdict of documents renamed by hand, and the same report whatever their order and repeats. Where nothing is ignored or masked, the report is that of the renamed documents too, but for its XPaths.
-- That what the profile allows makes no difference. Documents are reindented, their formatting is split, joined and renested, their attributes are respelled, their names are swapped for aliases, and their unordered children are shuffled. The shuffling leaves out links and other formatting, which can't trade places if they hold text of their own (bug 2 in REVIEWS.md).
+- That what the profile allows makes no difference. Documents are reindented, their formatting is split, joined and renested, their attributes are respelled, their names are swapped for aliases, and their unordered children are shuffled, links and other formatting among them.
 - What the differences say and where they point. Each report is checked against both documents, so that nothing is missing, misplaced or left over. Changes are also planted in rewritten documents, and have to be all that's reported.
 - That the search for differences finds one whenever there is one. If it didn't, you'd get just the first word, space or tag that differs.
 - That indenting a head of hidden elements makes no difference, and that changing one of them does.

@@ -52,7 +52,7 @@ pub fn canonical_tokens(entries: [Entry], profile: Profile) -> List<Token> {
     invariant is_permutation(tokens, unsorted)
     invariant if keeps_order(profile) { identical(tokens, unsorted) }
 
-    if tokens[at].symbol.content is :start(_) { starts.push(at) }
+    if tokens[at].symbol.content.is_start() { starts.push(at) }
     if tokens[at].symbol.content is :end(_) {
       start = starts.pop() else panic("the tags of a tree are balanced")
       if tokens[start].symbol.content is :start(tag) and profile.is_unordered(tag.name) {
@@ -115,5 +115,6 @@ fn sort_key(symbol: Symbol) -> (Int, Str, [(Text, Text)], [Text], [Tag]) {
     :start(tag) => (3, tag.name, tag.attributes, tag.masked, style)
     :end(_) => (4, "", [], [], style)
     :masked => (5, "", [], [], style)
+    :start_formatting => (6, "", [], [], style)
   }
 }

@@ -26,7 +26,7 @@ type Scope {
   is_preserving: Bool = false,
   is_unordered: Bool = false,
   icon: Size? = none,      // The formatting that has attributes and holds only spaces.
-  end_role: Role? = none,  // A flattened element has no end tag.
+  end_role: Role? = none,  // Flattened formatting has no end tag, unless it may be moved.
 }
   claim suits_end(@end_role else :inline_tag, @layout)
 
@@ -37,7 +37,7 @@ spec fn have_true_roles(tokens: [Token], profile: Profile) -> Bool {
 
 spec fn has_true_role(token: Token, profile: Profile) -> Bool {
   match token.symbol.content {
-    :word(_) | :masked | :preserved_space(_) => token.role == :word
+    :word(_) | :masked | :preserved_space(_) | :start_formatting => token.role == :word
     :space => token.role is :space | :word
     :start(tag) => suits_start(token.role, profile.layout(tag.name))
     :end(layout) => suits_end(token.role, layout)
@@ -260,6 +260,7 @@ fn Scope.open(
   tag = profile.tag(element)
   layout = profile.layout(tag.name)
   is_preserving = @is_preserving or profile.is_preserving(tag.name)
+  origin = Origin { entry, point: :start }
 
   // An empty formatting element with attributes is likely an icon or an anchor, so it has to stay.
   if layout == :formatting and (filling != :nothing or tag.attributes.is_empty()) {
@@ -273,15 +274,15 @@ fn Scope.open(
     // Dropping the space of <i class="icon"> </i> would lose all trace of the element.
     icon: Size? = if filling == :spaces and not tag.attributes.is_empty() { entry } else { @icon }
 
-    return Scope {
-      entry,
-      layout,
-      style,
-      space_style,
-      is_preserving,
-      is_unordered: @is_unordered,
-      icon,
+    // As an unordered element's child, it trades places whole, like any other inline one.
+    is_child = @is_unordered and filling == :words
+    if is_child {
+      symbol = Symbol { content: :start_formatting, style: @style }
+      tokens.push(Token { symbol, role: :word, origin, outermost: Frozen.of(tag) })
     }
+
+    end_role: Role? = if is_child { :word } else { none }
+    return Scope { entry, layout, style, space_style, is_preserving, icon, end_role }
   }
 
   is_unordered = profile.is_unordered(tag.name)
@@ -290,11 +291,7 @@ fn Scope.open(
   (role, end_role) = tag_roles(layout, filling != :words or @is_unordered)
 
   // The formatting around an element goes on its start tag, and its contents start out plain.
-  tokens.push(Token {
-    symbol: Symbol { content: :start(tag), style: @style },
-    role,
-    origin: Origin { entry, point: :start },
-  })
+  tokens.push(Token { symbol: Symbol { content: :start(tag), style: @style }, role, origin })
 
   Scope { entry, layout, is_preserving, is_unordered, end_role }
 }
@@ -326,7 +323,7 @@ fn close_up_to(parent: Size?, edit scopes: List<Scope>, edit tokens: List<Token>
     if scope.end_role is some(role) {
       origin = Origin { entry: scope.entry, point: :end }
       tokens.push(Token {
-        symbol: Symbol { content: :end(scope.layout), style: scope.style },
+        symbol: Symbol { content: :end(scope.layout), style: styles.plain() },
         role,
         origin,
       })

@@ -3,7 +3,7 @@
 
 import diff
 import ./profile { Tag }
-import ./token { Content, Item, Symbol, Token }
+import ./token { Content, Item, Symbol, Token, items_of }
 
 // A position in each of two lists of items.
 pub data Pair { left: Size, right: Size }
@@ -13,7 +13,12 @@ pub data Pair { left: Size, right: Size }
 type Likeness = identical | name_and_contents | tag | name | contents | same_space | space
 
 // Two items have a likeness if their keys for it are equal.
-data Features { head: Content?, body: List<read Symbol> = [] }
+data Features {
+  head: Content?,
+  body: List<read Symbol> = [],
+  unstyled: List<read Content> = [],
+  style: List<Tag> = [],
+}
 
 // The symbols are borrowed, since copying them at each level would take most of a search.
 fn body_of(tokens: [Token]) -> List<read Symbol> {
@@ -111,6 +116,8 @@ fn keys_from(items: [Item], start: Size, likeness: Likeness) -> (List<Features>,
 
 // Returns none if the likeness doesn't apply to the item.
 fn key_of(item: Item, likeness: Likeness) -> Features? {
+  if item.is_formatting() { return key_of_formatting(item, likeness) }
+
   head = item.head().content
   :start(tag) = head else return key_of_text(item, likeness)
   name = Content.start(Tag { name: tag.name })
@@ -125,6 +132,28 @@ fn key_of(item: Item, likeness: Likeness) -> Features? {
     }
     :contents | :same_space | :space => none
   }
+}
+
+// Formatting that's a child is only paired with another such child, and with any as a last resort.
+fn key_of_formatting(item: Item, likeness: Likeness) -> Features? {
+  var key = Features { head: :start_formatting }
+  match likeness {
+    :identical => key.body = body_of(item.tokens)
+    :name_and_contents => for token in item.contents() { key.unstyled.push(token.symbol.content) }
+    :tag => key.style = shared_style(items_of(item.contents()))
+    :name => key.style = [try item.tokens[0].tag()]
+    :contents => {}
+    :same_space | :space => return none
+  }
+
+  key
+}
+
+// The tags that are around all of some items, however they're nested. A space may not show them.
+fn shared_style(items: [Item]) -> List<Tag> {
+  first = items.first_where(item => not item.is_space()) else items[0]
+  first.head().style.value
+    .filter(tag => items.all(item => item.is_space() or item.head().style.value.has(tag)))
 }
 
 // Text is paired whatever its style is, though a space prefers one that has the same.

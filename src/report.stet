@@ -40,9 +40,9 @@ fn first_mismatch(left: [Token], right: [Token]) -> (Change, Origin, Origin) {
   var at: Size = 0
   while at < left.size and at < right.size and left[at].symbol == right[at].symbol { at += 1 }
 
-  change: Change = if left.get(at)?.symbol.content is some(:start(tag)) {
+  change: Change = if left.get(at)?.tag() is some(tag) {
     :removed(tag)
-  } else if right.get(at)?.symbol.content is some(:start(tag)) {
+  } else if right.get(at)?.tag() is some(tag) {
     :added(tag)
   } else {
     :text(text_at(left, at), text_at(right, at))
@@ -57,7 +57,7 @@ fn text_at(tokens: [Token], at: Size) -> List<Run> {
     :word(text) | :preserved_space(text) => [Run { text, style: token.symbol.style.value }]
     :masked => [Run { text: ellipsis, style: token.symbol.style.value }]
     :space => [Run { text: " ", style: token.symbol.style.value }]
-    :start(_) | :end(_) => []
+    :start(_) | :start_formatting | :end(_) => []
   }
 }
 
@@ -97,7 +97,9 @@ fn Report.search(edit self, left: [Token], right: [Token], profile: Profile) {
     for pair in @add_children(task, profile) {
       a = task.left.items[pair.left]
       b = task.right.items[pair.right]
-      @add_start_tags(a, b, profile)
+
+      // A change to formatting shows in the style of what it holds.
+      if not a.is_formatting() { @add_start_tags(a, b, profile) }
       is_unordered = profile.is_unordered(tag_of(a).name) or profile.is_unordered(tag_of(b).name)
       waiting.push(Task { left: Children.of(a), right: Children.of(b), is_unordered })
     }
@@ -193,7 +195,7 @@ fn runs(items: [Item], profile: Profile) -> List<Run> {
       :word(characters) | :preserved_space(characters) => characters
       :masked => ellipsis
       :space => " "
-      :start(_) | :end(_) => panic("a text edit holds no elements")
+      :start(_) | :start_formatting | :end(_) => panic("a text edit holds no elements")
     }
 
     style = apparent_style(items, at, profile)
@@ -223,8 +225,7 @@ fn are_same(left: Item, right: Item) -> Bool {
 }
 
 fn tag_of(element: Item) -> read Tag {
-  :start(tag) = element.head().content else panic("an element begins with its start tag")
-  tag
+  element.tokens[0].tag() else panic("an element begins with its start tag")
 }
 
 fn entry_of(item: Item) -> Size {

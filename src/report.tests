@@ -14,7 +14,7 @@ test "the search finds a difference by itself, whenever there is one" (seed: u32
 }
 
 fn last_resort(left_source: Str, right_source: Str) -> Text {
-  profile = Profile.new(Rules { formatting: ["b"], preserving: ["pre"] })
+  profile = Profile.new(Rules { formatting: ["b"], preserving: ["pre"], unordered: ["ul"] })
   documents = (parse_html(left_source), parse_html(right_source))
   (left, right) = (outline.entries(documents.0, profile), outline.entries(documents.1, profile))
   (change, here, there) =
@@ -30,5 +30,7 @@ test "the last resort reports the first word, space or element that differs" {
   expect last_resort("<pre></pre>", "<pre>\t</pre>")
     == `text "\t" was added: the end of /pre[1]; /pre[1]/text()[1], byte 0`
   expect last_resort("<x/><y/>", "<y/>") == "<x> was removed: /x[1]; /y[1]"
+  expect last_resort("<ul><b>a</b></ul>", "<ul/>")
+    == "<b> was removed: /ul[1]/b[1]; the end of /ul[1]"
   expect last_resort("", "<y/>") == "<y> was added: the end of the document; /y[1]"
 }

@@ -8,13 +8,36 @@ import ./spacing { Role }
 import ./style { Style }
 
 // An end tag has its element's layout, so that each symbol can be read without those before it.
-pub type Content = word(Text) | masked | space | preserved_space(Text) | start(Tag) | end(Layout)
+pub type Content =
+  | word(Text)
+  | masked
+  | space
+  | preserved_space(Text)
+  | start(Tag)
+  // Formatting starts here as an unordered element's child. Its tag is only in the style of what it
+  // holds, so that it may be nested in any order.
+  | start_formatting
+  | end(Layout)
+
+pub fn Content.is_start(self) -> Bool { self is :start(_) | :start_formatting }
 
 // The part of a token that's compared.
 pub data Symbol { content: Content, style: Style }
 
-// If a space is all that shows of an icon, `icon` is that element's position in the outline.
-pub data Token { symbol: Symbol, role: Role, origin: Origin, icon: Size? = none }
+pub data Token {
+  symbol: Symbol,
+  role: Role,
+  origin: Origin,
+  // If a space is all that shows of an icon, this is that element's position in the outline.
+  icon: Size? = none,
+  // The tag that a report calls a child by, if that's formatting.
+  outermost: Frozen<Tag>? = none,
+}
+
+// The tag of the element that starts here, if one does.
+pub fn Token.tag(self) -> read Tag? {
+  if @symbol.content is :start(tag) { tag } else { @outermost?.value }
+}
 
 pub data Item { tokens: [Token] } where tokens.size > 0
 
@@ -32,6 +55,7 @@ pub spec fn with_content(marks: [Mark], content: Content, profile: Profile) -> [
     :masked => with_text(marks, [mask], true)
     :space => with_gap(marks)
     :start(tag) => with_start(marks, tag.name, profile.layout(tag.name))
+    :start_formatting => marks
     :end(layout) => with_end(marks, layout)
   }
 }
@@ -46,7 +70,7 @@ pub fn items_of(tokens: [Token]) -> List<Item> {
   for at, token in tokens {
     invariant 0 <= start <= at and identical(tokens_in(items), tokens[..start])
 
-    if token.symbol.content is :start(_) { depth += 1 }
+    if token.symbol.content.is_start() { depth += 1 }
     if token.symbol.content is :end(_) { depth -= 1 }
     if depth == 0 {
       items.push(Item { tokens: tokens[start..at + 1] })
@@ -60,7 +84,8 @@ pub fn items_of(tokens: [Token]) -> List<Item> {
 // The word or the space itself, or an element's start tag.
 pub fn Item.head(self) -> read Symbol { @tokens[0].symbol }
 
-pub fn Item.is_element(self) -> Bool { @head().content is :start(_) }
+pub fn Item.is_element(self) -> Bool { @head().content.is_start() }
+pub fn Item.is_formatting(self) -> Bool { @head().content is :start_formatting }
 pub fn Item.is_space(self) -> Bool { @head().content is :space | :preserved_space(_) }
 
 // The tokens between an element's tags.

@@ -1,7 +1,7 @@
 // Examples of formatting that's written directly in an unordered element, under the HTML rules.
 
 import equimark { Rules, html_rules }
-import ./under_rules { report, same }
+import ./under_rules { changes, report, same }
 
 const rules = Rules { ..html_rules(), unordered: ["nav", "div"] }
 
@@ -78,4 +78,31 @@ test "a link that moves and changes has one difference" {
   change = `text <a href="/b">"Shop"</a> became <a href="/b">"Shops"</a>`
   expect report(rules, menu, "<nav><a href=/b>Shops</a> <a href=/a>Home</a></nav>")
     == ["{change} (left: {left}; right: {right})"]
+}
+
+test "a child that's removed or added is called by its outermost tag" {
+  expect report(rules, "<nav><b><a href=/a>Home</a></b></nav>", "<nav><span>x</span></nav>") == [
+    "<b> was removed (left: /nav[1]/b[1]; right: the end of /nav[1])",
+    "<span> was added (left: the end of /nav[1]; right: /nav[1]/span[1])",
+  ]
+}
+
+test "changed children are paired by what they hold, or else by their formatting" {
+  expect changes(rules, menu, "<nav><a href=/c>Shop</a> <a href=/a>Home</a></nav>")
+    == [`text <a href="/b">"Shop"</a> became <a href="/c">"Shop"</a>`]
+  expect changes(rules, "<nav><b>1</b><i>2</i></nav>", "<nav><u>2</u><s>1</s></nav>")
+    == [`text <b>"1"</b> became <s>"1"</s>`, `text <i>"2"</i> became <u>"2"</u>`]
+  expect changes(
+    rules,
+    "<nav><b><i>1</i></b><b><u>2</u></b></nav>",
+    "<nav><b><u>3</u></b><i><b>4</b></i></nav>",
+  )
+    == [
+      `text <b><i>"1"</i></b> became <b><i>"4"</i></b>`,
+      `text <b><u>"2"</u></b> became <b><u>"3"</u></b>`,
+    ]
+  expect changes(rules, "<nav><b><u>1</u></b><i><u>2</u></i></nav>", "<nav><i>3</i><b>4</b></nav>")
+    == [`text <b><u>"1"</u></b> became <b>"4"</b>`, `text <i><u>"2"</u></i> became <i>"3"</i>`]
+  expect changes(rules, "<nav><b>1</b></nav>", "<nav><i>2</i></nav>")
+    == [`text <b>"1"</b> became <i>"2"</i>`]
 }
