@@ -10,7 +10,15 @@ pub data Pair { left: Size, right: Size }
 
 // The reasons to pair two items, strongest first. Spaces come last, since they're all alike and
 // would pull the rest out of line.
-type Likeness = identical | name_and_contents | tag | name | contents | same_space | space
+type Likeness =
+  | identical
+  | name_and_contents
+  | tag
+  | name
+  | contents
+  | flattened_contents
+  | same_space
+  | space
 
 // Two items have a likeness if their keys for it are equal.
 data Features {
@@ -130,8 +138,24 @@ fn key_of(item: Item, likeness: Likeness) -> Features? {
       head: none,
       body: body_of(item.contents()),
     }
-    :contents | :same_space | :space => none
+    :flattened_contents if not item.contents().is_empty() => Features {
+      head: none,
+      body: flattened(item.contents()),
+    }
+    :contents | :flattened_contents | :same_space | :space => none
   }
+}
+
+// Puts any children that are formatting back as they'd be in an element that isn't unordered, so
+// that a menu of links is still seen to be renamed if only one of its names is unordered.
+fn flattened(contents: [Token]) -> List<read Symbol> {
+  var children = items_of(contents), body = List<read Symbol>()
+  if children.any(child => child.is_formatting()) { children.sort_by(child => child.entry()) }
+  for child in children {
+    body.append(body_of(if child.is_formatting() { child.contents() } else { child.tokens }))
+  }
+
+  body
 }
 
 // Formatting that's a child is only paired with another such child, and with any as a last resort.
@@ -143,7 +167,7 @@ fn key_of_formatting(item: Item, likeness: Likeness) -> Features? {
     :tag => key.style = shared_style(items_of(item.contents()))
     :name => key.style = [try item.tokens[0].tag()]
     :contents => {}
-    :same_space | :space => return none
+    :flattened_contents | :same_space | :space => return none
   }
 
   key

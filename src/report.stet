@@ -65,7 +65,7 @@ fn text_at(tokens: [Token], at: Size) -> List<Run> {
 type Children { items: List<Item>, end: Origin }
 
 fn Children.new(tokens: [Token], end: Origin) -> Children {
-  Children { items: items_of(tokens).sorted_by(entry_of), end }
+  Children { items: items_of(tokens).sorted_by(item => item.entry()), end }
 }
 
 fn Children.of(element: Item) -> Children {
@@ -100,7 +100,10 @@ fn Report.search(edit self, left: [Token], right: [Token], profile: Profile) {
 
       // A change to formatting shows in the style of what it holds.
       if not a.is_formatting() { @add_start_tags(a, b, profile) }
-      is_unordered = profile.is_unordered(tag_of(a).name) or profile.is_unordered(tag_of(b).name)
+
+      // If just one of them is unordered, they were only paired for having the same contents.
+      is_unordered = profile.is_unordered(tag_of(a).name)
+      if is_unordered != profile.is_unordered(tag_of(b).name) { continue }
       waiting.push(Task { left: Children.of(a), right: Children.of(b), is_unordered })
     }
   }
@@ -143,8 +146,8 @@ fn Report.add_children(edit self, task: Task, profile: Profile) -> List<Pair> {
 }
 
 fn Report.add_start_tags(edit self, left: Item, right: Item, profile: Profile) {
-  left_element = @left.element(entry_of(left))
-  right_element = @right.element(entry_of(right))
+  left_element = @left.element(left.entry())
+  right_element = @right.element(right.entry())
   var changes = List<Change>()
   is_renamed = tag_of(left).name != tag_of(right).name
   if is_renamed {
@@ -226,10 +229,6 @@ fn are_same(left: Item, right: Item) -> Bool {
 
 fn tag_of(element: Item) -> read Tag {
   element.tokens[0].tag() else panic("an element begins with its start tag")
-}
-
-fn entry_of(item: Item) -> Size {
-  item.tokens[0].origin.entry else panic("a token comes from a node")
 }
 
 fn reading_order(location: Location) -> List<Int> {

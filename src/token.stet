@@ -88,6 +88,11 @@ pub fn Item.is_element(self) -> Bool { @head().content.is_start() }
 pub fn Item.is_formatting(self) -> Bool { @head().content is :start_formatting }
 pub fn Item.is_space(self) -> Bool { @head().content is :space | :preserved_space(_) }
 
+// Its node's position in the outline.
+pub fn Item.entry(self) -> Size {
+  @tokens[0].origin.entry else panic("a token comes from a node")
+}
+
 // The tokens between an element's tags.
 pub fn Item.contents(self) -> [Token] { @tokens[1..@tokens.size - 1] }
 

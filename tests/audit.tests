@@ -28,6 +28,17 @@ fn Row.has_element_from(self, at: Size) -> Bool {
   @parts[at..].any(part => part.inside is not none)
 }
 
+// Formatting can only be compared as a child if it's one on both sides.
+fn Row.flattened(self) -> Row {
+  parts = @parts.flat_map(part => if part.cell.opens_formatting and part.inside is some(row) {
+    row.parts
+  } else {
+    [part]
+  })
+
+  Row { ..self, parts }
+}
+
 fn Part.tag(self) -> Tag { @cell.opens else panic("expected an element") }
 
 // How a part looks from outside. One element is like any other there.
@@ -155,10 +166,10 @@ fn Audit.elements(edit self, left: Part, right: Part) {
   (some(left_row), some(right_row)) = (left.inside, right.inside) else return
   expect left.cell.opens_formatting == right.cell.opens_formatting
   if not left.cell.opens_formatting { @start_tags(left, right) }
-  if [left, right].any(part => @trial.rules.unordered.has(part.tag().name)) {
-    @in_any_order(left_row, right_row)
-  } else {
-    @in_order(left_row, right_row)
+  match [left, right].count(part => @trial.rules.unordered.has(part.tag().name)) {
+    0 => @in_order(left_row, right_row)
+    1 => @in_any_order(left_row.flattened(), right_row.flattened())
+    else => @in_any_order(left_row, right_row)
   }
 }
 

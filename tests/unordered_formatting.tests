@@ -106,3 +106,10 @@ test "changed children are paired by what they hold, or else by their formatting
   expect changes(rules, "<nav><b>1</b></nav>", "<nav><i>2</i></nav>")
     == [`text <b>"1"</b> became <i>"2"</i>`]
 }
+
+test "a menu that's only renamed is one difference, whether its other name is unordered or not" {
+  links = each("<a href=/a>Home</a> <a href=/b>Shop</a>", "<a href=/b>Shop</a> <a href=/a>Home</a>")
+  expect changes(rules, "<nav>{links}</nav>", "<p>{links}</p>") == ["<nav> became <p>"]
+  expect changes(rules, "<p>{links}</p>", "<nav>{links}</nav>") == ["<p> became <nav>"]
+  expect changes(rules, menu, "<div>{links}</div>") == ["<nav> became <div>"]
+}
