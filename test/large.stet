@@ -62,6 +62,24 @@ fn check_aliases(count: Size) {
   check("deep and aliased", nested("x-0", count, "a"), nested("li", count, " a"), 0, rules)
 }
 
+fn check_links(count: Size) {
+  forward = rows(count, at => "<a href=/{at}><b>Row {at}</b></a> ")
+  backward = rows(count, at => " <b><a href=/{count - 1 - at}>Row {count - 1 - at}</a></b>")
+  menu = "<ul>{forward}</ul>"
+  check("reversed links", menu, "<ul>{backward}</ul>", 0)
+  check("every label changed", menu, "<ul>{backward.replace("Row", "Line")}</ul>", count)
+  check("every address changed", menu, "<ul>{backward.replace("=/", "=/x")}</ul>", count)
+  check("renamed menu", menu, "<ol>{forward}</ol>", 1)
+
+  link = "<ul><u>{forward}</u></ul>"
+  check("one long child", link, link.replace("Row 777<", "Row x<"), 1)
+  deep = "<ul><b>".repeat(1000) + "#" + "</b></ul>".repeat(1000)
+  check("deep children that are formatting", deep.replace("#", "a"), deep.replace("#", "b"), 1)
+
+  icons = rows(count, at => "<li><a href=/{at}>#<i class=icon> </i>#</a></li>")
+  check("indented icons", icons.replace("#", " "), icons.replace("#", ""), 0)
+}
+
 fn main() {
   count = 50_000
   forward = rows(count, at => "<li class='a b'>Row <b><i>{at}</i></b></li>\n")
@@ -91,4 +109,5 @@ fn main() {
   check("deep and unordered", nested("ul", 1000, "a"), nested("ul", 1000, "b"), 1)
   check_selectors(count)
   check_aliases(count)
+  check_links(count)
 }
