@@ -176,8 +176,15 @@ fn key_of_formatting(item: Item, likeness: Likeness) -> Features? {
 // The tags that are around all of some items, however they're nested. A space may not show them.
 fn shared_style(items: [Item]) -> List<Tag> {
   first = items.first_where(item => not item.is_space()) else items[0]
-  first.head().style.value
-    .filter(tag => items.all(item => item.is_space() or item.head().style.value.has(tag)))
+  var shared = copy first.head().style.value
+  for item in items {
+    if item.is_space() { continue }
+
+    own = Set.of(item.head().style.value)
+    shared.retain(tag => own.has(tag))
+  }
+
+  shared
 }
 
 // Text is paired whatever its style is, though a space prefers one that has the same.

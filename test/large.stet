@@ -75,6 +75,9 @@ fn check_links(count: Size) {
   check("one long child", link, link.replace("Row 777<", "Row x<"), 1)
   deep = "<ul><b>".repeat(1000) + "#" + "</b></ul>".repeat(1000)
   check("deep children that are formatting", deep.replace("#", "a"), deep.replace("#", "b"), 1)
+  tags = rows(1000, at => "<u id={at}>")
+  unlike = "<ul>{tags}{"<x/>".repeat(1000)}#{"</u>".repeat(1000)}</ul>"
+  check("deep formatting in one child", unlike.replace("#", "a"), unlike.replace("#", "b"), 1)
 
   icons = rows(count, at => "<li><a href=/{at}>#<i class=icon> </i>#</a></li>")
   check("indented icons", icons.replace("#", " "), icons.replace("#", ""), 0)
