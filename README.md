@@ -155,7 +155,7 @@ A `Location` refers to the tree that you passed in, and counts its ignored eleme
 
 ## Limits
 - A space just inside `<q>` collapses as in any inline element, so `a <q> b</q>` matches `a <q>b</q>`, despite the quotation mark.
-- Making an element unordered can fail a test that passed, in two ways. Two of its children aren't joined, even if they're formatting, so in an unordered `nav`, `<b>a</b><b>b</b>` differs from `<b>ab</b>`. And the spaces just inside the tags of an inline child count, so `<a href=/> Home </a>` differs from `<a href=/>Home</a>` there.
+- Making an element unordered can fail a test that passed. Two of its children aren't joined, even if they're formatting, so in an unordered `nav`, `<b>a</b><b>b</b>` differs from `<b>ab</b>`. And the spaces just inside the tags of an inline child count, so `<a href=/> Home </a>` differs from `<a href=/>Home</a>` there.
 - Changed unordered children with the same tag are paired in the order that they were written. So if two rows trade places and each gets a new price, the report also says that "Tea" became "Scone". The verdict is right, and a distinct attribute on each row avoids it, unless that's ignored or masked.
 - `parse_html` accepts nesting that a browser would change. So `<a href=1><a href=1>x</a>y</a>` matches `<a href=1>xy</a>`, though a browser wouldn't link the y.
 - `parse_html` takes any self-closed element that it accepts for an empty one. So `<div/>a` matches `<div></div>a`, though a browser would put the a inside the first `div`.
@@ -182,7 +182,7 @@ In all of that, an ignored element counts as nothing, masked contents count as o
 
 The proofs stop there. These are only tested, by examples and on random inputs:
 - That other changes are noticed, against a slow model under random profiles. That covers names, attributes, styles, the number of icons, which element holds a text or a gap, a space beside an image or an inline block, and which side of a hidden element a space is on. Under a profile that has `unordered` elements, it also covers the gaps and the order of text.
-- That only an unordered element's own children trade places. Any other two nodes of a random document are swapped, and that has to be noticed.
+- That only an unordered element's own children trade places. Two nodes of a random document are swapped, which has to be noticed unless they're such children.
 - That ignoring and masking hide nothing else. The verdict is checked against the slow model, and against that of documents scrubbed by hand. That covers selectors, ignored attributes and words, masked values, and the order and repeats of entries.
 - That aliases give the verdict of documents renamed by hand, and the same report whatever their order and repeats. Where nothing is ignored or masked, the report is that of the renamed documents too, but for its XPaths.
 - That what the profile allows makes no difference. Documents are reindented, their formatting is split, joined and renested, their attributes are respelled, their names are swapped for aliases, and their unordered children are shuffled, links and other formatting among them.

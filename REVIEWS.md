@@ -1,4 +1,5 @@
 # Reviews
+The three bugs below have since been fixed, and a self-closed `<script>` is now refused.
 
 ## 2027-01-08, at f82c6b8
 Tried through a caller that isn't committed:

@@ -59,6 +59,8 @@ fn Rewriter.nodes(edit self, nodes: [Node], is_preserving: Bool, is_unordered: B
         children = @nodes(written.children, is_exact, @rules.unordered.has(written.name))
         element = Element { ..written, children }
         is_after_space = made.last() is some(:text(text)) and text.ends_with(" ")
+
+        // Splitting an unordered element's child would make two children.
         stays_whole = @rewrite == :split_formatting and is_unordered and @is_movable(element)
         made.append(
           if is_chosen and not stays_whole {
