@@ -4,14 +4,15 @@ import equimark {
   Alias, Profile, Rules, SelectedAttribute, SelectedWord, Selector, compare, html_rules, parse_html,
 }
 
+const list_rules = Rules { ..html_rules(), unordered: ["ul"] }
+
 fn rows(count: Size, row: fn(Int) -> Text) -> Text { List.filled_by(count, at => row(at)).join("") }
 
 fn nested(name: Str, depth: Size, inside: Str) -> Text {
   "<{name}><p>x</p>".repeat(depth) + inside + "</{name}>".repeat(depth)
 }
 
-fn check(title: Str, left: Str, right: Str, expected: Int, base: Rules = html_rules()) {
-  rules = Rules { ..base, unordered: ["ul"] }
+fn check(title: Str, left: Str, right: Str, expected: Int, rules: Rules = list_rules) {
   started = Clock.monotonic()
   found = compare(parse_html(left), parse_html(right), Profile.new(rules)).size
   Console.print(
@@ -24,7 +25,7 @@ fn check(title: Str, left: Str, right: Str, expected: Int, base: Rules = html_ru
 
 fn check_selectors(count: Size) {
   rules = Rules {
-    ..html_rules(),
+    ..list_rules,
     ignored_attributes: [SelectedAttribute { name: "data-*" }],
     ignored_words: [
       SelectedWord { selector: Selector { attribute: "class" }, name: "class", word: "css-*" },
@@ -54,7 +55,7 @@ fn check_selectors(count: Size) {
 
 fn check_aliases(count: Size) {
   aliases = List.filled_by(count, at => Alias { name: "x-{at}", stands_for: "li" })
-  rules = Rules { ..html_rules(), aliases: aliases + [Alias { name: "menu", stands_for: "ul" }] }
+  rules = Rules { ..list_rules, aliases: aliases + [Alias { name: "menu", stands_for: "ul" }] }
   menu = "<menu>{rows(count, at => "<x-{at}> Row {at} </x-{at}>\n")}</menu>"
   list = "<ul>{rows(count, at => "<li>Row {count - 1 - at}</li>")}</ul>"
   check("an alias for each row", menu, list, 0, rules)

@@ -1,16 +1,11 @@
-import equimark { compare, parse_html }
-import ./helpers { sample_profile }
-
-fn report(left: Str, right: Str) -> List<Text> {
-  compare(parse_html(left), parse_html(right), sample_profile()).map(each => "{each}")
-}
-
-fn changes(left: Str, right: Str) -> List<Text> {
-  compare(parse_html(left), parse_html(right), sample_profile()).map(each => "{each.change}")
-}
+import ./helpers { changes, report, sample_rules }
 
 test "changed words are located in the original text nodes" {
-  expect report("<p><b><i>a red hat</i></b></p>", " <p><i><b>a</b> <b>\n  blue cap</b></i></p>")
+  expect report(
+    sample_rules,
+    "<p><b><i>a red hat</i></b></p>",
+    " <p><i><b>a</b> <b>\n  blue cap</b></i></p>",
+  )
     == [
       `text <b><i>"red hat"</i></b> became <b><i>"blue cap"</i></b> `
         + "(left: /p[1]/b[1]/i[1]/text()[1], byte 2; right: /p[1]/i[1]/b[2]/text()[1], byte 3)",
@@ -18,69 +13,85 @@ test "changed words are located in the original text nodes" {
 }
 
 test "a lost space is reported" {
-  expect changes("a<b> </b>c", "ac") == [`text "a c" became "ac"`]
-  expect changes("<pre>a\n  b</pre>", "<pre>a\n b</pre>") == [`text "\n  " became "\n "`]
+  expect changes(sample_rules, "a<b> </b>c", "ac") == [`text "a c" became "ac"`]
+  expect changes(sample_rules, "<pre>a\n  b</pre>", "<pre>a\n b</pre>")
+    == [`text "\n  " became "\n "`]
 }
 
 test "formatting is reported, on text and around an element" {
-  expect changes("a b c", "a <u>b c</u>") == [`text "b c" became <u>"b c"</u>`]
-  expect changes("<u>a</u> <u>b</u>", "") == [`text <u>"a"</u> " " <u>"b"</u> was removed`]
-  expect changes("<pre><b>a  b</b></pre>", "<pre></pre>") == [`text <b>"a  b"</b> was removed`]
-  expect changes("<a href=1><img></a>", "<img>") == [`formatting went from <a href="1"> to plain`]
+  expect changes(sample_rules, "a b c", "a <u>b c</u>") == [`text "b c" became <u>"b c"</u>`]
+  expect changes(sample_rules, "<u>a</u> <u>b</u>", "")
+    == [`text <u>"a"</u> " " <u>"b"</u> was removed`]
+  expect changes(sample_rules, "<pre><b>a  b</b></pre>", "<pre></pre>")
+    == [`text <b>"a  b"</b> was removed`]
+  expect changes(sample_rules, "<a href=1><img></a>", "<img>")
+    == [`formatting went from <a href="1"> to plain`]
 }
 
 test "only the attributes that really differ are reported, as they were written" {
-  expect changes("<input class='a b' type=text id=x>", "<input class='b a' type=date>")
-    == [`attribute id went from "x" to unset`, `attribute type went from "text" to "date"`]
+  expect changes(
+    sample_rules,
+    "<input class='a b' type=text id=x>",
+    "<input class='b a' type=date>",
+  ) == [`attribute id went from "x" to unset`, `attribute type went from "text" to "date"`]
 }
 
 test "a missing element is located where it would go" {
-  expect report("<ol><li>a</li><li>b</li></ol>", "<ol><li>b</li><li>c</li></ol>") == [
+  expect report(sample_rules, "<ol><li>a</li><li>b</li></ol>", "<ol><li>b</li><li>c</li></ol>") == [
     "<li> was removed (left: /ol[1]/li[1]; right: /ol[1]/li[1])",
     "<li> was added (left: the end of /ol[1]; right: /ol[1]/li[2])",
   ]
 
-  expect report("", "<br>") == ["<br> was added (left: the end of the document; right: /br[1])"]
+  expect report(sample_rules, "", "<br>")
+    == ["<br> was added (left: the end of the document; right: /br[1])"]
 }
 
 test "a renamed element is one difference" {
-  expect changes("<p>a</p>", "<h1>a</h1>") == ["<p> became <h1>"]
+  expect changes(sample_rules, "<p>a</p>", "<h1>a</h1>") == ["<p> became <h1>"]
 }
 
 test "unordered children are located where they were written" {
-  expect report("<ul><x id=2 /><y/><x id=1 /></ul>", "<ul><x id=1 /><x id=3 /><z/></ul>") == [
-    `attribute id went from "2" to "3" (left: /ul[1]/x[1]; right: /ul[1]/x[2])`,
-    "<y> was removed (left: /ul[1]/y[1]; right: the end of /ul[1])",
-    "<z> was added (left: the end of /ul[1]; right: /ul[1]/z[1])",
-  ]
+  expect report(
+    sample_rules,
+    "<ul><x id=2 /><y/><x id=1 /></ul>",
+    "<ul><x id=1 /><x id=3 /><z/></ul>",
+  )
+    == [
+      `attribute id went from "2" to "3" (left: /ul[1]/x[1]; right: /ul[1]/x[2])`,
+      "<y> was removed (left: /ul[1]/y[1]; right: the end of /ul[1])",
+      "<z> was added (left: the end of /ul[1]; right: /ul[1]/z[1])",
+    ]
 }
 
 test "text that moves among unordered children is reported" {
-  expect changes("<ul>a<x/></ul>", "<ul><x/>a</ul>")
+  expect changes(sample_rules, "<ul>a<x/></ul>", "<ul><x/>a</ul>")
     == [`text "a" was removed`, `text "a" was added`]
 }
 
 test "separate changes come back in reading order" {
-  expect changes("<p>a x b</p>c<p>d</p>", "<p>1 x 2</p>3<p>4</p>")
+  expect changes(sample_rules, "<p>a x b</p>c<p>d</p>", "<p>1 x 2</p>3<p>4</p>")
     == [`text "a" became "1"`, `text "b" became "2"`, `text "c" became "3"`, `text "d" became "4"`]
 }
 
 test "a space that's only preserved on one side is the same space" {
-  expect changes("<code><sup>a b</sup></code>", "<sup>a b</sup>")
+  expect changes(sample_rules, "<code><sup>a b</sup></code>", "<sup>a b</sup>")
     == ["formatting went from <code> to plain"]
 }
 
 test "a space that didn't change isn't reported along with one that was lost" {
-  expect changes("x<u> </u>y z", "xy z") == [`text "x" <u>" "</u> "y" became "xy"`]
+  expect changes(sample_rules, "x<u> </u>y z", "xy z") == [`text "x" <u>" "</u> "y" became "xy"`]
 }
 
 test "children may trade places if either name of a renamed element is unordered" {
-  expect changes("<ol><x/><y/></ol>", "<ul><x/><y/></ul>") == ["<ol> became <ul>"]
-  expect changes("<ol><x/><y/></ol>", "<ul><y/><x/></ul>") == ["<ol> became <ul>"]
-  expect changes("<ul><y/><x/></ul>", "<ol><x/><y/></ol>") == ["<ul> became <ol>"]
+  expect changes(sample_rules, "<ol><x/><y/></ol>", "<ul><x/><y/></ul>") == ["<ol> became <ul>"]
+  expect changes(sample_rules, "<ol><x/><y/></ol>", "<ul><y/><x/></ul>") == ["<ol> became <ul>"]
+  expect changes(sample_rules, "<ul><y/><x/></ul>", "<ol><x/><y/></ol>") == ["<ul> became <ol>"]
 }
 
 test "changed unordered children with the same tag are paired as they were written" {
-  expect changes("<ul><li>a 1</li><li>b 2</li></ul>", "<ul><li>b 3</li><li>a 4</li></ul>")
-    == [`text "a 1" became "b 3"`, `text "b 2" became "a 4"`]
+  expect changes(
+    sample_rules,
+    "<ul><li>a 1</li><li>b 2</li></ul>",
+    "<ul><li>b 3</li><li>a 4</li></ul>",
+  ) == [`text "a 1" became "b 3"`, `text "b 2" became "a 4"`]
 }

@@ -1,22 +1,38 @@
-import equimark { DefaultAttribute, Node, Profile, Rules, SetAttribute, equivalent, parse_html }
+// What the tests share. Each example says which rules it's compared under.
 
-pub fn sample_profile() -> Profile {
-  Profile.new(Rules {
-    blocks: ["div", "p", "h1", "pre", "ul", "ol", "li"],
-    inline_blocks: ["button"],
-    formatting: ["a", "b", "i", "u", "code"],
-    hidden: ["meta", "note"],
-    fallbacks: ["noscript"],
-    unseen_on_spaces: ["b", "i"],
-    preserving: ["pre", "code"],
-    unordered: ["ul", "tags"],
-    sets: [SetAttribute { name: "class" }],
-    defaults: [DefaultAttribute { element: "input", name: "type", value: "text" }],
-  })
+import equimark {
+  DefaultAttribute, Node, Profile, Rules, SetAttribute, compare, equivalent, parse_html,
 }
 
-pub fn same(left: Str, right: Str) -> Bool {
-  equivalent(parse_html(left), parse_html(right), sample_profile())
+// A few elements of each kind. A name that isn't listed, such as <x>, is inline.
+pub const sample_rules = Rules {
+  blocks: ["div", "p", "h1", "pre", "ul", "ol", "li"],
+  inline_blocks: ["button"],
+  formatting: ["a", "b", "i", "u", "code"],
+  hidden: ["meta", "note"],
+  fallbacks: ["noscript"],
+  unseen_on_spaces: ["b", "i"],
+  preserving: ["pre", "code"],
+  unordered: ["ul", "tags"],
+  sets: [SetAttribute { name: "class" }],
+  defaults: [DefaultAttribute { element: "input", name: "type", value: "text" }],
+}
+
+pub fn same(rules: Rules, left: Str, right: Str) -> Bool {
+  equivalent(parse_html(left), parse_html(right), Profile.new(rules))
+}
+
+pub fn report(rules: Rules, left: Str, right: Str) -> List<Text> {
+  compare(parse_html(left), parse_html(right), Profile.new(rules)).map(each => "{each}")
+}
+
+pub fn changes(rules: Rules, left: Str, right: Str) -> List<Text> {
+  compare(parse_html(left), parse_html(right), Profile.new(rules)).map(each => "{each.change}")
+}
+
+pub fn refusal(rules: Rules) -> Text? {
+  _ = Profile.new(rules) catch fault { return "{fault}" }
+  none
 }
 
 pub fn reading_error(source: Str) -> Text? {

@@ -1,16 +1,8 @@
-import equimark { Element, Node, Profile, Rules, compare, equivalent, html_rules, parse_html }
+import equimark { Element, Node, Profile, Rules, equivalent, html_rules, parse_html }
 import html
 import random { Rng }
 import ./generate { one_of }
-import ./helpers { as_html, reading_error, words_in }
-
-fn same_html(left: Str, right: Str) -> Bool {
-  equivalent(parse_html(left), parse_html(right), Profile.new(html_rules()))
-}
-
-fn report(left: Str, right: Str) -> List<Text> {
-  compare(parse_html(left), parse_html(right), Profile.new(html_rules())).map(each => "{each}")
-}
+import ./helpers { as_html, reading_error, report, same, words_in }
 
 test "an indented page matches its minified form" {
   indented = """
@@ -23,7 +15,8 @@ test "an indented page matches its minified form" {
     </form>
     """
 
-  expect same_html(
+  expect same(
+    html_rules(),
     indented,
     "<form><p><strong><em>Find it</em></strong><br>"
       + "<input class='dark wide'> <button>Go</button></p></form>",
@@ -31,21 +24,29 @@ test "an indented page matches its minified form" {
 }
 
 test "what a browser would show differently doesn't match" {
-  expect not same_html("a <script></script> b", "a<script></script>b")
-  expect not same_html("<textarea> a</textarea>", "<textarea>a</textarea>")
-  expect not same_html("<sup><sup>2</sup></sup>", "<sup>2</sup>")
+  expect not same(html_rules(), "a <script></script> b", "a<script></script>b")
+  expect not same(html_rules(), "<textarea> a</textarea>", "<textarea>a</textarea>")
+  expect not same(html_rules(), "<sup><sup>2</sup></sup>", "<sup>2</sup>")
 }
 
 test "what an icon or a template holds can't hide a space beside it" {
-  expect not same_html("<svg>\n  <path/>\n</svg> Save", "<svg>\n  <path/>\n</svg>Save")
-  expect not same_html("Click <svg><title>Go</title></svg>", "Click<svg><title>Go</title></svg>")
-  expect not same_html("a <template><p>x</p></template> b", "a<template><p>x</p></template>b")
+  expect not same(html_rules(), "<svg>\n  <path/>\n</svg> Save", "<svg>\n  <path/>\n</svg>Save")
+  expect not same(
+    html_rules(),
+    "Click <svg><title>Go</title></svg>",
+    "Click<svg><title>Go</title></svg>",
+  )
+  expect not same(
+    html_rules(),
+    "a <template><p>x</p></template> b",
+    "a<template><p>x</p></template>b",
+  )
 }
 
 test "an element that holds an icon may be indented, even if the icon holds a space" {
   (tag, name) = each(("a href=/", "a"), ("span", "span"), ("label", "label"), ("canvas", "canvas"))
   icon = each("<i class=icon> </i>", "<i class=icon></i>", "<b><i class=icon> </i></b>")
-  expect same_html("<li><{tag}> {icon} </{name}></li>", "<li><{tag}>{icon}</{name}></li>")
+  expect same(html_rules(), "<li><{tag}> {icon} </{name}></li>", "<li><{tag}>{icon}</{name}></li>")
 }
 
 test "the icon, its space, its link and the spaces between words are still compared" {
@@ -56,38 +57,44 @@ test "the icon, its space, its link and the spaces between words are still compa
     link.replace("> </i>", "></i>"),
     "<a href=/> </a>",
   )
-  expect not same_html("<li>{link}</li>", "<li>{other}</li>")
-  expect not same_html("<p>a{link}b</p>", "<p>a<a href=/><i class=icon> </i></a>b</p>")
+  expect not same(html_rules(), "<li>{link}</li>", "<li>{other}</li>")
+  expect not same(html_rules(), "<p>a{link}b</p>", "<p>a<a href=/><i class=icon> </i></a>b</p>")
 }
 
 test "an obsolete element preserves whitespace if a browser does" {
-  expect not same_html("<xmp>a  b</xmp>", "<xmp>a b</xmp>")
+  expect not same(html_rules(), "<xmp>a  b</xmp>", "<xmp>a b</xmp>")
 }
 
 test "a space just inside a fallback counts if it could separate two words" {
   name = each("canvas", "noscript", "object", "template")
   text = "/p[1]/{name}[1]/text()[1], byte 0"
   expect report(
+    html_rules(),
     "<p>Turn on<{name}> JavaScript</{name}></p>",
     "<p>Turn on<{name}>JavaScript</{name}></p>",
   ) == ["text \" \" was removed (left: {text}; right: {text})"]
 }
 
 test "a fallback may be indented, but what it holds can't stand for a space beside it" {
-  expect same_html(
+  expect same(
+    html_rules(),
     "<div>\n <noscript>\n  <img src=x>\n </noscript>\n</div>",
     "<div><noscript><img src=x></noscript></div>",
   )
-  expect not same_html("<p>a<noscript>b </noscript> c</p>", "<p>a<noscript>b </noscript>c</p>")
+  expect not same(
+    html_rules(),
+    "<p>a<noscript>b </noscript> c</p>",
+    "<p>a<noscript>b </noscript>c</p>",
+  )
 }
 
 test "a space beside a title or a base counts, in the place of the first one" {
   spaced = "<p>a <title>t</title> b</p>"
-  expect report(spaced, "<p>a<title>t</title>b</p>")
+  expect report(html_rules(), spaced, "<p>a<title>t</title>b</p>")
     == [`text " " was removed (left: /p[1]/text()[1], byte 1; right: /p[1]/title[1])`]
-  expect same_html(spaced, "<p>a <title>t</title>b</p>")
-  expect not same_html(spaced, "<p>a<title>t</title> b</p>")
-  expect not same_html("<p>a <base href=x> b</p>", "<p>a<base href=x>b</p>")
+  expect same(html_rules(), spaced, "<p>a <title>t</title>b</p>")
+  expect not same(html_rules(), spaced, "<p>a<title>t</title> b</p>")
+  expect not same(html_rules(), "<p>a <base href=x> b</p>", "<p>a<base href=x>b</p>")
 }
 
 const indented_head = """
@@ -102,8 +109,8 @@ const indented_head = """
 test "an indented head matches a minified one, unless an element in it has changed" {
   minified =
     "<head><meta charset=utf-8><title>Cart</title><link href=a><script src=b></script></head>"
-  expect same_html(indented_head, minified)
-  expect report(indented_head, minified.replace("href=a", "href=c"))
+  expect same(html_rules(), indented_head, minified)
+  expect report(html_rules(), indented_head, minified.replace("href=a", "href=c"))
     == [`attribute href went from "a" to "c" (left: /head[1]/link[1]; right: /head[1]/link[1])`]
 }
 
@@ -117,17 +124,17 @@ test "a head's elements may trade places once it's unordered" {
     </head>
     """
 
-  expect not same_html(indented_head, reordered)
+  expect not same(html_rules(), indented_head, reordered)
 
   var rules = html_rules()
   rules.unordered.push("head")
-  expect equivalent(parse_html(indented_head), parse_html(reordered), Profile.new(rules))
+  expect same(rules, indented_head, reordered)
 }
 
 test "preserved whitespace is exact in a hidden element and around it" {
-  expect not same_html("<p>a<script>x </script> b</p>", "<p>a<script>x </script>b</p>")
-  expect not same_html("<p>a<script>x </script>b</p>", "<p>a<script>x</script>b</p>")
-  expect not same_html("<pre>a <meta> b</pre>", "<pre>a <meta>b</pre>")
+  expect not same(html_rules(), "<p>a<script>x </script> b</p>", "<p>a<script>x </script>b</p>")
+  expect not same(html_rules(), "<p>a<script>x </script>b</p>", "<p>a<script>x</script>b</p>")
+  expect not same(html_rules(), "<pre>a <meta> b</pre>", "<pre>a <meta>b</pre>")
 }
 
 test "a self-closed element that a browser would fill with the rest of the page is refused" {
@@ -142,20 +149,21 @@ test "a self-closed element that a browser would fill with the rest of the page 
 }
 
 test "an element of SVG that's self-closed is empty, and so is any other" {
-  expect same_html(
+  expect same(
+    html_rules(),
     "<svg><title/><script href=a /></svg>",
     "<svg><title></title><script href=a></script></svg>",
   )
-  expect same_html("<div/><br/>", "<div></div><br>")
+  expect same(html_rules(), "<div/><br/>", "<div></div><br>")
 }
 
 test "the limits that README.md gives hold" {
-  expect same_html("a <q> b</q>", "a <q>b</q>")
-  expect same_html("<a href=1><a href=1>x</a>y</a>", "<a href=1>xy</a>")
-  expect same_html("<div/>a", "<div></div>a")
+  expect same(html_rules(), "a <q> b</q>", "a <q>b</q>")
+  expect same(html_rules(), "<a href=1><a href=1>x</a>y</a>", "<a href=1>xy</a>")
+  expect same(html_rules(), "<div/>a", "<div></div>a")
 
   element = each("<template>a</template>", "<dialog>a</dialog>", "<input type=hidden>")
-  expect not same_html("{element} {element}", "{element}{element}")
+  expect not same(html_rules(), "{element} {element}", "{element}{element}")
 }
 
 // HTML's elements, by how they should behave.
@@ -189,11 +197,12 @@ const others = words_in(
 
 const elements = blocks + boxes + fallbacks + hidden + typefaces + decorations + others
 
-// Renames each <x>, since a void element or a script can't be parsed with markup inside it.
-fn renamed(nodes: [Node], name: Str) -> List<Node> {
+// Gives every element this name, since a void element or a script can't be parsed with markup
+// inside it.
+fn all_named(nodes: [Node], name: Str) -> List<Node> {
   nodes.map(node => match node {
     :element(element) =>
-      Node.element(Element { ..element, name, children: renamed(element.children, name) })
+      Node.element(Element { ..element, name, children: all_named(element.children, name) })
     else => node
   })
 }
@@ -202,7 +211,7 @@ fn renamed(nodes: [Node], name: Str) -> List<Node> {
 fn matching(left: Str, right: Str) -> Set<Text> {
   profile = Profile.new(html_rules())
   (a, b) = (parse_html(left), parse_html(right))
-  Set.of(elements.filter(name => equivalent(renamed(a, name), renamed(b, name), profile)))
+  Set.of(elements.filter(name => equivalent(all_named(a, name), all_named(b, name), profile)))
 }
 
 test "the rules name no element that these tests leave out" {

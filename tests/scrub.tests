@@ -62,11 +62,11 @@ test "the verdict is that of documents scrubbed by hand" (seed: u32) {
   }
 }
 
-fn renamed(take nodes: List<Node>, rules: Rules) -> List<Node> {
+fn with_meant_names(take nodes: List<Node>, rules: Rules) -> List<Node> {
   for edit node in nodes {
     if edit node is :element(element) {
       element.name = meant(element.name, rules)
-      element.children = renamed(element.children, rules)
+      element.children = with_meant_names(element.children, rules)
     }
   }
 
@@ -85,7 +85,7 @@ fn without_xpaths(take report: List<Difference>) -> List<Difference> {
 test "but for its XPaths, the report is that of documents renamed by hand" (seed: u32) {
   for Trial { rules, left, right } in with_aliases(trials(seed, most_edits: 8), seed) {
     unaliased = Profile.new(without_entries(rules))
-    by_hand = compare(renamed(left, rules), renamed(right, rules), unaliased)
+    by_hand = compare(with_meant_names(left, rules), with_meant_names(right, rules), unaliased)
     expect without_xpaths(compare(left, right, Profile.new(rules))) == without_xpaths(by_hand)
   }
 }

@@ -1,7 +1,7 @@
 // Examples of formatting that's written directly in an unordered element, under the HTML rules.
 
 import equimark { Rules, html_rules }
-import ./under_rules { changes, report, same }
+import ./helpers { changes, report, same }
 
 const rules = Rules { ..html_rules(), unordered: ["nav", "div"] }
 
