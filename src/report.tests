@@ -1,4 +1,4 @@
-import /tests/generate { all_trials }
+import /tests/support/generate { all_trials }
 import ./profile { Rules }
 import ./reader { parse_html }
 

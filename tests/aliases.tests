@@ -3,7 +3,7 @@
 import equimark {
   Alias, Rules, SelectedAttribute, SelectedWord, Selector, SetAttribute, html_rules,
 }
-import ./helpers { changes, refusal, report, same }
+import ./support/helpers { changes, refusal, report, same }
 
 fn aliasing(pairs: [(Str, Str)]) -> Rules {
   Rules { ..html_rules(), aliases: pairs.map(((name, stands_for)) => Alias { name, stands_for }) }

@@ -1,4 +1,4 @@
-import ./helpers { changes, report, sample_rules }
+import ./support/helpers { changes, report, sample_rules }
 
 test "changed words are located in the original text nodes" {
   expect report(

@@ -4,8 +4,8 @@ import equimark {
   Alias, Change, Location, Node, Profile, Rules, Run, compare, equivalent, parse_html,
 }
 import random { Rng }
-import ./generate { trials, with_aliases }
-import ./helpers { is_whitespace, meant, words_in }
+import ./support/generate { trials, with_aliases }
+import ./support/helpers { is_whitespace, meant, words_in }
 
 fn spelled_out(character: Char) -> Text {
   if is_whitespace(character) { "[{Int(character)}]" } else { "{character}" }

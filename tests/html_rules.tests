@@ -1,8 +1,8 @@
 import equimark { Element, Node, Profile, Rules, equivalent, html_rules, parse_html }
 import html
 import random { Rng }
-import ./generate { one_of }
-import ./helpers { as_html, reading_error, report, same, words_in }
+import ./support/generate { one_of }
+import ./support/helpers { as_html, reading_error, report, same, words_in }
 
 test "an indented page matches its minified form" {
   indented = """

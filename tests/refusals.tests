@@ -2,8 +2,8 @@
 
 import equimark { Alias, DefaultAttribute, EntryFault, Profile, ProfileError, Rules, SetAttribute }
 import random { Rng }
-import ./generate { one_of }
-import ./model { value_of }
+import ./support/generate { one_of }
+import ./random/model { value_of }
 
 fn some_names(edit rng: Rng) -> List<Text> {
   var names = List<Text>()

@@ -2,8 +2,8 @@
 
 import equimark { Element, Node, parse_html }
 import random { Rng }
-import ./generate { one_of }
-import ./helpers { is_whitespace, reading_error, words_in }
+import ./support/generate { one_of }
+import ./support/helpers { is_whitespace, reading_error, words_in }
 
 const ordinary = words_in("p b pre li table h1 my-tag")
 const void = words_in("area base br col embed hr img input link meta source track wbr")

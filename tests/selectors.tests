@@ -4,7 +4,7 @@ import equimark {
   DefaultAttribute, Profile, Rules, SelectedAttribute, SelectedWord, Selector, SetAttribute,
   html_rules,
 }
-import ./helpers { changes, refusal, report, same }
+import ./support/helpers { changes, refusal, report, same }
 
 fn ignoring(name: Str, take selector: Selector = Selector {}) -> Rules {
   Rules { ..html_rules(), ignored_attributes: [SelectedAttribute { selector, name }] }

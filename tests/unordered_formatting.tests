@@ -1,7 +1,7 @@
 // Examples of formatting that's written directly in an unordered element, under the HTML rules.
 
 import equimark { Rules, html_rules }
-import ./helpers { changes, report, same }
+import ./support/helpers { changes, report, same }
 
 const rules = Rules { ..html_rules(), unordered: ["nav", "div"] }
 

@@ -2,8 +2,8 @@
 // get the same verdict with no entries at all.
 
 import equimark { Difference, Element, Node, Profile, Rules, compare, equivalent }
-import ./generate { Trial, all_trials, selective_trials, trials, with_aliases }
-import ./helpers { meant, words_in }
+import ../support/generate { Trial, all_trials, selective_trials, trials, with_aliases }
+import ../support/helpers { meant, words_in }
 import ./model { is_ignored, is_masked, tag_of }
 
 // No generated document has this word.

@@ -4,8 +4,8 @@ import equimark {
   Element, Node, Point, Profile, Rules, SelectedAttribute, Selector, Tag, equivalent,
 }
 import unicode
-import ./generate { all_trials, trials }
-import ./helpers { is_whitespace, meant, words_in }
+import ../support/generate { all_trials, trials }
+import ../support/helpers { is_whitespace, meant, words_in }
 
 pub data Place { path: List<Size>, point: Point }
 

@@ -3,8 +3,8 @@
 // back together. So nothing can be missing, misplaced or left over.
 
 import equimark { Change, Difference, Element, Location, Node, Profile, Rules, Run, Tag, compare }
-import ./generate { Trial, all_trials }
-import ./helpers { is_whitespace }
+import ../support/generate { Trial, all_trials }
+import ../support/helpers { is_whitespace }
 import ./model { Cell, Place, describe, is_listed, kept_cells, shows_on_spaces }
 
 // A character, or an element with what it holds.

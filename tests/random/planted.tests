@@ -3,7 +3,7 @@
 
 import equimark { Change, Element, Node, Profile, Rules, Run, compare, parse_html }
 import random { Rng }
-import ./generate { one_of, trials }
+import ../support/generate { one_of, trials }
 import ./rewrite { disguised }
 
 // Each # becomes a number that no other plant has, so that there's only one way to read the change.

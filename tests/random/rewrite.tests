@@ -3,10 +3,10 @@
 
 import equimark { Element, Node, Profile, Rules, compare }
 import random { Rng }
-import ./generate {
+import ../support/generate {
   Trial, inside_out, one_of, selective_trials, trials, with_aliases, with_synonyms,
 }
-import ./helpers { as_html, is_whitespace, words_in }
+import ../support/helpers { as_html, is_whitespace, words_in }
 import ./model { default_of, is_set, tag_of }
 
 type Rewrite =
