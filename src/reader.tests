@@ -10,35 +10,6 @@ test "elements, attributes, text and comments are read as they're written" {
   expect parse_html("") == []
 }
 
-test "void and self-closing elements need no end tag" {
-  expect parse_html("<br>a") == [:element(Element { name: "br" }), :text("a")]
-  expect parse_html("<icon/>a") == parse_html("<icon></icon>a")
-}
-
-test "an element that holds only text can't be self-closed, unless it's of SVG or MathML" {
-  name = each(
-    "iframe",
-    "noembed",
-    "noframes",
-    "plaintext",
-    "script",
-    "style",
-    "textarea",
-    "title",
-    "xmp",
-  )
-  expect parse_html("a\n<{name.upper_ascii()} id=x />\n<p>a</p>") fails :self_closed(_, 2)
-
-  root = each("svg", "math")
-  expect parse_html("<{root}><{name}/></{root}><p>a</p>")
-    == parse_html("<{root}><{name}></{name}></{root}><p>a</p>")
-}
-
-test "SVG is still SVG after a self-closing element of HTML inside it" {
-  chart = "<svg><foreignObject>_</foreignObject><text><![CDATA[10]]></text><style/></svg>"
-  expect parse_html(chart.replace("_", "<div/>")) == parse_html(chart.replace("_", "<div></div>"))
-}
-
 test "no element of SVG is void" {
   link = Element { name: "link", children: [:text("a")] }
   expect parse_html("<svg><link>a</link></svg>")

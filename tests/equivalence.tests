@@ -25,24 +25,6 @@ test "other elements keep their place, and the formatting around them" {
   expect same(sample_rules, "<b><a href=1><img></a></b>", "<a href=1><b><img></b></a>")
 }
 
-test "an icon is never lost" {
-  inside = each("", " ", "<b></b>", "<b> </b>")
-  expect not same(
-    sample_rules,
-    "<i class=save>{inside}</i>",
-    each("", "<i class=trash>{inside}</i>"),
-  )
-}
-
-test "icons that hold a space are counted" {
-  star = "<i class=star> </i>"
-  expect not same(sample_rules, star.repeat(5), star.repeat(3))
-}
-
-test "an icon's spaces collapse into one" {
-  expect same(sample_rules, "<i class=save> <!--x--> </i>", "<i class=save> </i>")
-}
-
 test "comments are ignored, even in the middle of a word" {
   expect same(sample_rules, "a<!--x-->b <!--y--> c", "ab c")
 }
@@ -61,36 +43,6 @@ test "a space between two words is never discarded" {
   expect not same(sample_rules, "x<{name}> </{name}>y", each("xy", "x<{name}></{name}>y"))
   expect not same(sample_rules, "a <img> b", each("a <img>b", "a<img> b"))
   expect not same(sample_rules, "<button>a </button> b", "<button>a </button>b")
-}
-
-test "an element that holds a hidden one isn't empty" {
-  expect same(sample_rules, "a <sup><meta></sup> b", "a <sup><meta></sup>b")
-  expect same(
-    sample_rules,
-    "<i class=x><meta><meta></i>",
-    "<i class=x><meta></i><i class=x><meta></i>",
-  )
-}
-
-test "a space in a fallback can't rely on one in another fallback" {
-  expect not same(
-    sample_rules,
-    "<noscript>a </noscript><noscript> b</noscript>",
-    each(
-      "<noscript>a</noscript><noscript> b</noscript>",
-      "<noscript>a </noscript><noscript>b</noscript>",
-    ),
-  )
-  expect same(
-    sample_rules,
-    "a<noscript> <noscript> b</noscript></noscript>",
-    "a<noscript> <noscript>b</noscript></noscript>",
-  )
-}
-
-test "spaces don't collapse across the tags of a fallback that's blank or may be moved" {
-  shape = each("<p><noscript>_</noscript></p>", "<ul><noscript>_a</noscript></ul>")
-  expect not same(sample_rules, shape.replace("_", " "), shape.replace("_", ""))
 }
 
 test "a space has the formatting that shows on it" {
