@@ -1,8 +1,10 @@
-// Examples of names that stand for others, under the HTML rules.
+// Names that stand for others. random/scrub.tests checks them against documents renamed by hand.
 
 import equimark {
-  Alias, Rules, SelectedAttribute, SelectedWord, Selector, SetAttribute, html_rules,
+  Alias, Profile, Rules, SelectedAttribute, SelectedWord, Selector, SetAttribute, equivalent,
+  html_rules, parse_html,
 }
+import ./support/generate { trials, with_aliases }
 import ./support/helpers { changes, refusal, report, same }
 
 fn aliasing(pairs: [(Str, Str)]) -> Rules {
@@ -151,4 +153,21 @@ test "rules for the first name are still checked, but not against those for the 
   expect refusal(rules) is none
   rules.unseen_on_spaces.push("section")
   expect refusal(rules) == "<section> is in unseen_on_spaces, but not in formatting"
+}
+
+test "two names match only if one stands for the other, or both for the same" (seed: u32) {
+  names = ["p", "q", "r", "s"]
+  for trial in with_aliases(trials(seed), seed) {
+    aliases = trial.rules.aliases
+    profile = Profile.new(trial.rules)
+    for a in names {
+      for b in names {
+        are_linked = aliases.has(Alias { name: a, stands_for: b })
+          or aliases.has(Alias { name: b, stands_for: a })
+          or aliases.any(each => each.name == a and aliases.has(Alias { ..each, name: b }))
+        expect equivalent(parse_html("<{a}>x</{a}>"), parse_html("<{b}>x</{b}>"), profile)
+          == (a == b or are_linked)
+      }
+    }
+  }
 }

@@ -1,16 +1,6 @@
-import ./support/helpers { changes, report, sample_rules }
+// What a difference says. locations.tests checks where it points.
 
-test "changed words are located in the original text nodes" {
-  expect report(
-    sample_rules,
-    "<p><b><i>a red hat</i></b></p>",
-    " <p><i><b>a</b> <b>\n  blue cap</b></i></p>",
-  )
-    == [
-      `text <b><i>"red hat"</i></b> became <b><i>"blue cap"</i></b> `
-        + "(left: /p[1]/b[1]/i[1]/text()[1], byte 2; right: /p[1]/i[1]/b[2]/text()[1], byte 3)",
-    ]
-}
+import ./support/helpers { changes, sample_rules }
 
 test "a lost space is reported" {
   expect changes(sample_rules, "a<b> </b>c", "ac") == [`text "a c" became "ac"`]
@@ -36,31 +26,8 @@ test "only the attributes that really differ are reported, as they were written"
   ) == [`attribute id went from "x" to unset`, `attribute type went from "text" to "date"`]
 }
 
-test "a missing element is located where it would go" {
-  expect report(sample_rules, "<ol><li>a</li><li>b</li></ol>", "<ol><li>b</li><li>c</li></ol>") == [
-    "<li> was removed (left: /ol[1]/li[1]; right: /ol[1]/li[1])",
-    "<li> was added (left: the end of /ol[1]; right: /ol[1]/li[2])",
-  ]
-
-  expect report(sample_rules, "", "<br>")
-    == ["<br> was added (left: the end of the document; right: /br[1])"]
-}
-
 test "a renamed element is one difference" {
   expect changes(sample_rules, "<p>a</p>", "<h1>a</h1>") == ["<p> became <h1>"]
-}
-
-test "unordered children are located where they were written" {
-  expect report(
-    sample_rules,
-    "<ul><x id=2 /><y/><x id=1 /></ul>",
-    "<ul><x id=1 /><x id=3 /><z/></ul>",
-  )
-    == [
-      `attribute id went from "2" to "3" (left: /ul[1]/x[1]; right: /ul[1]/x[2])`,
-      "<y> was removed (left: /ul[1]/y[1]; right: the end of /ul[1])",
-      "<z> was added (left: the end of /ul[1]; right: /ul[1]/z[1])",
-    ]
 }
 
 test "text that moves among unordered children is reported" {

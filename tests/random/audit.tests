@@ -223,31 +223,3 @@ test "the report accounts for all that differs, at the exact places and in order
     expect audit.unused == []
   }
 }
-
-// Returns the child indexes that some XPath steps, such as "li[2]", select.
-fn follow(steps: [Str], nodes: [Node]) -> List<Size> {
-  step = steps.first() else return []
-  (wanted, rest) = step.cut('[')
-  ordinal = rest?.strip_suffix("]")?.to_int() else panic("a step ends in a number")
-  matching = List.filled_by(nodes.size, at => Size(at)).filter(at => match nodes[at] {
-    :element(element) => wanted == element.name
-    :text(_) => wanted == "text()"
-    :comment(_) => false
-  })
-
-  at = matching[ordinal - 1]
-  children: [Node] = if nodes[at] is :element(element) { element.children } else { [] }
-  [at] + follow(steps[1..], children)
-}
-
-test "each XPath selects the node that its path leads to" (seed: u32) {
-  for trial in all_trials(seed, most_edits: 8) {
-    for found in compare(trial.left, trial.right, Profile.new(trial.rules)) {
-      for (location, document) in [(found.left, trial.left[..]), (found.right, trial.right[..])] {
-        steps = location.xpath.strip_prefix("/") else panic("an XPath starts at the root")
-        expect location.path
-          == if steps == "" { [] } else { follow(steps.split('/').list(), document) }
-      }
-    }
-  }
-}
