@@ -33,32 +33,6 @@ test "an empty attribute counts unless that's its default" {
   expect attributes_of("<p hidden class=' ' />") == [("class", ""), ("hidden", "")]
 }
 
-test "rules that contradict each other are refused" {
-  expect Profile.new(Rules { blocks: ["b"], formatting: ["b"] }) fails :conflicting_layouts("b")
-  expect Profile.new(Rules { blocks: ["p"], inline_blocks: ["p"] }) fails :conflicting_layouts("p")
-  expect Profile.new(Rules { unordered: ["b"], formatting: ["b"] }) fails :unordered_formatting("b")
-  expect Profile.new(Rules { unseen_on_spaces: ["b"] }) fails :not_formatting("b")
-}
-
-test "a hidden element or a fallback has no other layout, but may be preserving and unordered" {
-  expect Profile.new(Rules { hidden: ["x"], blocks: ["x"] }) fails :conflicting_layouts("x")
-  expect Profile.new(Rules { hidden: ["x"], fallbacks: ["x"] }) fails :conflicting_layouts("x")
-  expect "{ProfileError.conflicting_layouts("x")}"
-    == "<x> is in more than one of blocks, inline_blocks, formatting, hidden and fallbacks"
-  expect Profile.new(Rules { hidden: ["x"], preserving: ["x"], unordered: ["x"] }) succeeds
-  expect Profile.new(Rules { fallbacks: ["x"], preserving: ["x"], unordered: ["x"] }) succeeds
-}
-
-test "two defaults conflict only if they mean different things" {
-  defaults: List<DefaultAttribute> = [
-    DefaultAttribute { name: "class", value: "a b" },
-    DefaultAttribute { name: "class", value: "b a" },
-  ]
-
-  expect Profile.new(Rules { defaults }) fails :conflicting_defaults(none, "class")
-  _ = Profile.new(Rules { defaults, sets: [SetAttribute { name: "class" }] })
-}
-
 test "a rule may be repeated" {
   expect Profile.new(Rules { blocks: ["p", "p"] }).layout("p") == :block
 }

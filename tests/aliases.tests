@@ -1,15 +1,12 @@
 // Names that stand for others. random/scrub.tests checks them against documents renamed by hand.
 
 import equimark {
-  Alias, Profile, Rules, SelectedAttribute, SelectedWord, Selector, SetAttribute, equivalent,
-  html_rules, parse_html,
+  Alias, Profile, Rules, SelectedAttribute, Selector, SetAttribute, equivalent, html_rules,
+  parse_html,
 }
+import ./support/entries { aliasing }
 import ./support/generate { trials, with_aliases }
-import ./support/helpers { changes, refusal, report, same }
-
-fn aliasing(pairs: [(Str, Str)]) -> Rules {
-  Rules { ..html_rules(), aliases: pairs.map(((name, stands_for)) => Alias { name, stands_for }) }
-}
+import ./support/helpers { changes, report, same }
 
 test "there are no aliases to start with" {
   expect Rules {}.aliases == [] and html_rules().aliases == []
@@ -70,17 +67,6 @@ test "an element is preserving if the second name is" {
   expect not same(rules, "<x-code>a  b</x-code>", each("<x-code>a b</x-code>", "<pre>a b</pre>"))
 }
 
-test "a preserving name can't stand for one that isn't" {
-  (name, other) = each(("pre", "div"), ("textarea", "x-field"), ("x-code", "span"))
-  var rules = aliasing([("strong", "b"), (name, other)])
-  rules.preserving.push("x-code")
-  expect refusal(rules)
-    == "aliases[1] is refused, since <{name}> is preserving, but stands for <{other}>, which isn't"
-
-  rules.preserving.retain(listed => listed != name)
-  expect same(rules, "<{name}>a  b</{name}>", "<{other}>a b</{other}>")
-}
-
 test "only the second name makes an attribute a set" {
   element = each("td", "x-cell")
   var rules = aliasing([("x-cell", "td")])
@@ -117,42 +103,8 @@ test "an attribute that's ignored under one name only is reported, with no renam
     == [`attribute id went from unset to "1"`]
 }
 
-test "an ignored word has to be of a set on the second name" {
-  var rules = aliasing([("x-cell", "td")])
-  selector = Selector { element: each("x-cell", "td") }
-  rules.ignored_words.push(SelectedWord { selector, name: "headers", word: "x" })
-  rules.sets = [SetAttribute { element: "td", name: "headers" }]
-  expect same(rules, "<x-cell headers='x y' />", "<td headers=y />")
-
-  rules.sets = [SetAttribute { element: "x-cell", name: "headers" }]
-  expect refusal(rules) == "ignored_words[0] is refused, since headers isn't a set on <td>"
-}
-
-test "a refusal says which alias is wrong, and why" {
-  chain = "<x-bold> stands for <strong>, which stands for <b>"
-  for (rules, index, reason) in [
-    (aliasing([("", "b")]), 0, "its element name is empty"),
-    (aliasing([("b", "")]), 0, "<b> stands for an empty name"),
-    (aliasing([("b", "b")]), 0, "<b> stands for itself"),
-    (aliasing([("strong", "b"), ("b", "b")]), 1, "<b> stands for itself"),
-    (aliasing([("strong", "b"), ("strong", "i")]), 1, "<strong> stands for both <b> and <i>"),
-    (aliasing([("x-bold", "strong"), ("strong", "b")]), 0, chain),
-    (aliasing([("strong", "b"), ("x-bold", "strong")]), 1, chain),
-    (aliasing([("i", "em"), ("em", "i")]), 0, "<i> stands for <em>, which stands for <i>"),
-  ] {
-    expect refusal(rules) == "aliases[{index}] is refused, since {reason}"
-  }
-}
-
 test "an alias may be repeated" {
   expect same(aliasing([("strong", "b"), ("strong", "b")]), "<strong>a</strong>", "<b>a</b>")
-}
-
-test "rules for the first name are still checked, but not against those for the second" {
-  var rules = Rules { ..aliasing([("section", "b")]), unordered: ["section"] }
-  expect refusal(rules) is none
-  rules.unseen_on_spaces.push("section")
-  expect refusal(rules) == "<section> is in unseen_on_spaces, but not in formatting"
 }
 
 test "two names match only if one stands for the other, or both for the same" (seed: u32) {

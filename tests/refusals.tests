@@ -1,9 +1,134 @@
-// A profile is refused exactly when NOTES.md says, and for a reason that's true.
+// A profile is refused exactly when README.md and NOTES.md say, and for a reason that's true.
 
-import equimark { Alias, DefaultAttribute, EntryFault, Profile, ProfileError, Rules, SetAttribute }
+import equimark {
+  Alias, DefaultAttribute, EntryFault, Profile, ProfileError, Rules, SelectedAttribute,
+  SelectedWord, Selector, SetAttribute,
+}
 import random { Rng }
-import ./support/generate { one_of }
 import ./random/model { value_of }
+import ./support/entries { aliasing, ignoring, ignoring_element, ignoring_word, masking }
+import ./support/generate { one_of }
+import ./support/helpers { refusal, same }
+
+test "rules that contradict each other are refused" {
+  expect Profile.new(Rules { blocks: ["b"], formatting: ["b"] }) fails :conflicting_layouts("b")
+  expect Profile.new(Rules { blocks: ["p"], inline_blocks: ["p"] }) fails :conflicting_layouts("p")
+  expect Profile.new(Rules { unordered: ["b"], formatting: ["b"] }) fails :unordered_formatting("b")
+  expect Profile.new(Rules { unseen_on_spaces: ["b"] }) fails :not_formatting("b")
+}
+
+test "a hidden element or a fallback has no other layout, but may be preserving and unordered" {
+  expect Profile.new(Rules { hidden: ["x"], blocks: ["x"] }) fails :conflicting_layouts("x")
+  expect Profile.new(Rules { hidden: ["x"], fallbacks: ["x"] }) fails :conflicting_layouts("x")
+  expect "{ProfileError.conflicting_layouts("x")}"
+    == "<x> is in more than one of blocks, inline_blocks, formatting, hidden and fallbacks"
+  expect Profile.new(Rules { hidden: ["x"], preserving: ["x"], unordered: ["x"] }) succeeds
+  expect Profile.new(Rules { fallbacks: ["x"], preserving: ["x"], unordered: ["x"] }) succeeds
+}
+
+test "two defaults conflict only if they mean different things" {
+  defaults: List<DefaultAttribute> = [
+    DefaultAttribute { name: "class", value: "a b" },
+    DefaultAttribute { name: "class", value: "b a" },
+  ]
+
+  expect Profile.new(Rules { defaults }) fails :conflicting_defaults(none, "class")
+  _ = Profile.new(Rules { defaults, sets: [SetAttribute { name: "class" }] })
+}
+
+test "a refusal says which ignored attribute is wrong, and why" {
+  var rules = ignoring("id")
+  rules.ignored_attributes.push(SelectedAttribute { name: "" })
+  expect refusal(rules) == "ignored_attributes[1] is refused, since its attribute name is empty"
+  expect refusal(ignoring("id", Selector { value: "x" }))
+    == "ignored_attributes[0] is refused, since its selector has a value but no attribute"
+}
+
+test "an ignored word has to be of a set, on all that its selector could pick" {
+  var rules = ignoring_word("headers", "x", Selector { element: "td" })
+  expect refusal(rules) == "ignored_words[0] is refused, since headers isn't a set on <td>"
+  rules.sets.push(SetAttribute { element: "td", name: "headers" })
+  expect refusal(rules) is none
+  rules.ignored_words.push(SelectedWord { name: "headers", word: "x" })
+  expect Profile.new(rules) fails :invalid_entry("ignored_words", 1, :not_a_set(none, "headers"))
+}
+
+test "a refusal says which ignored word is wrong, and why" {
+  for (rules, reason) in [
+    (ignoring_word("id", "x"), "id isn't a set on all elements"),
+    (ignoring_word("cl*", "x"), "cl* isn't a set on all elements"),
+    (ignoring_word("", "x"), "its attribute name is empty"),
+    (ignoring_word("class", ""), "its word is empty"),
+    (
+      ignoring_word("rel", "x", Selector { value: "" }),
+      "its selector has a value but no attribute",
+    ),
+  ] {
+    expect refusal(rules) == "ignored_words[0] is refused, since {reason}"
+  }
+}
+
+test "a refusal says which masked attribute is wrong, and why" {
+  expect refusal(masking(""))
+    == "masked_attributes[0] is refused, since its attribute name is empty"
+}
+
+test "an ignored element needs a name or an attribute" {
+  expect refusal(ignoring_element(Selector {}))
+    == "ignored_elements[0] is refused, since its selector has neither a name nor an attribute"
+}
+
+test "a refusal says which masked element is wrong, and why" {
+  expect refusal(Rules { masked_elements: [Selector { element: "p", value: "x" }] })
+    == "masked_elements[0] is refused, since its selector has a value but no attribute"
+  expect refusal(Rules { masked_elements: [Selector {}] })
+    == "masked_elements[0] is refused, since its selector has neither a name nor an attribute"
+}
+
+test "a refusal says which alias is wrong, and why" {
+  chain = "<x-bold> stands for <strong>, which stands for <b>"
+  for (rules, index, reason) in [
+    (aliasing([("", "b")]), 0, "its element name is empty"),
+    (aliasing([("b", "")]), 0, "<b> stands for an empty name"),
+    (aliasing([("b", "b")]), 0, "<b> stands for itself"),
+    (aliasing([("strong", "b"), ("b", "b")]), 1, "<b> stands for itself"),
+    (aliasing([("strong", "b"), ("strong", "i")]), 1, "<strong> stands for both <b> and <i>"),
+    (aliasing([("x-bold", "strong"), ("strong", "b")]), 0, chain),
+    (aliasing([("strong", "b"), ("x-bold", "strong")]), 1, chain),
+    (aliasing([("i", "em"), ("em", "i")]), 0, "<i> stands for <em>, which stands for <i>"),
+  ] {
+    expect refusal(rules) == "aliases[{index}] is refused, since {reason}"
+  }
+}
+
+test "a preserving name can't stand for one that isn't" {
+  (name, other) = each(("pre", "div"), ("textarea", "x-field"), ("x-code", "span"))
+  var rules = aliasing([("strong", "b"), (name, other)])
+  rules.preserving.push("x-code")
+  expect refusal(rules)
+    == "aliases[1] is refused, since <{name}> is preserving, but stands for <{other}>, which isn't"
+
+  rules.preserving.retain(listed => listed != name)
+  expect same(rules, "<{name}>a  b</{name}>", "<{other}>a b</{other}>")
+}
+
+test "an ignored word has to be of a set on the second name" {
+  var rules = aliasing([("x-cell", "td")])
+  selector = Selector { element: each("x-cell", "td") }
+  rules.ignored_words.push(SelectedWord { selector, name: "headers", word: "x" })
+  rules.sets = [SetAttribute { element: "td", name: "headers" }]
+  expect same(rules, "<x-cell headers='x y' />", "<td headers=y />")
+
+  rules.sets = [SetAttribute { element: "x-cell", name: "headers" }]
+  expect refusal(rules) == "ignored_words[0] is refused, since headers isn't a set on <td>"
+}
+
+test "rules for the first name are still checked, but not against those for the second" {
+  var rules = Rules { ..aliasing([("section", "b")]), unordered: ["section"] }
+  expect refusal(rules) is none
+  rules.unseen_on_spaces.push("section")
+  expect refusal(rules) == "<section> is in unseen_on_spaces, but not in formatting"
+}
 
 fn some_names(edit rng: Rng) -> List<Text> {
   var names = List<Text>()
@@ -104,8 +229,8 @@ test "so are aliases" (seed: u32) {
     }
 
     rules = Rules { aliases, preserving: some_names(edit rng) }
-    _ = Profile.new(rules) catch refusal {
-      expect refusal is :invalid_entry("aliases", index, fault)
+    _ = Profile.new(rules) catch error {
+      expect error is :invalid_entry("aliases", index, fault)
         and alias_faults(aliases[index], rules).has(fault)
       continue
     }

@@ -3,7 +3,7 @@
 import equimark { Element, Node, parse_html }
 import random { Rng }
 import ./support/generate { one_of }
-import ./support/helpers { is_whitespace, reading_error, words_in }
+import ./support/helpers { reading_error, words_in }
 
 const ordinary = words_in("p b pre li table h1 my-tag")
 const void = words_in("area base br col embed hr img input link meta source track wbr")

@@ -1,14 +1,9 @@
-// Examples of ignoring and masking, under the HTML rules.
+// Examples of ignoring and masking, under the HTML rules. random/scrub.tests checks that they hide
+// nothing else.
 
-import equimark {
-  DefaultAttribute, Profile, Rules, SelectedAttribute, SelectedWord, Selector, SetAttribute,
-  html_rules,
-}
-import ./support/helpers { changes, refusal, report, same }
-
-fn ignoring(name: Str, take selector: Selector = Selector {}) -> Rules {
-  Rules { ..html_rules(), ignored_attributes: [SelectedAttribute { selector, name }] }
-}
+import equimark { DefaultAttribute, Rules, SelectedAttribute, SelectedWord, Selector }
+import ./support/entries { ignoring, ignoring_element, ignoring_word, masking, masking_element }
+import ./support/helpers { changes, report, same }
 
 // Says whether the selector picks the element with this start tag, less its brackets.
 fn picks(selector: Selector, tag: Str) -> Bool {
@@ -59,18 +54,6 @@ test "an attribute is reported as unset where it's ignored" {
     == [`attribute data-n went from unset to "1"`]
 }
 
-test "a refusal says which ignored attribute is wrong, and why" {
-  var rules = ignoring("id")
-  rules.ignored_attributes.push(SelectedAttribute { name: "" })
-  expect refusal(rules) == "ignored_attributes[1] is refused, since its attribute name is empty"
-  expect refusal(ignoring("id", Selector { value: "x" }))
-    == "ignored_attributes[0] is refused, since its selector has a value but no attribute"
-}
-
-fn ignoring_word(name: Str, word: Str, take selector: Selector = Selector {}) -> Rules {
-  Rules { ..html_rules(), ignored_words: [SelectedWord { selector, name, word }] }
-}
-
 test "a set is compared without its ignored words, and reported with them" {
   rules = ignoring_word("class", "css-*")
   expect same(rules, `<p class="css-1x note">a</p>`, `<p class="note css-9z css-2">a</p>`)
@@ -92,34 +75,6 @@ test "a word that's ignored on one side only is reported, though both sides read
   rules.ignored_attributes.push(SelectedAttribute { name: "id" })
   expect changes(rules, "<p id=1 class=a />", "<p class=a />")
     == [`attribute class went from "a" to "a"`]
-}
-
-test "an ignored word has to be of a set, on all that its selector could pick" {
-  var rules = ignoring_word("headers", "x", Selector { element: "td" })
-  expect refusal(rules) == "ignored_words[0] is refused, since headers isn't a set on <td>"
-  rules.sets.push(SetAttribute { element: "td", name: "headers" })
-  expect refusal(rules) is none
-  rules.ignored_words.push(SelectedWord { name: "headers", word: "x" })
-  expect Profile.new(rules) fails :invalid_entry("ignored_words", 1, :not_a_set(none, "headers"))
-}
-
-test "a refusal says which ignored word is wrong, and why" {
-  for (rules, reason) in [
-    (ignoring_word("id", "x"), "id isn't a set on all elements"),
-    (ignoring_word("cl*", "x"), "cl* isn't a set on all elements"),
-    (ignoring_word("", "x"), "its attribute name is empty"),
-    (ignoring_word("class", ""), "its word is empty"),
-    (
-      ignoring_word("rel", "x", Selector { value: "" }),
-      "its selector has a value but no attribute",
-    ),
-  ] {
-    expect refusal(rules) == "ignored_words[0] is refused, since {reason}"
-  }
-}
-
-fn masking(name: Str, take selector: Selector = Selector {}) -> Rules {
-  Rules { ..html_rules(), masked_attributes: [SelectedAttribute { selector, name }] }
 }
 
 test "a masked value matches any other, but a token that goes missing is noticed" {
@@ -169,15 +124,6 @@ test "unordered children that differ only in masked values match" {
   ]
 }
 
-test "a refusal says which masked attribute is wrong, and why" {
-  expect refusal(masking(""))
-    == "masked_attributes[0] is refused, since its attribute name is empty"
-}
-
-fn ignoring_element(take selector: Selector) -> Rules {
-  Rules { ..html_rules(), ignored_elements: [selector] }
-}
-
 const debug_panel = Selector { element: "div", attribute: "class", value: "debug" }
 
 test "an ignored element isn't compared, but locations count it" {
@@ -194,15 +140,6 @@ test "an ignored element counts as a comment, so the spaces beside it stay" {
   expect not same(rules, "<pre>a {panel} b</pre>", "<pre>a b</pre>")
   expect same(rules, "a{panel}b", "ab") and same(rules, "a {panel}b", "a b")
   expect same(rules, "<i class=icon>{panel}</i>", "<i class=icon></i>")
-}
-
-test "an ignored element needs a name or an attribute" {
-  expect refusal(ignoring_element(Selector {}))
-    == "ignored_elements[0] is refused, since its selector has neither a name nor an attribute"
-}
-
-fn masking_element(name: Str) -> Rules {
-  Rules { ..html_rules(), masked_elements: [Selector { element: name }] }
 }
 
 test "masked contents match any others, but not an element that has none" {
@@ -253,11 +190,4 @@ test "selectors see ignored attributes and defaults, and masked contents aren't 
     == [`text "…" became "…"`, `text "a" became "b"`]
   expect same(rules, "<p>a<input></p>", "<p>a</p>")
   expect not same(rules, "<p>a<input type=url></p>", "<p>a</p>")
-}
-
-test "a refusal says which masked element is wrong, and why" {
-  expect refusal(Rules { masked_elements: [Selector { element: "p", value: "x" }] })
-    == "masked_elements[0] is refused, since its selector has a value but no attribute"
-  expect refusal(Rules { masked_elements: [Selector {}] })
-    == "masked_elements[0] is refused, since its selector has neither a name nor an attribute"
 }

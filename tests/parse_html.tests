@@ -1,3 +1,8 @@
+// Examples of reading HTML. round_trip.tests reads random documents, and self_closed.tests has
+// tags such as <div/>.
+
+import equimark { Element, parse_html }
+
 test "elements, attributes, text and comments are read as they're written" {
   link = Element {
     name: "a",
