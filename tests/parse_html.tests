@@ -2,6 +2,7 @@
 // tags such as <div/>.
 
 import equimark { Element, parse_html }
+import ./support/helpers { reading_error }
 
 test "elements, attributes, text and comments are read as they're written" {
   link = Element {
@@ -34,6 +35,12 @@ test "bad nesting is refused" {
   expect parse_html("<p>a") fails :unclosed("p")
   expect parse_html("<b><i>\na</b></i>") fails :unexpected_end("b", 2)
   expect parse_html("</p>") fails :unexpected_end("p", 1)
+}
+
+test "a refusal says what's wrong with the source" {
+  expect reading_error("<p>a") == "<p> is never closed"
+  expect reading_error("<b><i>\na</b></i>") == "</b> on line 2 doesn't close the innermost element"
+  expect reading_error("a<b class=") == "the source ends inside a tag"
 }
 
 test "no source makes it panic" (pieces: List<u8>) {

@@ -2,7 +2,7 @@
 
 import equimark {
   Alias, DefaultAttribute, EntryFault, Profile, ProfileError, Rules, SelectedAttribute,
-  SelectedWord, Selector, SetAttribute,
+  SelectedWord, Selector, SetAttribute, html_rules,
 }
 import random { Rng }
 import ./random/model { value_of }
@@ -34,6 +34,17 @@ test "two defaults conflict only if they mean different things" {
 
   expect Profile.new(Rules { defaults }) fails :conflicting_defaults(none, "class")
   _ = Profile.new(Rules { defaults, sets: [SetAttribute { name: "class" }] })
+}
+
+test "a refusal says which rules contradict each other" {
+  expect refusal(Rules { ..html_rules(), unordered: ["b"] })
+    == "<b> is formatting, so it can't be unordered"
+
+  var for_one = html_rules(), for_all = html_rules()
+  for_one.defaults.push(DefaultAttribute { element: "input", name: "type", value: "url" })
+  for_all.defaults.push(DefaultAttribute { name: "class", value: "x" })
+  expect refusal(for_one) == "type has two different defaults on <input>"
+  expect refusal(for_all) == "class has two different defaults"
 }
 
 test "a refusal says which ignored attribute is wrong, and why" {
@@ -128,6 +139,15 @@ test "rules for the first name are still checked, but not against those for the 
   expect refusal(rules) is none
   rules.unseen_on_spaces.push("section")
   expect refusal(rules) == "<section> is in unseen_on_spaces, but not in formatting"
+}
+
+test "of two faults, an alias's comes before a selector's, unless it's the loss of whitespace" {
+  for_itself = "is refused, since <b> stands for itself"
+  masked_elements: List<Selector> = [Selector {}]
+  expect refusal(aliasing([("pre", "div"), ("b", "b")])) == "aliases[1] {for_itself}"
+  expect refusal(Rules { ..aliasing([("pre", "div")]), masked_elements })
+    == "masked_elements[0] is refused, since its selector has neither a name nor an attribute"
+  expect refusal(Rules { ..aliasing([("b", "b")]), masked_elements }) == "aliases[0] {for_itself}"
 }
 
 fn some_names(edit rng: Rng) -> List<Text> {

@@ -55,6 +55,11 @@ test "a self-closed element that a browser would fill with the rest of the page 
   }
 }
 
+test "the refusal gives the element and its line" {
+  expect reading_error("a\n<script src=a />")
+    == "<script/> on line 2 needs an end tag, or a browser takes what follows for its text"
+}
+
 // The tokenizer finds the tags that a browser would.
 test "a self-closed element is refused exactly when a browser would take the next tag for text" {
   place = each(

@@ -1,6 +1,6 @@
 // Examples of formatting that's written directly in an unordered element, under the HTML rules.
 
-import equimark { Rules, html_rules }
+import equimark { Alias, Rules, Selector, html_rules }
 import ./support/helpers { changes, report, same }
 
 const rules = Rules { ..html_rules(), unordered: ["nav", "div"] }
@@ -71,6 +71,30 @@ test "formatting that holds only whitespace isn't a child" {
   expect not same(rules, spaced, "<nav>ab</nav>")
   (x, y) = ("<i class=x> </i>", "<i class=y> </i>")
   expect not same(rules, "<nav>{x}{y}</nav>", "<nav>{y}{x}</nav>")
+}
+
+test "nor is formatting that holds only whitespace and what's ignored" {
+  debug = Selector { attribute: "class", value: "debug" }
+  ignoring = Rules { ..rules, ignored_elements: [debug] }
+  page = "<nav>a<b> <span class=debug>x</span></b>b</nav>"
+  expect same(ignoring, page, "<nav>a b</nav>")
+  expect not same(ignoring, page, "<nav>ab</nav>")
+  expect not same(rules, page, each("<nav>a b</nav>", "<nav>ab</nav>"))
+}
+
+test "links whose contents are masked trade places, but can't lose their contents" {
+  masking = Rules { ..rules, masked_elements: [Selector { element: "a" }] }
+  expect same(masking, menu, "<nav><a href=/b>Store</a> <a href=/a>Start</a></nav>")
+  expect not same(masking, menu, "<nav><a href=/b></a> <a href=/a>Start</a></nav>")
+}
+
+test "a child goes by the name that its own stands for" {
+  aliased = Rules { ..rules, aliases: [Alias { name: "strong", stands_for: "b" }] }
+  expect same(aliased, "<nav><strong>a</strong> <i>b</i></nav>", "<nav><i>b</i> <b>a</b></nav>")
+  expect report(aliased, "<nav><strong>a</strong></nav>", "<nav>a</nav>") == [
+    `text "a" was added (left: /nav[1]/strong[1]; right: /nav[1]/text()[1], byte 0)`,
+    "<b> was removed (left: /nav[1]/strong[1]; right: the end of /nav[1])",
+  ]
 }
 
 test "a link that moves and changes has one difference" {
