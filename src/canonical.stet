@@ -52,10 +52,10 @@ pub fn canonical_tokens(entries: [Entry], profile: Profile) -> List<Token> {
     invariant is_permutation(tokens, unsorted)
     invariant if keeps_order(profile) { identical(tokens, unsorted) }
 
-    if tokens[at].symbol.content.is_start() { starts.push(at) }
+    if tokens[at].symbol.content is :start(_) { starts.push(at) }
     if tokens[at].symbol.content is :end(_) {
       start = starts.pop() else panic("the tags of a tree are balanced")
-      if tokens[start].symbol.content is :start(tag) and profile.is_unordered(tag.name) {
+      if tokens[start].symbol.content is :start(some(tag)) and profile.is_unordered(tag.name) {
         // Reordering one element's tokens only reorders the document's.
         spec earlier = tokens
         sort_elements(edit tokens[start + 1..at])
@@ -112,9 +112,9 @@ fn sort_key(symbol: Symbol) -> (Int, Str, [(Text, Text)], [Text], [Tag]) {
     :word(text) => (0, text, [], [], style)
     :space => (1, "", [], [], style)
     :preserved_space(text) => (2, text, [], [], style)
-    :start(tag) => (3, tag.name, tag.attributes, tag.masked, style)
+    :start(some(tag)) => (3, tag.name, tag.attributes, tag.masked, style)
     :end(_) => (4, "", [], [], style)
     :masked => (5, "", [], [], style)
-    :start_formatting => (6, "", [], [], style)
+    :start(none) => (6, "", [], [], style)
   }
 }

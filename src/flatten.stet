@@ -37,9 +37,9 @@ spec fn have_true_roles(tokens: [Token], profile: Profile) -> Bool {
 
 spec fn has_true_role(token: Token, profile: Profile) -> Bool {
   match token.symbol.content {
-    :word(_) | :masked | :preserved_space(_) | :start_formatting => token.role == :word
+    :word(_) | :masked | :preserved_space(_) | :start(none) => token.role == :word
     :space => token.role is :space | :word
-    :start(tag) => suits_start(token.role, profile.layout(tag.name))
+    :start(some(tag)) => suits_start(token.role, profile.layout(tag.name))
     :end(layout) => suits_end(token.role, layout)
   }
 }
@@ -277,8 +277,8 @@ fn Scope.open(
     // As an unordered element's child, it trades places whole, like any other inline one.
     is_child = @is_unordered and filling == :words
     if is_child {
-      symbol = Symbol { content: :start_formatting, style: @style }
-      tokens.push(Token { symbol, role: :word, origin, outermost: Frozen.of(tag) })
+      symbol = Symbol { content: :start(none), style: @style }
+      tokens.push(Token { symbol, role: :word, origin, tag: Frozen.of(tag) })
     }
 
     end_role: Role? = if is_child { :word } else { none }
@@ -291,7 +291,9 @@ fn Scope.open(
   (role, end_role) = tag_roles(layout, filling != :words or @is_unordered)
 
   // The formatting around an element goes on its start tag, and its contents start out plain.
-  tokens.push(Token { symbol: Symbol { content: :start(tag), style: @style }, role, origin })
+  shared = Frozen.of(tag)
+  symbol = Symbol { content: :start(shared), style: @style }
+  tokens.push(Token { symbol, role, origin, tag: shared })
 
   Scope { entry, layout, is_preserving, is_unordered, end_role }
 }

@@ -124,11 +124,12 @@ fn keys_from(items: [Item], start: Size, likeness: Likeness) -> (List<Features>,
 
 // Returns none if the likeness doesn't apply to the item.
 fn key_of(item: Item, likeness: Likeness) -> Features? {
-  if item.is_formatting() { return key_of_formatting(item, likeness) }
+  if item.is_formatting_child() { return key_of_formatting(item, likeness) }
 
   head = item.head().content
-  :start(tag) = head else return key_of_text(item, likeness)
-  name = Content.start(Tag { name: tag.name })
+  if not item.is_element() { return key_of_text(item, likeness) }
+
+  name = Content.start(Frozen.of(Tag { name: item.tag().name }))
   match likeness {
     :identical => Features { head: none, body: body_of(item.tokens) }
     :name_and_contents => Features { head: name, body: body_of(item.contents()) }
@@ -150,9 +151,9 @@ fn key_of(item: Item, likeness: Likeness) -> Features? {
 // that a menu of links is still seen to be renamed if only one of its names is unordered.
 fn flattened(contents: [Token]) -> List<read Symbol> {
   var children = items_of(contents), body = List<read Symbol>()
-  if children.any(child => child.is_formatting()) { children.sort_by(child => child.entry()) }
+  if children.any(child => child.is_formatting_child()) { children.sort_by(child => child.entry()) }
   for child in children {
-    body.append(body_of(if child.is_formatting() { child.contents() } else { child.tokens }))
+    body.append(body_of(if child.is_formatting_child() { child.contents() } else { child.tokens }))
   }
 
   body
@@ -160,12 +161,12 @@ fn flattened(contents: [Token]) -> List<read Symbol> {
 
 // Formatting that's a child is only paired with another such child, and with any as a last resort.
 fn key_of_formatting(item: Item, likeness: Likeness) -> Features? {
-  var key = Features { head: :start_formatting }
+  var key = Features { head: :start(none) }
   match likeness {
     :identical => key.body = body_of(item.tokens)
     :name_and_contents => for token in item.contents() { key.unstyled.push(token.symbol.content) }
     :tag => key.style = shared_style(items_of(item.contents()))
-    :name => key.style = [try item.tokens[0].tag()]
+    :name => key.style = [item.tag()]
     :contents => {}
     :flattened_contents | :same_space | :space => return none
   }

@@ -40,10 +40,10 @@ fn first_mismatch(left: [Token], right: [Token]) -> (Change, Origin, Origin) {
   var at: Size = 0
   while at < left.size and at < right.size and left[at].symbol == right[at].symbol { at += 1 }
 
-  change: Change = if left.get(at)?.tag() is some(tag) {
-    :removed(tag)
-  } else if right.get(at)?.tag() is some(tag) {
-    :added(tag)
+  change: Change = if left.get(at)?.tag is some(tag) {
+    :removed(tag.value)
+  } else if right.get(at)?.tag is some(tag) {
+    :added(tag.value)
   } else {
     :text(text_at(left, at), text_at(right, at))
   }
@@ -57,7 +57,7 @@ fn text_at(tokens: [Token], at: Size) -> List<Run> {
     :word(text) | :preserved_space(text) => [Run { text, style: token.symbol.style.value }]
     :masked => [Run { text: ellipsis, style: token.symbol.style.value }]
     :space => [Run { text: " ", style: token.symbol.style.value }]
-    :start(_) | :start_formatting | :end(_) => []
+    :start(_) | :end(_) => []
   }
 }
 
@@ -99,11 +99,11 @@ fn Report.search(edit self, left: [Token], right: [Token], profile: Profile) {
       b = task.right.items[pair.right]
 
       // A change to formatting shows in the style of what it holds.
-      if not a.is_formatting() { @add_start_tags(a, b, profile) }
+      if not a.is_formatting_child() { @add_start_tags(a, b, profile) }
 
       // If just one of them is unordered, they were only paired for having the same contents.
-      is_unordered = profile.is_unordered(tag_of(a).name)
-      if is_unordered != profile.is_unordered(tag_of(b).name) { continue }
+      is_unordered = profile.is_unordered(a.tag().name)
+      if is_unordered != profile.is_unordered(b.tag().name) { continue }
       waiting.push(Task { left: Children.of(a), right: Children.of(b), is_unordered })
     }
   }
@@ -131,8 +131,8 @@ fn Report.add_children(edit self, task: Task, profile: Profile) -> List<Pair> {
         if before == after and words_in(lost) == words_in(gained) { continue }
         (Change.text(before, after), start)
       }
-      :removed(place) => (Change.removed(tag_of(left[place.left])), place)
-      :added(place) => (Change.added(tag_of(right[place.right])), place)
+      :removed(place) => (Change.removed(left[place.left].tag()), place)
+      :added(place) => (Change.added(right[place.right].tag()), place)
       :paired(pair) => {
         if not are_same(left[pair.left], right[pair.right]) { changed.push(pair) }
         continue
@@ -149,16 +149,14 @@ fn Report.add_start_tags(edit self, left: Item, right: Item, profile: Profile) {
   left_element = @left.element(left.entry())
   right_element = @right.element(right.entry())
   var changes = List<Change>()
-  is_renamed = tag_of(left).name != tag_of(right).name
-  if is_renamed {
-    changes.push(:renamed(tag_of(left).name, tag_of(right).name))
-  }
+  is_renamed = left.tag().name != right.tag().name
+  if is_renamed { changes.push(:renamed(left.tag().name, right.tag().name)) }
 
-  if tag_of(left) != tag_of(right) {
+  if left.tag() != right.tag() {
     left_values = profile.reported_attributes(left_element)
     right_values = profile.reported_attributes(right_element)
-    half_masked = masked_on_one_side(tag_of(left), tag_of(right))
-    for name in changed_attributes(tag_of(left), tag_of(right)) {
+    half_masked = masked_on_one_side(left.tag(), right.tag())
+    for name in changed_attributes(left.tag(), right.tag()) {
       (before, after) = (left_values.get(name), right_values.get(name))
 
       // A renamed element may have other rules for one value, but the renaming already says so.
@@ -198,7 +196,7 @@ fn runs(items: [Item], profile: Profile) -> List<Run> {
       :word(characters) | :preserved_space(characters) => characters
       :masked => ellipsis
       :space => " "
-      :start(_) | :start_formatting | :end(_) => panic("a text edit holds no elements")
+      :start(_) | :end(_) => panic("a text edit holds no elements")
     }
 
     style = apparent_style(items, at, profile)
@@ -225,10 +223,6 @@ fn apparent_style(items: [Item], at: Size, profile: Profile) -> List<Tag> {
 fn are_same(left: Item, right: Item) -> Bool {
   left.tokens.size == right.tokens.size
     and every at, token in left.tokens { token.symbol == right.tokens[at].symbol }
-}
-
-fn tag_of(element: Item) -> read Tag {
-  element.tokens[0].tag() else panic("an element begins with its start tag")
 }
 
 fn reading_order(location: Location) -> List<Int> {

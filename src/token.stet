@@ -1,5 +1,9 @@
 // A flattened document is a list of tokens. An *item* is one word or space of it, or one element
 // with all of its tokens.
+//
+// Formatting has no tokens of its own, since it goes into the style of what it holds. There are two
+// exceptions. An empty icon is an ordinary element. And a *formatting child*, such as a link in an
+// unordered menu, goes into the style but also has a start and an end, so that it can move whole.
 
 import ./outline { Origin }
 import ./profile { Layout, Profile, Tag }
@@ -13,13 +17,9 @@ pub type Content =
   | masked
   | space
   | preserved_space(Text)
-  | start(Tag)
-  // Formatting starts here as an unordered element's child. Its tag is only in the style of what it
-  // holds, so that it may be nested in any order.
-  | start_formatting
+  // A formatting child's tag isn't compared here, so that it may be nested in any order.
+  | start(compared: Frozen<Tag>?)
   | end(Layout)
-
-pub fn Content.is_start(self) -> Bool { self is :start(_) | :start_formatting }
 
 // The part of a token that's compared.
 pub data Symbol { content: Content, style: Style }
@@ -30,13 +30,8 @@ pub data Token {
   origin: Origin,
   // If a space is all that shows of an icon, this is that element's position in the outline.
   icon: Size? = none,
-  // The tag that a report calls a child by, if that's formatting.
-  outermost: Frozen<Tag>? = none,
-}
-
-// The tag of the element that starts here, if one does.
-pub fn Token.tag(self) -> read Tag? {
-  if @symbol.content is :start(tag) { tag } else { @outermost?.value }
+  // Every start has its element's tag here, compared or not. It's what a report calls the element.
+  tag: Frozen<Tag>? = none,
 }
 
 pub data Item { tokens: [Token] } where tokens.size > 0
@@ -54,8 +49,8 @@ pub spec fn with_content(marks: [Mark], content: Content, profile: Profile) -> [
     :word(text) | :preserved_space(text) => with_text(marks, text, true)
     :masked => with_text(marks, [mask], true)
     :space => with_gap(marks)
-    :start(tag) => with_start(marks, tag.name, profile.layout(tag.name))
-    :start_formatting => marks
+    :start(some(tag)) => with_start(marks, tag.name, profile.layout(tag.name))
+    :start(none) => marks
     :end(layout) => with_end(marks, layout)
   }
 }
@@ -70,7 +65,7 @@ pub fn items_of(tokens: [Token]) -> List<Item> {
   for at, token in tokens {
     invariant 0 <= start <= at and identical(tokens_in(items), tokens[..start])
 
-    if token.symbol.content.is_start() { depth += 1 }
+    if token.symbol.content is :start(_) { depth += 1 }
     if token.symbol.content is :end(_) { depth -= 1 }
     if depth == 0 {
       items.push(Item { tokens: tokens[start..at + 1] })
@@ -81,17 +76,19 @@ pub fn items_of(tokens: [Token]) -> List<Item> {
   items
 }
 
-// The word or the space itself, or an element's start tag.
+// The word or the space itself, or an element's start.
 pub fn Item.head(self) -> read Symbol { @tokens[0].symbol }
 
-pub fn Item.is_element(self) -> Bool { @head().content.is_start() }
-pub fn Item.is_formatting(self) -> Bool { @head().content is :start_formatting }
+pub fn Item.is_element(self) -> Bool { @head().content is :start(_) }
+pub fn Item.is_formatting_child(self) -> Bool { @head().content is :start(none) }
 pub fn Item.is_space(self) -> Bool { @head().content is :space | :preserved_space(_) }
 
 // Its node's position in the outline.
 pub fn Item.entry(self) -> Size {
   @tokens[0].origin.entry else panic("a token comes from a node")
 }
+
+pub fn Item.tag(self) -> read Tag { @tokens[0].tag?.value else panic("the item is an element") }
 
 // The tokens between an element's tags.
 pub fn Item.contents(self) -> [Token] { @tokens[1..@tokens.size - 1] }
