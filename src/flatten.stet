@@ -14,8 +14,22 @@ import ./whitespace { Piece, end_of, is_piece_of }
 
 part proofs/flatten
 
-// The most that a node holds. An element counts as a word, unless it's bare formatting.
-type Filling = nothing | spaces | words
+// The most that a node holds. Bare formatting only counts for what it holds in turn.
+type Filling = nothing | spaces | words_or_elements
+
+// An element that's about to be opened. `is_preserving` is about the whitespace inside it.
+type Opening {
+  entry: Size,
+  tag: Frozen<Tag>,
+  layout: Layout,
+  filling: Filling,
+  is_preserving: Bool,
+}
+
+type Treatment =
+  | ordinary          // It has a start and an end, and its tag is compared.
+  | flattened         // It has neither, and its tag goes into the style of what it holds.
+  | formatting_child  // It has both, but its tag still goes into the style.
 
 // What applies inside an open element.
 type Scope {
@@ -26,7 +40,7 @@ type Scope {
   is_preserving: Bool = false,
   is_unordered: Bool = false,
   icon: Size? = none,      // The formatting that has attributes and holds only spaces.
-  end_role: Role? = none,  // Flattened formatting has no end tag, unless it may be moved.
+  end_role: Role? = none,  // Flattened formatting has no end.
 }
   claim suits_end(@end_role else :inline_tag, @layout)
 
@@ -241,7 +255,7 @@ fn Scope.add_text(self, text: Str, entry: Size, offset: Size, edit tokens: List<
   }
 }
 
-// Adds a child element's start tag, unless it's flattened, and returns the scope inside it.
+// Adds an element's start, unless it's flattened, and returns the scope inside it.
 fn Scope.open(
   self,
   element: Element,
@@ -257,45 +271,69 @@ fn Scope.open(
   claim marks_of(tokens, profile) == with_start(marks_of(old tokens, profile), name, result.layout)
   claim if have_true_roles(old tokens, profile) { have_true_roles(tokens, profile) }
 
-  tag = profile.tag(element)
+  tag = Frozen.of(profile.tag(element))
   layout = profile.layout(tag.name)
   is_preserving = @is_preserving or profile.is_preserving(tag.name)
-  origin = Origin { entry, point: :start }
-
-  // An empty formatting element with attributes is likely an icon or an anchor, so it has to stay.
-  if layout == :formatting and (filling != :nothing or tag.attributes.is_empty()) {
-    style = styles.inside(@style, tag)
-    space_style = if profile.shows_on_spaces(tag) {
-      styles.inside(@space_style, tag)
-    } else {
-      @space_style
+  opening = Opening { entry, tag, layout, filling, is_preserving }
+  match @treatment_of(opening) {
+    :ordinary => @open_ordinary(opening, profile, edit tokens)
+    :flattened => @inside_formatting(opening, profile)
+    :formatting_child => {
+      tokens.push(@start_token(opening, compared: none, role: :word))
+      Scope { ..@inside_formatting(opening, profile), end_role: :word }
     }
-
-    // Dropping the space of <i class="icon"> </i> would lose all trace of the element.
-    icon: Size? = if filling == :spaces and not tag.attributes.is_empty() { entry } else { @icon }
-
-    // As an unordered element's child, it trades places whole, like any other inline one.
-    is_child = @is_unordered and filling == :words
-    if is_child {
-      symbol = Symbol { content: :start(none), style: @style }
-      tokens.push(Token { symbol, role: :word, origin, tag: Frozen.of(tag) })
-    }
-
-    end_role: Role? = if is_child { :word } else { none }
-    return Scope { entry, layout, style, space_style, is_preserving, icon, end_role }
   }
+}
 
-  is_unordered = profile.is_unordered(tag.name)
+fn Scope.treatment_of(self, opening: Opening) -> Treatment {
+  if opening.layout != :formatting { return :ordinary }
+
+  match opening.filling {
+    // Empty formatting with attributes is likely an icon or an anchor, so it has to stay.
+    :nothing if not opening.tag.attributes.is_empty() => :ordinary
+    // In an unordered element, it trades places whole, like any other inline child.
+    :words_or_elements if @is_unordered => :formatting_child
+    else => :flattened
+  }
+}
+
+fn Scope.open_ordinary(
+  self,
+  opening: Opening,
+  profile: Profile,
+  edit tokens: List<Token>,
+) -> Scope {
+  Opening { entry, tag, layout, filling, is_preserving } = opening
 
   // An element that may be moved can't let its spaces depend on its neighbors.
-  (role, end_role) = tag_roles(layout, filling != :words or @is_unordered)
+  (role, end_role) = tag_roles(layout, filling != :words_or_elements or @is_unordered)
 
-  // The formatting around an element goes on its start tag, and its contents start out plain.
-  shared = Frozen.of(tag)
-  symbol = Symbol { content: :start(shared), style: @style }
-  tokens.push(Token { symbol, role, origin, tag: shared })
+  // The formatting around an element goes on its start, and its contents start out plain.
+  tokens.push(@start_token(opening, compared: tag, role))
+  Scope { entry, layout, is_preserving, is_unordered: profile.is_unordered(tag.name), end_role }
+}
 
-  Scope { entry, layout, is_preserving, is_unordered, end_role }
+fn Scope.inside_formatting(self, opening: Opening, profile: Profile) -> Scope {
+  Opening { entry, tag, layout, filling, is_preserving } = opening
+  style = styles.inside(@style, tag.value)
+  space_style = if profile.shows_on_spaces(tag.value) {
+    styles.inside(@space_style, tag.value)
+  } else {
+    @space_style
+  }
+
+  // Dropping the space of <i class="icon"> </i> would lose all trace of the element.
+  icon: Size? = if filling == :spaces and not tag.attributes.is_empty() { entry } else { @icon }
+  Scope { entry, layout, style, space_style, is_preserving, icon }
+}
+
+fn Scope.start_token(self, opening: Opening, compared: Frozen<Tag>?, role: Role) -> Token {
+  Token {
+    symbol: Symbol { content: :start(compared), style: @style },
+    role,
+    origin: Origin { entry: opening.entry, point: :start },
+    tag: opening.tag,
+  }
 }
 
 fn close_up_to(parent: Size?, edit scopes: List<Scope>, edit tokens: List<Token>) {
@@ -357,15 +395,18 @@ fn fillings_of(entries: [Entry], profile: Profile) -> List<Filling> {
   for at, entry in reverse entries {
     adds: Filling = match entry.node {
       _ if entry.fate == :dropped => :nothing
-      _ if entry.fate is :masked(_, _) => :words
+      _ if entry.fate is :masked(_, _) => :words_or_elements
       :comment(_) | :text("") => :nothing
       :text(text) if whitespace.is_blank(text) => :spaces
-      :element(element) if fillings[at] != :words and is_bare_formatting(element, profile) =>
-        fillings[at]
-      :text(_) | :element(_) => :words
+      :element(element)
+        if fillings[at] != :words_or_elements and is_bare_formatting(element, profile) =>
+          fillings[at]
+      :text(_) | :element(_) => :words_or_elements
     }
 
-    if entry.parent is some(parent) and adds != :nothing and fillings[parent] != :words {
+    if entry.parent is some(parent)
+        and adds != :nothing
+        and fillings[parent] != :words_or_elements {
       fillings[parent] = adds
     }
   }
