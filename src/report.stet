@@ -3,6 +3,7 @@
 import ./canonical { canonical_tokens, meaning }
 import ./difference { Change, Difference, Run }
 import ./edits
+import ./likeness
 import ./location { Location, Locator }
 import ./outline { Entry, Origin }
 import ./pairing { Pair }
@@ -100,10 +101,9 @@ fn Report.search(edit self, left: [Token], right: [Token], profile: Profile) {
 
       // A change to formatting shows in the style of what it holds.
       if not a.is_formatting_child() { @add_start_tags(a, b, profile) }
+      if likeness.contents_are_settled(a, b, profile) { continue }
 
-      // If just one of them is unordered, they were only paired for having the same contents.
       is_unordered = profile.is_unordered(a.tag().name)
-      if is_unordered != profile.is_unordered(b.tag().name) { continue }
       waiting.push(Task { left: Children.of(a), right: Children.of(b), is_unordered })
     }
   }
