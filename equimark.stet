@@ -14,15 +14,16 @@ import ./src/reading { reading }
 import ./src/report
 import ./src/selector
 import ./src/tree
+import ./src/rules
 
 pub type Node = tree.Node
 pub type Element = tree.Element
 pub type ParseError = reader.ParseError
 
-pub type Rules = profiles.Rules
-pub type Alias = profiles.Alias
-pub type SetAttribute = profiles.SetAttribute
-pub type DefaultAttribute = profiles.DefaultAttribute
+pub type Rules = rules.Rules
+pub type Alias = rules.Alias
+pub type SetAttribute = rules.SetAttribute
+pub type DefaultAttribute = rules.DefaultAttribute
 pub type Selector = selector.Selector
 pub type SelectedAttribute = selector.SelectedAttribute
 pub type SelectedWord = selector.SelectedWord

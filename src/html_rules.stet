@@ -1,6 +1,6 @@
 // A starting point for HTML, which follows a browser's default styles.
 
-import ./profile { DefaultAttribute, Rules, SetAttribute }
+import ./rules { DefaultAttribute, Rules, SetAttribute }
 
 const blocks = """
   address article aside blockquote body br caption center col colgroup dd details dir div dl dt

@@ -1,5 +1,6 @@
-import ./profile { Profile, Rules }
+import ./profile { Profile }
 import ./reader { parse_html }
+import ./rules { Rules }
 
 test "a path counts every node, and an XPath counts those with one name" {
   document = parse_html("<ul> <li>a</li><!----><li>b c</li></ul>")

@@ -1,8 +1,9 @@
 import ./flatten { flatten }
 import ./outline
-import ./profile { Profile, Rules }
+import ./profile { Profile }
 import ./reader { parse_html }
 import ./token { Token, items_of }
+import ./rules { Rules }
 
 fn tokens_of(source: Str) -> List<Token> {
   profile = Profile.new(Rules {})

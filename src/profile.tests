@@ -1,4 +1,5 @@
 import ./reader { parse_html }
+import ./rules { DefaultAttribute, Rules, SetAttribute }
 
 fn attributes_of(source: Str) -> List<(Text, Text)> {
   profile = Profile.new(Rules {

@@ -1,6 +1,6 @@
 import /tests/support/generate { all_trials }
-import ./profile { Rules }
 import ./reader { parse_html }
+import ./rules { Rules }
 
 test "the search finds a difference by itself, whenever there is one" (seed: u32) {
   for trial in all_trials(seed) {
