@@ -11,6 +11,7 @@ import ./src/outline
 import ./src/profile as profiles
 import ./src/reader
 import ./src/reading { reading }
+import ./src/refusal
 import ./src/report
 import ./src/selector
 import ./src/tree
@@ -28,8 +29,8 @@ pub type Selector = selector.Selector
 pub type SelectedAttribute = selector.SelectedAttribute
 pub type SelectedWord = selector.SelectedWord
 pub type Profile = profiles.Profile
-pub type ProfileError = profiles.ProfileError
-pub type EntryFault = selector.EntryFault
+pub type ProfileError = refusal.ProfileError
+pub type EntryFault = refusal.EntryFault
 
 pub type Difference = difference.Difference
 pub type Change = difference.Change

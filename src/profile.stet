@@ -1,34 +1,10 @@
 // The caller's rules, and what they make of an element's name and attributes.
 
-import ./selector as selectors {
-  EntryFault, SelectedAttribute, SelectedWord, Selector, matches_any,
-}
+import ./selector as selectors { SelectedAttribute, SelectedWord, Selector, matches_any }
 import ./tree { Element }
 import ./whitespace
+import ./refusal { ProfileError }
 import ./rules { Alias, DefaultAttribute, Rules, SetAttribute }
-
-// Under any of these, one of the caller's rules would have to be ignored.
-pub type ProfileError =
-  | conflicting_layouts(element: Text)
-  | unordered_formatting(element: Text)
-  | not_formatting(element: Text)
-  | conflicting_defaults(element: Text?, attribute: Text)
-  | invalid_entry(list: Text, index: Size, fault: EntryFault)  // `list` is a field of Rules.
-
-pub ProfileError is Shown {
-  fn text(self) -> Text {
-    match self {
-      :conflicting_layouts(element) =>
-        "<{element}> is in more than one of blocks, inline_blocks, formatting, hidden and fallbacks"
-      :unordered_formatting(element) => "<{element}> is formatting, so it can't be unordered"
-      :not_formatting(element) => "<{element}> is in unseen_on_spaces, but not in formatting"
-      :conflicting_defaults(none, attribute) => "{attribute} has two different defaults"
-      :conflicting_defaults(some(element), attribute) =>
-        "{attribute} has two different defaults on <{element}>"
-      :invalid_entry(list, index, fault) => "{list}[{index}] is refused, since {fault}"
-    }
-  }
-}
 
 pub type Layout = block | inline_block | inline | formatting | hidden | fallback
 
@@ -53,7 +29,7 @@ pub type Profile {
   preserving: Set<Text> = Set(),
   unordered: Set<Text>,
   sets: Map<Text, List<SetAttribute>>,
-  defaults: Map<Text, List<DefaultAttribute>>,
+  internal readonly defaults: Map<Text, List<DefaultAttribute>>,
   ignored_attributes: List<SelectedAttribute>,
   ignored_words: List<SelectedWord>,
   masked_attributes: List<SelectedAttribute>,
@@ -127,46 +103,12 @@ pub fn Profile.new(rules: Rules) -> Profile fails ProfileError {
   profile.assign(rules.formatting, :formatting)
   profile.assign(rules.hidden, :hidden)
   profile.assign(rules.fallbacks, :fallback)
-  for name in rules.unordered {
-    if profile.layout(name) == :formatting { fail :unordered_formatting(name) }
-  }
 
-  for name in rules.unseen_on_spaces {
-    if profile.layout(name) != :formatting { fail :not_formatting(name) }
-  }
-
-  for rule in rules.defaults {
-    if profile.is_contradicted(rule) { fail :conflicting_defaults(rule.element, rule.name) }
-  }
-
-  check_entries("aliases", rules.aliases.map(alias => profile.alias_fault(alias)))
-  check_entries("ignored_attributes", rules.ignored_attributes.map(entry => entry.fault()))
-  check_entries("ignored_words", rules.ignored_words.map(entry => profile.word_fault(entry)))
-  check_entries("masked_attributes", rules.masked_attributes.map(entry => entry.fault()))
-  check_entries("ignored_elements", rules.ignored_elements.map(entry => entry.fault_as_entry()))
-  check_entries("masked_elements", rules.masked_elements.map(entry => entry.fault_as_entry()))
-  profile.preserving = preserving_names(rules)
+  // The claim on Profile only lets it hold these once the aliases have been checked against them.
+  preserving = Set.of(rules.preserving)
+  refusal.check(rules, profile, preserving)
+  profile.preserving = preserving
   profile
-}
-
-// An element only follows the rules for the name that it stands for, so that has to preserve too.
-fn preserving_names(rules: Rules) -> Set<Text> fails ProfileError {
-  claim if succeeds {
-    every name: Text { result.has(name) == rules.preserving.has(name) }
-  }
-
-  claim if succeeds {
-    every alias in rules.aliases { not result.has(alias.name) or result.has(alias.stands_for) }
-  }
-
-  names = Set.of(rules.preserving)
-  for index, alias in rules.aliases {
-    if names.has(alias.name) and not names.has(alias.stands_for) {
-      fail :invalid_entry("aliases", index, :loses_whitespace(alias.name, alias.stands_for))
-    }
-  }
-
-  names
 }
 
 // What each name stands for in its first entry.
@@ -176,12 +118,6 @@ fn first_meanings(aliases: [Alias]) -> Map<Text, Text> {
   var meanings = Map<Text, Text>()
   for alias in aliases { _ = meanings.get_or_insert(alias.name, alias.stands_for) }
   meanings
-}
-
-fn check_entries(list: Str, faults: [EntryFault?]) fails ProfileError {
-  for index, found in faults {
-    if found is some(fault) { fail :invalid_entry(list, index, fault) }
-  }
 }
 
 // The name that an element is compared by. The methods that look a rule up by name take this one.
@@ -274,61 +210,19 @@ fn Profile.names_for(self, element: Element, entries: [SelectedAttribute]) -> Li
   names
 }
 
-// The elements have the layout, and had no other. Nothing else has changed.
-spec fn is_assigned(
-  before: Map<Text, Layout>,
-  after: Map<Text, Layout>,
-  elements: [Text],
-  layout: Layout,
-) -> Bool {
-  every name: Text {
-    if elements.has(name) {
-      after.get(name) == layout and (before.get(name) else layout) == layout
-    } else {
-      after.get(name) == before.get(name)
-    }
+// Gives the layout to those of the elements that have none yet.
+fn Profile.assign(edit self, elements: [Text], layout: Layout) {
+  claim every name: Text {
+    @layouts.get(name)
+      == ((old @layouts).get(name) else if elements.has(name) { layout } else { none })
   }
-}
 
-fn Profile.assign(edit self, elements: [Text], layout: Layout) fails ProfileError {
-  claim if succeeds { is_assigned(old @layouts, @layouts, elements, layout) }
-
-  for name in elements {
-    if @layouts.get_or_insert(name, layout) != layout { fail :conflicting_layouts(name) }
-  }
-}
-
-fn Profile.is_contradicted(self, rule: DefaultAttribute) -> Bool {
-  is_set = @is_set(rule.element, rule.name)
-  value = normalized(rule.value, is_set)
-  @defaults[rule.name].any(
-    other => other.element == rule.element and normalized(other.value, is_set) != value
-  )
-}
-
-fn Profile.alias_fault(self, alias: Alias) -> EntryFault? {
-  Alias { name, stands_for } = alias
-  if name.is_empty() { return :empty_element_name }
-  if stands_for.is_empty() { return :stands_for_nothing(name) }
-  if stands_for == name { return :stands_for_itself(name) }
-
-  first = @meant_name(name)
-  if first != stands_for { return :stands_for_two(name, first, stands_for) }
-
-  further = @meant_name(stands_for)
-  if further != stands_for { :stands_for_alias(name, stands_for, further) } else { none }
-}
-
-fn Profile.word_fault(self, entry: SelectedWord) -> EntryFault? {
-  element: Str? = if entry.selector.element is some(name) { @meant_name(name) } else { none }
-  if entry.name.is_empty() { return :empty_name }
-  if entry.word.is_empty() { return :empty_word }
-  if not @is_set(element, entry.name) { return :not_a_set(element, entry.name) }
-  entry.selector.fault()
+  @layouts.reserve(elements.size)
+  for name in elements { _ = @layouts.get_or_insert(name, layout) }
 }
 
 // With no element, says whether the attribute is a set on all of them.
-fn Profile.is_set(self, element: Str?, attribute: Str) -> Bool {
+internal fn Profile.is_set(self, element: Str?, attribute: Str) -> Bool {
   rules = @sets.get(attribute) else return false
   rules.any(rule => rule.element is none or rule.element == element)
 }
@@ -349,7 +243,7 @@ fn words_for(attribute: Str, entries: [SelectedWord]) -> List<Str> {
   words
 }
 
-fn normalized(value: Str, is_set: Bool, omitted: [Str] = []) -> Text {
+pub fn normalized(value: Str, is_set: Bool, omitted: [Str] = []) -> Text {
   if not is_set { return value }
 
   var members = whitespace.words(value).sorted()
