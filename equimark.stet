@@ -14,6 +14,7 @@ import ./src/reading { reading }
 import ./src/refusal
 import ./src/report
 import ./src/selector
+import ./src/tag
 import ./src/tree
 import ./src/rules
 
@@ -35,7 +36,7 @@ pub type EntryFault = refusal.EntryFault
 pub type Difference = difference.Difference
 pub type Change = difference.Change
 pub type Run = difference.Run
-pub type Tag = profiles.Tag
+pub type Tag = tag.Tag
 pub type Location = location.Location
 pub type Point = outline.Point
 

@@ -2,8 +2,9 @@
 
 import ./flatten { flatten }
 import ./outline { Entry }
-import ./profile { Profile, Tag }
+import ./profile { Profile }
 import ./reading { Mark, all_bytes_are_seen, mask, reading, seen, with_text }
+import ./tag { Tag }
 import ./token {
   Item, Symbol, Token, items_of, marks_of, symbols, tokens_in, with_content, with_elements,
 }

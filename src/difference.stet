@@ -2,7 +2,7 @@
 
 import unicode
 import ./location { Location }
-import ./profile { Tag }
+import ./tag { Tag }
 
 // If only one document has something, the other's location is where it would go.
 pub data Difference { change: Change, left: Location, right: Location }

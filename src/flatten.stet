@@ -1,13 +1,14 @@
 // Turns a tree into a flat list of styled words, spaces and tags.
 
-import ./outline { Entry, Open, Origin, Walk, closed, visited, walked, with_masked }
-import ./profile { Layout, Profile, Tag }
+import ./outline { Entry, Open, Origin, Walk, closed, walked, with_masked }
+import ./profile { Layout, Profile }
 import ./reading {
   Mark, Sight, gap_is_seen, is_whitespace, seen, sight, text_is_seen, with_gap, with_start,
   with_text,
 }
 import ./spacing { Role, follows_word, reaches_word }
 import ./style as styles { Style }
+import ./tag { Tag }
 import ./token { Content, Symbol, Token, marks_of, with_content }
 import ./tree { Element, Node }
 import ./whitespace { Piece, end_of, is_piece_of }
@@ -271,7 +272,7 @@ fn Scope.open(
   claim marks_of(tokens, profile) == with_start(marks_of(old tokens, profile), name, result.layout)
   claim if have_true_roles(old tokens, profile) { have_true_roles(tokens, profile) }
 
-  tag = Frozen.of(profile.tag(element))
+  tag = Frozen.of(Tag.of(element, profile))
   layout = profile.layout(tag.name)
   is_preserving = @is_preserving or profile.is_preserving(tag.name)
   opening = Opening { entry, tag, layout, filling, is_preserving }
@@ -387,7 +388,7 @@ table tag_roles(layout: Layout, stands_alone: Bool) -> (Role, Role) {
 // Formatting with attributes always leaves a trace, even if it's an icon that holds only a space.
 fn is_bare_formatting(element: Element, profile: Profile) -> Bool {
   profile.layout(profile.meant_name(element.name)) == :formatting
-    and profile.tag(element).attributes.is_empty()
+    and Tag.of(element, profile).attributes.is_empty()
 }
 
 fn fillings_of(entries: [Entry], profile: Profile) -> List<Filling> {

@@ -1,6 +1,7 @@
 // What makes two items alike enough to pair, and in what order that's tried.
 
-import ./profile { Profile, Tag }
+import ./profile { Profile }
+import ./tag { Tag }
 import ./token { Content, Item, Symbol, Token, items_of }
 
 // An item is only paired with another of its kind.

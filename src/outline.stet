@@ -3,8 +3,8 @@
 
 import ./profile { Layout, Profile }
 import ./reading {
-  Mark, has_content, ignores, masked_children, with_children, with_end, with_first_masked,
-  with_last_masked, with_node, with_nodes, with_start, with_text,
+  Mark, has_content, ignores, masked_children, with_end, with_first_masked, with_last_masked,
+  with_node, with_nodes, with_start, with_text,
 }
 import ./tree { Element, Node }
 import ./whitespace

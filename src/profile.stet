@@ -1,26 +1,12 @@
-// The caller's rules, and what they make of an element's name and attributes.
+// The caller's rules once they're accepted, in a form that's quick to look up.
 
-import ./selector as selectors { SelectedAttribute, SelectedWord, Selector, matches_any }
-import ./tree { Element }
-import ./whitespace
 import ./refusal { ProfileError }
 import ./rules { Alias, DefaultAttribute, Rules, SetAttribute }
+import ./selector { SelectedAttribute, SelectedWord, Selector }
+import ./tag { Tag }
+import ./tree { Element }
 
 pub type Layout = block | inline_block | inline | formatting | hidden | fallback
-
-// The name that an element is compared by, and the attributes that count, which are sorted by name.
-// Sets are sorted too, and defaults are left out, so two tags mean the same exactly when they're
-// equal.
-pub data Tag {
-  name: Text,
-  attributes: List<(Text, Text)> = [],
-  masked: List<Text> = [],  // The attributes whose "…" stands for a masked value, sorted.
-}
-
-pub Tag is Ordered
-
-// How a report shows a masked value or masked contents.
-pub const ellipsis = "…"
 
 // Rules that have been checked for contradictions.
 pub type Profile {
@@ -30,12 +16,12 @@ pub type Profile {
   unordered: Set<Text>,
   sets: Map<Text, List<SetAttribute>>,
   internal readonly defaults: Map<Text, List<DefaultAttribute>>,
-  ignored_attributes: List<SelectedAttribute>,
-  ignored_words: List<SelectedWord>,
-  masked_attributes: List<SelectedAttribute>,
+  internal readonly ignored_attributes: List<SelectedAttribute>,
+  internal readonly ignored_words: List<SelectedWord>,
+  internal readonly masked_attributes: List<SelectedAttribute>,
   ignored_elements: List<Selector>,
   masked_elements: List<Selector>,
-  aliases: Map<Text, Text>,
+  internal readonly aliases: Map<Text, Text>,
 }
   // Rules are looked up by the name that an element stands for, which can't lose its whitespace.
   claim every name: Text {
@@ -59,8 +45,8 @@ pub fn Profile.new(rules: Rules) -> Profile fails ProfileError {
   // It ignores or masks an element exactly when one of the entries for that picks it.
   claim if succeeds {
     every element: Element {
-      result.ignores(element) == rules.ignored_elements.any(each => result.picks(each, element))
-        and result.masks(element) == rules.masked_elements.any(each => result.picks(each, element))
+      result.ignores(element) == rules.ignored_elements.any(each => each.picks(element, result))
+        and result.masks(element) == rules.masked_elements.any(each => each.picks(element, result))
     }
   }
 
@@ -128,86 +114,16 @@ internal fn Profile.is_preserving(self, element: Str) -> Bool { @preserving.has(
 internal fn Profile.is_unordered(self, element: Str) -> Bool { @unordered.has(element) }
 
 internal fn Profile.ignores(self, element: Element) -> Bool {
-  @ignored_elements.any(selector => @picks(selector, element))
+  @ignored_elements.any(selector => selector.picks(element, self))
 }
 
 internal fn Profile.masks(self, element: Element) -> Bool {
-  @masked_elements.any(selector => @picks(selector, element))
+  @masked_elements.any(selector => selector.picks(element, self))
 }
 
 // An attribute such as a class could give a space a background, and preserving a space shows too.
 internal fn Profile.shows_on_spaces(self, tag: Tag) -> Bool {
   not @unseen_on_spaces.has(tag.name) or not tag.attributes.is_empty() or @is_preserving(tag.name)
-}
-
-internal fn Profile.tag(self, element: Element) -> Tag {
-  claim result.name == @meant_name(element.name)
-
-  meant = @meant_name(element.name)
-  ignored = @names_for(element, @ignored_attributes)
-  ignored_words = @ignored_words.filter(entry => @picks(entry.selector, element))
-  maskable = @names_for(element, @masked_attributes)
-  var attributes = List<(Text, Text)>(), masked = List<Text>()
-  for name, written in element.attributes {
-    if matches_any(name, ignored) { continue }
-
-    is_set = @is_set(meant, name)
-    omitted = words_for(name, ignored_words)
-    value = normalized(written, is_set, omitted)
-
-    // The default loses those words too, or writing it out would differ from leaving it out.
-    is_default =
-      @default_value(meant, name) is some(usual) and normalized(usual, is_set, omitted) == value
-    if is_default { continue }
-
-    if matches_any(name, maskable) and not whitespace.is_blank(value) {
-      attributes.push((name, ellipsis))
-      masked.push(name)
-    } else {
-      attributes.push((name, value))
-    }
-  }
-
-  attributes.sort()
-  masked.sort()
-  Tag { name: meant, attributes, masked }
-}
-
-// An element's attributes as a report gives them.
-internal fn Profile.reported_attributes(self, element: Element) -> Map<Text, Text> {
-  ignored = @names_for(element, @ignored_attributes)
-  var reported = copy element.attributes
-  reported.retain((name, _) => not matches_any(name, ignored))
-  for name in @tag(element).masked { reported[name] = ellipsis }
-  reported
-}
-
-fn Profile.picks(self, selector: Selector, element: Element) -> Bool {
-  if selector.element is some(name) and not @goes_by(element, name) { return false }
-
-  attribute = selector.attribute else return true
-  meant = @meant_name(element.name)
-  written: Str? = element.attributes.get(attribute)
-  usual = @default_value(meant, attribute)
-  is_set = @is_set(meant, attribute)
-  value = normalized(written else usual else return false, is_set)
-  wanted = selector.value else return usual.map(each => normalized(each, is_set)) != value
-  normalized(wanted, is_set) == value or (is_set and whitespace.words(value).has(wanted))
-}
-
-// This runs for each selector on each element, so it skips the lookup if there are no aliases.
-fn Profile.goes_by(self, element: Element, name: Str) -> Bool {
-  name == element.name or (not @aliases.is_empty() and name == @meant_name(element.name))
-}
-
-// The attribute names in the entries that pick an element.
-fn Profile.names_for(self, element: Element, entries: [SelectedAttribute]) -> List<Str> {
-  var names = List<Str>()
-  for entry in entries {
-    if @picks(entry.selector, element) { names.push(entry.name) }
-  }
-
-  names
 }
 
 // Gives the layout to those of the elements that have none yet.
@@ -227,27 +143,9 @@ internal fn Profile.is_set(self, element: Str?, attribute: Str) -> Bool {
   rules.any(rule => rule.element is none or rule.element == element)
 }
 
-fn Profile.default_value(self, element: Str, attribute: Str) -> Str? {
+internal fn Profile.default_value(self, element: Str, attribute: Str) -> Str? {
   rules = try @defaults.get(attribute)
   specific = rules.find_where(rule => rule.element == element)
   general = rules.find_where(rule => rule.element is none)
   rules[try (specific else general)].value
-}
-
-fn words_for(attribute: Str, entries: [SelectedWord]) -> List<Str> {
-  var words = List<Str>()
-  for entry in entries {
-    if entry.name == attribute { words.push(entry.word) }
-  }
-
-  words
-}
-
-pub fn normalized(value: Str, is_set: Bool, omitted: [Str] = []) -> Text {
-  if not is_set { return value }
-
-  var members = whitespace.words(value).sorted()
-  members.dedup()
-  members.retain(word => not matches_any(word, omitted))
-  members.join(" ")
 }

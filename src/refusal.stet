@@ -1,8 +1,9 @@
 // Why some rules aren't accepted as a profile.
 
-import ./profile { Layout, Profile, normalized }
+import ./profile { Layout, Profile }
 import ./rules { Alias, DefaultAttribute, Rules }
 import ./selector { SelectedAttribute, SelectedWord, Selector }
+import ./tag { normalized }
 
 // Under any of these, one of the caller's rules would have to be ignored.
 pub type ProfileError =

@@ -5,11 +5,12 @@ import ./difference { Change, Difference, Run }
 import ./edits
 import ./likeness
 import ./location { Location, Locator }
-import ./outline { Entry, Origin }
+import ./outline { Origin }
 import ./pairing { Pair }
-import ./profile { Profile, Tag, ellipsis }
+import ./profile { Profile }
+import ./tag { Tag, ellipsis, reported_attributes }
 import ./token { Content, Item, Token, items_of, symbols }
-import ./tree { Element, Node }
+import ./tree { Node }
 
 const document_end = Origin { entry: none, point: :end }
 
@@ -153,8 +154,8 @@ fn Report.add_start_tags(edit self, left: Item, right: Item, profile: Profile) {
   if is_renamed { changes.push(:renamed(left.tag().name, right.tag().name)) }
 
   if left.tag() != right.tag() {
-    left_values = profile.reported_attributes(left_element)
-    right_values = profile.reported_attributes(right_element)
+    left_values = reported_attributes(left_element, profile)
+    right_values = reported_attributes(right_element, profile)
     half_masked = masked_on_one_side(left.tag(), right.tag())
     for name in changed_attributes(left.tag(), right.tag()) {
       (before, after) = (left_values.get(name), right_values.get(name))

@@ -1,4 +1,9 @@
-// The entries that say what to ignore or mask.
+// The entries that say what to ignore or mask, and which elements they pick.
+
+import ./profile { Profile }
+import ./tag { normalized }
+import ./tree { Element }
+import ./whitespace
 
 // Picks elements by name, by one attribute, or by both. With neither, it picks all of them.
 pub data Selector {
@@ -15,6 +20,25 @@ pub data SelectedAttribute { selector: Selector = Selector {}, name: Text }
 
 // A word of the set attribute `name`. A * at the end of `word` stands for any ending.
 pub data SelectedWord { selector: Selector = Selector {}, name: Text, word: Text }
+
+internal fn Selector.picks(self, element: Element, profile: Profile) -> Bool {
+  if @element is some(name) and not goes_by(element, name, profile) { return false }
+
+  attribute = @attribute else return true
+  meant = profile.meant_name(element.name)
+  written: Str? = element.attributes.get(attribute)
+  usual = profile.default_value(meant, attribute)
+  is_set = profile.is_set(meant, attribute)
+  value = normalized(written else usual else return false, is_set)
+  wanted = @value else return usual.map(each => normalized(each, is_set)) != value
+  normalized(wanted, is_set) == value or (is_set and whitespace.words(value).has(wanted))
+}
+
+// This runs for each selector on each element, so it skips the lookup if there are no aliases.
+fn goes_by(element: Element, name: Str, profile: Profile) -> Bool {
+  name == element.name
+    or (not profile.aliases.is_empty() and name == profile.meant_name(element.name))
+}
 
 pub fn matches_any(text: Str, patterns: [Str]) -> Bool {
   patterns.any(pattern => match pattern.strip_suffix("*") {

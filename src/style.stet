@@ -1,6 +1,6 @@
 // The formatting that applies to a run of text.
 
-import ./profile { Tag }
+import ./tag { Tag }
 
 // The tags are sorted by name, which makes their nesting irrelevant. Those with the same name stay
 // in order, outermost first, since an inner link or color overrides an outer one.

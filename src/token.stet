@@ -6,10 +6,11 @@
 // unordered menu, goes into the style but also has a start and an end, so that it can move whole.
 
 import ./outline { Origin }
-import ./profile { Layout, Profile, Tag }
+import ./profile { Layout, Profile }
 import ./reading { Mark, mask, with_end, with_gap, with_start, with_text }
 import ./spacing { Role }
 import ./style { Style }
+import ./tag { Tag }
 
 // An end tag has its element's layout, so that each symbol can be read without those before it.
 pub type Content =

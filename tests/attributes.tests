@@ -1,4 +1,4 @@
-// Attributes, sets and defaults. src/profile.tests checks the tags that they make.
+// Attributes, sets and defaults. src/tag.tests checks the tags that they make.
 
 import ./support/helpers { same, sample_rules }
 
