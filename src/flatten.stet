@@ -315,7 +315,7 @@ fn Scope.open_ordinary(
 }
 
 fn Scope.inside_formatting(self, opening: Opening, profile: Profile) -> Scope {
-  Opening { entry, tag, layout, filling, is_preserving } = opening
+  Opening { entry, tag, filling, is_preserving, .. } = opening
   style = styles.inside(@style, tag.value)
   space_style = if profile.shows_on_spaces(tag.value) {
     styles.inside(@space_style, tag.value)
@@ -325,7 +325,7 @@ fn Scope.inside_formatting(self, opening: Opening, profile: Profile) -> Scope {
 
   // Dropping the space of <i class="icon"> </i> would lose all trace of the element.
   icon: Size? = if filling == :spaces and not tag.attributes.is_empty() { entry } else { @icon }
-  Scope { entry, layout, style, space_style, is_preserving, icon }
+  Scope { entry, layout: :formatting, style, space_style, is_preserving, icon }
 }
 
 fn Scope.start_token(self, opening: Opening, compared: Frozen<Tag>?, role: Role) -> Token {

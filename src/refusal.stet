@@ -65,6 +65,19 @@ pub EntryFault is Shown {
 // Fails with the first fault of the rules. Callers can see the order of these checks, in which
 // fault they get. `draft` has the first layout and the first meaning that the rules give each name.
 pub fn check(rules: Rules, draft: Profile, preserving: Set<Text>) fails ProfileError {
+  claim if succeeds {
+    all_have(rules.inline_blocks, :inline_block, draft)
+      and all_have(rules.formatting, :formatting, draft)
+      and all_have(rules.hidden, :hidden, draft)
+      and all_have(rules.fallbacks, :fallback, draft)
+  }
+
+  claim if succeeds {
+    every alias in rules.aliases {
+      alias_naming_fault(alias, draft) is none and alias_whitespace_fault(alias, preserving) is none
+    }
+  }
+
   // Blocks come first, so each has its layout.
   check_layout(rules.inline_blocks, :inline_block, draft)
   check_layout(rules.formatting, :formatting, draft)
@@ -94,13 +107,23 @@ pub fn check(rules: Rules, draft: Profile, preserving: Set<Text>) fails ProfileE
   check_entries("aliases", rules.aliases.map(alias => alias_whitespace_fault(alias, preserving)))
 }
 
+spec fn all_have(elements: [Text], layout: Layout, draft: Profile) -> Bool {
+  every name in elements { draft.layout(name) == layout }
+}
+
 fn check_layout(elements: [Text], layout: Layout, draft: Profile) fails ProfileError {
+  claim if succeeds { all_have(elements, layout, draft) }
+
   for name in elements {
     if draft.layout(name) != layout { fail :conflicting_layouts(name) }
   }
 }
 
 fn check_entries(list: Str, faults: [EntryFault?]) fails ProfileError {
+  claim if succeeds {
+    every found in faults { found is none }
+  }
+
   for index, found in faults {
     if found is some(fault) { fail :invalid_entry(list, index, fault) }
   }
