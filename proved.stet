@@ -1,11 +1,14 @@
-// The spec's laws of equivalence.
+// The spec's laws of equivalence, and the terms that they use. Their lemmas are in src/proofs/.
 
 import ./equimark { Alias, Element, Node, Profile, Rules, equivalent }
 import ./src/canonical { keeps_order }
 import ./src/reading {
-  Mark, ignores, is_whitespace, layout_of, mask, masks, meant, node_is_unseen, preserves, reading,
-  sight, text_is_seen, with_end, with_gap, with_node, with_start, with_text,
+  Mark, all_bytes_are_seen, bytes_in, ignores, is_whitespace, layout_of, mask, masks, meant,
+  node_is_unseen, preserves, reading, text_is_seen, with_end, with_gap, with_node, with_start,
+  with_text,
 }
+
+part src/proofs/proved
 
 pub proof fn is_reflexive(a: [Node], profile: Profile) { claim equivalent(a, a, profile) }
 
@@ -59,6 +62,14 @@ spec fn is_masked(node: Node, profile: Profile) -> Bool {
   node is :element(element) and masks(profile, element)
 }
 
+// The document is one element that holds just this text, and is neither ignored nor masked.
+spec fn is_just(document: [Node], name: Str, text: Str, profile: Profile) -> Bool {
+  document.size == 1
+    and holds_just(document[0], name, text)
+    and not is_ignored(document[0], profile)
+    and not is_masked(document[0], profile)
+}
+
 pub proof fn preserved_text_is_exact(
   a: [Node],
   b: [Node],
@@ -68,9 +79,7 @@ pub proof fn preserved_text_is_exact(
   profile: Profile,
 ) {
   require keeps_order(profile), preserves(profile, name)
-  require a.size == 1, holds_just(a[0], name, first), b.size == 1, holds_just(b[0], name, second)
-  require not is_ignored(a[0], profile), not is_ignored(b[0], profile)
-  require not is_masked(a[0], profile), not is_masked(b[0], profile)
+  require is_just(a, name, first, profile), is_just(b, name, second, profile)
 
   claim if equivalent(a, b, profile) returns verdict { not verdict or first == second }
 
@@ -92,10 +101,7 @@ pub proof fn alias_hides_no_word(
   profile: Profile,
 ) {
   require keeps_order(profile), is_word(first), is_word(second)
-  require a.size == 1, holds_just(a[0], names.0, first)
-  require b.size == 1, holds_just(b[0], names.1, second)
-  require not is_ignored(a[0], profile), not is_ignored(b[0], profile)
-  require not is_masked(a[0], profile), not is_masked(b[0], profile)
+  require is_just(a, names.0, first, profile), is_just(b, names.1, second, profile)
 
   claim if equivalent(a, b, profile) returns verdict { not verdict or first == second }
 
@@ -161,67 +167,4 @@ pub proof fn lost_contents_count(a: [Node], b: [Node], name: Str, profile: Profi
   prove reading(a, profile, []).count_of(:byte(word)) == 1
   prove reading(b, profile, []).count_of(:byte(word)) == 0
   counts_have_to_match(a, b, word, profile)
-}
-
-proof fn counts_have_to_match(a: [Node], b: [Node], byte: u8, profile: Profile) {
-  require reading(a, profile, []).count_of(:byte(byte))
-    != reading(b, profile, []).count_of(:byte(byte))
-
-  claim if equivalent(a, b, profile) returns verdict { not verdict }
-}
-
-proof fn reads_without_middle(
-  document: [Node],
-  middle: Element,
-  unshown: [Text],
-  profile: Profile,
-) {
-  require unshown.has(meant(profile, middle.name)),
-    layout_of(profile, middle.name) is :hidden | :fallback
-  require document.size == 3, identical(document[1], :element(middle))
-
-  claim if document is [:text(first), _, :text(last)] {
-    reading(document, profile, unshown)
-      == with_gap(with_text(with_text([], first, false), last, false))
-  }
-
-  [:text(first), _, :text(last)] = document else return
-  spec before = with_text([], first, false)
-  spec after = with_node(before, document[1], profile, false)
-  text_is_seen([], first, false, unshown)
-  node_is_unseen(before, document[1], profile, false, unshown)
-  text_is_seen(after, last, false, unshown)
-}
-
-spec fn bytes_in(marks: [Mark]) -> [u8] {
-  marks.flat_map(mark => if mark is :byte(byte) { [byte] } else { [] })
-}
-
-proof fn bytes_are_kept(marks: [Mark], text: [u8], is_preserving: Bool) {
-  claim if is_preserving or is_word(text) {
-    bytes_in(with_text(marks, text, is_preserving)) == bytes_in(marks) + text
-  }
-}
-
-proof fn bytes_are_seen(marks: [Mark]) {
-  claim sight(marks, []).depth == 0 and bytes_in(sight(marks, []).marks) == bytes_in(marks)
-
-  if marks.size > 0 { bytes_are_seen(marks[..marks.size - 1]) }
-}
-
-proof fn reads_as_written(document: [Node], name: Str, text: Str, profile: Profile) {
-  require preserves(profile, name) or is_word(text)
-  require document.size == 1, holds_just(document[0], name, text)
-  require not is_ignored(document[0], profile), not is_masked(document[0], profile)
-
-  claim bytes_in(reading(document, profile, [])) == text.bytes
-
-  :element(element) = document[0] else return
-  spec layout = layout_of(profile, name)
-  spec started = with_start([], meant(profile, element.name), layout)
-  spec marks = with_end(with_text(started, text, preserves(profile, name)), layout)
-  bytes_are_kept(started, text, preserves(profile, name))
-  prove with_node([], document[0], profile, false) == marks
-  prove bytes_in(marks) == text.bytes
-  bytes_are_seen(marks)
 }

@@ -1,5 +1,10 @@
 // What a reader gets from a document: its words, its preserved whitespace, and the gaps between
-// them. Only claims use this. It works on the caller's tree, and shares no step with the code.
+// them. Only claims use this. It works on the caller's tree, and does its own walking, masking and
+// collapsing of spaces.
+//
+// It does share the profile's answers with the code: whether an element is ignored or masked, which
+// name it stands for, what its layout is and whether it's preserving. `Profile.new` claims that
+// those follow the rules, but which elements a selector picks is only tested.
 
 import ./profile { Layout, Profile }
 import ./tree { Element, Node }
@@ -152,6 +157,8 @@ pub spec fn text_of(node: Node) -> [u8] {
   if node is :text(text) { text.bytes } else { [] }
 }
 
+// All that this module asks the profile is in the next five functions. proved.stet has to use them
+// too, since the profile's own methods can't be called from outside src/.
 pub spec fn ignores(profile: Profile, element: Element) -> Bool { profile.ignores(element) }
 pub spec fn masks(profile: Profile, element: Element) -> Bool { profile.masks(element) }
 

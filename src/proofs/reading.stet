@@ -120,8 +120,13 @@ proof fn nodes_are_unseen(
   )
 }
 
+pub spec fn bytes_in(marks: [Mark]) -> [u8] {
+  marks.flat_map(mark => if mark is :byte(byte) { [byte] } else { [] })
+}
+
 pub proof fn all_bytes_are_seen(marks: [Mark]) {
   claim sight(marks, []).depth == 0
+  claim bytes_in(sight(marks, []).marks) == bytes_in(marks)
   claim every byte: u8 {
     sight(marks, []).marks.count_of(:byte(byte)) == marks.count_of(:byte(byte))
   }
