@@ -50,6 +50,7 @@ pub fn canonical_tokens(entries: [Entry], profile: Profile) -> List<Token> {
   var tokens = flatten(entries, profile), starts = List<Size>()
   spec unsorted = tokens
   for at in 0..tokens.size {
+    // The sorts so far have only moved tokens.
     invariant is_permutation(tokens, unsorted)
     invariant if keeps_order(profile) { identical(tokens, unsorted) }
 
@@ -57,10 +58,13 @@ pub fn canonical_tokens(entries: [Entry], profile: Profile) -> List<Token> {
     if tokens[at].symbol.content is :end(_) {
       start = starts.pop() else panic("the tags of a tree are balanced")
       if tokens[start].symbol.content is :start(some(tag)) and profile.is_unordered(tag.name) {
-        // Reordering one element's tokens only reorders the document's.
         spec earlier = tokens
         sort_elements(edit tokens[start + 1..at])
+
+        // Reordering one element's tokens only reorders the document's.
         proof reordered_in_part(tokens, earlier, start + 1, at)
+
+        // And two reorderings make one.
         proof permutation_transitive(tokens, earlier, unsorted)
       }
     }
