@@ -154,12 +154,26 @@ A masked value or masked contents is shown as `…`, though it doesn't match a r
 A `Location` refers to the tree that you passed in, and counts its ignored elements. It has a `path` of child indexes from 0, an `xpath` for people, and a `point` in that node, which is `:start`, `:byte(offset)` or `:end`. `location.node_in(document)` returns the node. Where one side lacks something, its location is where that would go. Masked contents are located where they begin.
 
 ## Limits
-- A space just inside `<q>` collapses as in any inline element, so `a <q> b</q>` matches `a <q>b</q>`, despite the quotation mark.
-- Making an element unordered can fail a test that passed. Two of its children aren't joined, even if they're formatting, so in an unordered `nav`, `<b>a</b><b>b</b>` differs from `<b>ab</b>`. And the spaces just inside the tags of an inline child count, so `<a href=/> Home </a>` differs from `<a href=/>Home</a>` there.
-- Changed unordered children with the same tag are paired in the order that they were written. So if two rows trade places and each gets a new price, the report also says that "Tea" became "Scone". The verdict is right, and a distinct attribute on each row avoids it, unless that's ignored or masked.
+Some changes go unnoticed:
+- `parse_html` reads a doctype, `<?= ?>`, and CDATA outside SVG and MathML as comments, which are ignored. So is all that follows a comment that's never closed.
 - `parse_html` accepts nesting that a browser would change. So `<a href=1><a href=1>x</a>y</a>` matches `<a href=1>xy</a>`, though a browser wouldn't link the y.
 - `parse_html` takes any self-closed element that it accepts for an empty one. So `<div/>a` matches `<div></div>a`, though a browser would put the a inside the first `div`.
-- Under `html_rules`, a space between two templates, two dialogs or two inputs still counts, even if neither of them is shown.
+- The `hidden` and `style` attributes don't change how spaces are treated. So spaces still collapse under `style="white-space:pre"`.
+- A space just inside `<q>` collapses as in any inline element, so `a <q> b</q>` matches `a <q>b</q>`, despite the quotation mark.
+- A value that goes missing inside a wrapper in masked contents isn't noticed. With `time` masked, `<time><span></span></time>` matches `<time><span>now</span></time>`.
+- Neighboring links whose addresses are masked are joined, so two of them can match one.
+
+Some harmless changes fail a test:
+- `parse_html` lowercases names, so those in your profile have to be lowercase. Ignoring `viewbox` works, and ignoring `viewBox` does nothing.
+- Under `html_rules`, spaces between SVG shapes count. So does a space between two templates, two dialogs or two inputs, even if neither of them is shown.
+- Formatting doesn't pass through a `br`, so `<b>a<br>b</b>` differs from `<b>a</b><br><b>b</b>`.
+- Making an element unordered can fail a test that passed. Two of its children aren't joined, even if they're formatting, so in an unordered `nav`, `<b>a</b><b>b</b>` differs from `<b>ab</b>`. And the spaces just inside the tags of an inline child count, so `<a href=/> Home </a>` differs from `<a href=/>Home</a>` there.
+
+Some reports say more than they need to, though the verdict is right:
+- Changed unordered children with the same tag are paired in the order that they were written. So if two rows trade places and each gets a new price, the report also says that "Tea" became "Scone". A distinct attribute on each row avoids that, unless it's ignored or masked.
+- Past about 500 changes among repeated rows, much of what didn't change is reported too.
+
+There's no limit on size or depth. Two documents of 2 MB take about half a second, or one to three seconds if they differ 30 levels down. Finding differences, sorting unordered children and nesting unlike formatting take time in proportion to size times depth. Time also grows with the number of selectors.
 
 ## What's proved, and what's tested
 The proofs are about the trees and the profile that you pass in, and about calls that return. They don't cover `parse_html` or the choices in `html_rules`.
@@ -193,5 +207,3 @@ The proofs stop there. These are only tested, by examples and on random inputs:
 - That no call panics. Indexes and a few internal assumptions, such as that a tree's tags are balanced, are checked at run time.
 
 `html_rules` is tested on each element of HTML, and on random pages that lose a space. Nothing has been compared with a browser.
-
-There's no limit on size or depth. Two documents of 2 MB take about half a second, or one to three seconds if they differ 30 levels down. Finding differences, sorting unordered children and nesting unlike formatting take time in proportion to size times depth.
