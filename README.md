@@ -1,7 +1,14 @@
 # equimark
-A Stet package that judges whether two marked-up documents mean the same, so that a template test doesn't break when an attribute moves or bold and italic swap places. Each real difference comes back with its location in both documents.
+equimark is a Stet package for testing templates. It judges whether two marked-up documents mean the same, so that your test doesn't break when the indentation changes, an attribute moves, or bold and italic swap places. You decide which changes are harmless, and each real difference comes back with its location in both documents.
 
-Add it to your project with `stet add PATH/TO/THIS/FOLDER markup/equimark`, and then:
+## Comparing two documents
+Add the package to your project with `stet add PATH/TO/THIS/FOLDER markup/equimark`. Then take three steps:
+
+1. Choose your rules, usually by adding to `html_rules()`, and make a *profile* of them with `Profile.new`.
+2. Read each document with `parse_html`.
+3. Pass both documents and the profile to `compare`. They mean the same if it returns no differences.
+
+This program lets the items of a list come in any order:
 
 ```stet
 import markup/equimark { Profile, compare, html_rules, parse_html }
@@ -31,9 +38,11 @@ fn main() {
 }
 ```
 
-That's the demo, which `stet run demo/main.stet` runs. It prints:
+The indentation, the order of the classes, the nesting of bold and italic, and the order of the list have all changed, but only the number of teas matters. So it prints one line:
 
     text "2" became "3" (left: /ul[1]/li[1]/text()[1], byte 0; right: /ul[1]/li[2]/text()[1], byte 0)
+
+To try it in this folder, run `stet run demo/main.stet`.
 
 ## Calls
 | Call | What it does |
@@ -77,10 +86,10 @@ Every field of `Rules` is a list, and starts out empty.
 | `masked_elements` | Elements whose contents, from the first word or child element to the last, count as one word that matches only other masked contents: `Selector { element: "time" }`. Their own tags, and the whitespace before and after that stretch, are still compared. |
 | `aliases` | Element names that stand for others: `Alias { name: "strong", stands_for: "b" }`. |
 
-A set or a default with no `element` applies to all of them. An element that's in none of the first five lists is inline: spaces collapse across its tags, but its nesting has to match. So to ignore the indentation of data, list its elements as blocks. NOTES.md has the finer points.
+A set or a default with no `element` applies to all of them. An element that's in none of the first five lists is inline: spaces collapse across its tags, but its nesting has to match. So to ignore the indentation of data, list its elements as blocks. Comments are always ignored. NOTES.md has the finer points.
 
 ## Leaving out what changes from run to run
-Ignore what may come and go. Mask what has to be there, whatever it says, such as a form's token and a timestamp:
+Ignore what may come and go, and mask what has to be there, whatever it says, such as a form's token and a timestamp:
 
 ```stet
 import markup/equimark { Profile, SelectedAttribute, Selector, compare, html_rules, parse_html }
@@ -176,34 +185,38 @@ Some reports say more than they need to, though the verdict is right:
 There's no limit on size or depth. Two documents of 2 MB take about half a second, or one to three seconds if they differ 30 levels down. Finding differences, sorting unordered children and nesting unlike formatting take time in proportion to size times depth. Time also grows with the number of selectors.
 
 ## What's proved, and what's tested
-The proofs are about the trees and the profile that you pass in, and about calls that return. They don't cover `parse_html` or the choices in `html_rules`.
+If something is *proved*, the compiler has checked it for every document and every accepted profile. If it's only *tested*, it has been tried on examples and on many random inputs.
 
-Proved under any accepted profile:
-- A document matches itself, it doesn't matter which one you pass first, and two that match a third match each other.
-- You get at least one difference exactly when the documents aren't equivalent.
-- The profile lists the same blocks, inline blocks, formatting, fallbacks, and hidden, preserving and unordered elements as your rules do.
+It's proved that the verdict is consistent. A document matches itself, it doesn't matter which one you pass first, and two that match a third match each other. `compare` returns a difference exactly when `equivalent` says no.
+
+It's also proved that your text can't change unnoticed, as long as your profile lists nothing as `unordered`. Two documents that match have the same words in the same order, with none run together, and the same preserved whitespace, apart from what you ignore or mask. If even one element is unordered, all that's proved of the text is that no byte of a word or of preserved whitespace is lost or added.
+
+The rest is only tested. That includes noticing a changed tag, attribute or style, letting harmless changes pass, what each difference says and where it points, `parse_html`, and the choices in `html_rules`. Nothing has been compared with a browser.
+
+### More on what's proved
+The proofs are about the trees and the profile that you pass in, and about calls that return. proved.stet has the laws, and equimark.stet has the claims of `equivalent` and `compare`.
+
+These hold of any accepted profile:
+- It lists the same blocks, inline blocks, formatting, fallbacks, and hidden, preserving and unordered elements as your rules do.
 - It ignores or masks an element exactly when a selector in that list picks it. Which elements a selector picks is only tested.
 - It treats two different names as one exactly when one stands for the other or both stand for the same, whatever the order or repeats of the aliases. That elements with other names then differ is only tested.
 
-Proved only if the profile lists nothing as `unordered`:
-- Equivalent documents have the same words and the same preserved whitespace, character for character and in the same order.
-- Words that are apart in one are apart in the other, even if the space sits alone inside a formatting element. The tag of a block or an inline block also keeps words apart, so a space beside one isn't covered.
-- Both hold whether hidden elements and fallbacks are shown or not, which may vary by name. A shown hidden element counts as a block, and a shown fallback as an inline element. One that isn't shown counts as nothing.
+The proofs about text read a document in this way:
+- A space keeps two words apart, even if it sits alone inside a formatting element. So does the tag of a block or an inline block, which means that a space beside one isn't covered.
+- Hidden elements and fallbacks may be shown or not, name by name, and the proof holds for every choice. A shown hidden element counts as a block, and a shown fallback as an inline element. One that isn't shown counts as nothing. If anything is unordered, the bytes are counted with all of them shown.
+- An ignored element counts as nothing, and masked contents count as one word that no text has.
+- An element goes by the name that its own stands for, and its whitespace is preserved if either name is preserving.
 
-With even one name in `unordered`, those three shrink to this: equivalent documents have as many of each byte in their words and preserved whitespace.
-
-In all of that, an ignored element counts as nothing, masked contents count as one word that no text has, and an element goes by the name that its own stands for. Its whitespace counts as preserved if either name is preserving.
-
-The proofs stop there. These are only tested, by examples and on random inputs:
-- That other changes are noticed, against a slow model under random profiles. That covers names, attributes, styles, the number of icons, which element holds a text or a gap, a space beside an image or an inline block, and which side of a hidden element a space is on. Under a profile that has `unordered` elements, it also covers the gaps and the order of text.
-- That only an unordered element's own children trade places. Two nodes of a random document are swapped, which has to be noticed unless they're such children.
-- That ignoring and masking hide nothing else. The verdict is checked against the slow model, and against that of documents scrubbed by hand. That covers selectors, ignored attributes and words, masked values, and the order and repeats of entries.
-- That aliases give the verdict of documents renamed by hand, and the same report whatever their order and repeats. Where nothing is ignored or masked, the report is that of the renamed documents too, but for its XPaths.
-- That what the profile allows makes no difference. Documents are reindented, their formatting is split, joined and renested, their attributes are respelled, their names are swapped for aliases, and their unordered children are shuffled, links and other formatting among them.
-- What the differences say and where they point. Each report is checked against both documents, so that nothing is missing, misplaced or left over. Changes are also planted in rewritten documents, and have to be all that's reported.
-- That the search for differences finds one whenever there is one. If it didn't, you'd get just the first word, space or tag that differs.
-- That indenting a head of hidden elements makes no difference, and that changing one of them does.
-- Which rules are refused, that `parse_html` reads back a tree that was written out, with SVG and MathML in it, which self-closed elements it refuses, and when it says that a source ends inside a tag.
-- That no call panics. Indexes and a few internal assumptions, such as that a tree's tags are balanced, are checked at run time.
-
-`html_rules` is tested on each element of HTML, and on random pages that lose a space. Nothing has been compared with a browser.
+### More on what's only tested
+- **Other changes are noticed.** Verdicts are checked against a slow model, under random profiles. That covers names, attributes, styles, the number of icons, which element holds a text or a gap, a space beside an image or an inline block, and which side of a hidden element a space is on. Where elements are unordered, it also covers the gaps and the order of text.
+- **Harmless changes pass.** Documents are reindented, their formatting is split, joined and renested, their attributes are respelled, their names are swapped for aliases, and their unordered children are shuffled, links and other formatting among them.
+- **Only an unordered element's own children trade places.** Two nodes of a random document are swapped, which has to be noticed unless they're such children.
+- **Ignoring and masking hide nothing else.** The verdict is checked against the slow model, and against that of documents scrubbed by hand. That covers selectors, ignored attributes and words, masked values, and the order and repeats of entries.
+- **Aliases act as renaming does.** They give the verdict of documents renamed by hand, and the same report whatever their order and repeats. Where nothing is ignored or masked, the report is that of the renamed documents too, but for its XPaths.
+- **Each difference is true, and points to the right places.** Each report is checked against both documents, so that nothing is missing, misplaced or left over. Changes are also planted in rewritten documents, and have to be all that's reported.
+- **The search for differences finds one whenever there is one.** If it didn't, you'd get just the first word, space or tag that differs.
+- **A head of hidden elements may be indented,** and a change to one of them is noticed.
+- **The right rules are refused,** and for a reason that's true.
+- **`parse_html` reads back a tree that was written out,** with SVG and MathML in it. The tests also cover which self-closed elements it refuses, and when it says that a source ends inside a tag.
+- **`html_rules` suits each element of HTML.** It's also tried on random pages that lose a space.
+- **No call panics.** Indexes and a few internal assumptions, such as that a tree's tags are balanced, are checked at run time.
