@@ -19,13 +19,7 @@ part proofs/flatten
 type Filling = nothing | spaces | words_or_elements
 
 // An element that's about to be opened. `is_preserving` is about the whitespace inside it.
-type Opening {
-  entry: Size,
-  tag: Frozen<Tag>,
-  layout: Layout,
-  filling: Filling,
-  is_preserving: Bool,
-}
+type Opening { entry: Size, tag: Tag, layout: Layout, filling: Filling, is_preserving: Bool }
 
 type Treatment =
   | ordinary          // It has a start and an end, and its tag is compared.
@@ -272,7 +266,7 @@ fn Scope.open(
   claim marks_of(tokens, profile) == with_start(marks_of(old tokens, profile), name, result.layout)
   claim if have_true_roles(old tokens, profile) { have_true_roles(tokens, profile) }
 
-  tag = Frozen.of(Tag.of(element, profile))
+  tag = Tag.of(element, profile)
   layout = profile.layout(tag.name)
   is_preserving = @is_preserving or profile.is_preserving(tag.name)
   opening = Opening { entry, tag, layout, filling, is_preserving }
@@ -280,8 +274,9 @@ fn Scope.open(
     :ordinary => @open_ordinary(opening, profile, edit tokens)
     :flattened => @inside_formatting(opening, profile)
     :formatting_child => {
-      tokens.push(@start_token(opening, compared: none, role: :word))
-      Scope { ..@inside_formatting(opening, profile), end_role: :word }
+      inside = @inside_formatting(opening, profile)
+      tokens.push(@start_token(entry, Frozen.of(opening.tag), is_compared: false, role: :word))
+      Scope { ..inside, end_role: :word }
     }
   }
 }
@@ -300,25 +295,26 @@ fn Scope.treatment_of(self, opening: Opening) -> Treatment {
 
 fn Scope.open_ordinary(
   self,
-  opening: Opening,
+  take opening: Opening,
   profile: Profile,
   edit tokens: List<Token>,
 ) -> Scope {
-  Opening { entry, tag, layout, filling, is_preserving } = opening
+  Opening { entry, tag, layout, filling, is_preserving } = take opening
+  is_unordered = profile.is_unordered(tag.name)
 
   // An element that may be moved can't let its spaces depend on its neighbors.
   (role, end_role) = tag_roles(layout, filling != :words_or_elements or @is_unordered)
 
   // The formatting around an element goes on its start, and its contents start out plain.
-  tokens.push(@start_token(opening, compared: tag, role))
-  Scope { entry, layout, is_preserving, is_unordered: profile.is_unordered(tag.name), end_role }
+  tokens.push(@start_token(entry, Frozen.of(tag), is_compared: true, role))
+  Scope { entry, layout, is_preserving, is_unordered, end_role }
 }
 
 fn Scope.inside_formatting(self, opening: Opening, profile: Profile) -> Scope {
   Opening { entry, tag, filling, is_preserving, .. } = opening
-  style = styles.inside(@style, tag.value)
-  space_style = if profile.shows_on_spaces(tag.value) {
-    styles.inside(@space_style, tag.value)
+  style = styles.inside(@style, tag)
+  space_style = if profile.shows_on_spaces(tag) {
+    styles.inside(@space_style, tag)
   } else {
     @space_style
   }
@@ -328,13 +324,15 @@ fn Scope.inside_formatting(self, opening: Opening, profile: Profile) -> Scope {
   Scope { entry, layout: :formatting, style, space_style, is_preserving, icon }
 }
 
-fn Scope.start_token(self, opening: Opening, compared: Frozen<Tag>?, role: Role) -> Token {
-  Token {
-    symbol: Symbol { content: :start(compared), style: @style },
-    role,
-    origin: Origin { entry: opening.entry, point: :start },
-    tag: opening.tag,
-  }
+fn Scope.start_token(
+  self,
+  entry: Size,
+  take tag: Frozen<Tag>,
+  is_compared: Bool,
+  role: Role,
+) -> Token {
+  symbol = Symbol { content: :start(if is_compared { tag } else { none }), style: @style }
+  Token { symbol, role, origin: Origin { entry, point: :start }, tag }
 }
 
 fn close_up_to(parent: Size?, edit scopes: List<Scope>, edit tokens: List<Token>) {
